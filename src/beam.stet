@@ -1,0 +1,137 @@
+// Whether a radio beam has enough clear space over the ground and trees between two sites.
+//
+// Lengths are whole millimetres, and each division rounds against the link, so that rounding never
+// makes a blocked beam look clear.
+
+const earth_radius_m = 6_371_000
+const light_speed_m_per_s = 299_792_458
+
+// These ranges are far wider than anything on earth needs, and keep the arithmetic within an Int.
+pub type Distance = Int where 0 <= it <= 1_000_000_000
+pub type Elevation = Int where -100_000_000 <= it <= 100_000_000
+pub type Kilohertz = Int where 30_000 <= it <= 300_000_000
+
+pub data Allowances {
+  // The air bends a beam as if the earth's radius were k times what it is.
+  k_thousandths: Int,
+  // How much of the first Fresnel zone's radius has to be clear.
+  fresnel_percent: Int,
+} where 100 <= k_thousandths <= 100_000, 60 <= fresnel_percent <= 100
+
+pub type Feature = ground | ridge | trees
+
+// The top of whatever stands at one place along a path.
+pub data Obstacle { at: Distance, top: Elevation, feature: Feature, name: Text? = none }
+
+// The elevations of the antennas at a path's start and end.
+pub data Antennas { near: Elevation, far: Elevation }
+
+pub data RadioPath {
+  length: Distance,
+  frequency: Kilohertz,
+  allowances: Allowances,
+  obstacles: List<Obstacle>,
+} where length > 0, obstacles.size > 0, every obstacle in obstacles { obstacle.at <= length }
+
+// The obstacle that the beam would meet first if it were lowered, and how far it could be lowered.
+// That's negative if the beam is blocked.
+pub data Clearance { obstacle: Obstacle, spare: Int }
+
+// How far the earth rises above the chord between a path's ends: d1 d2 / 2kR.
+fn earth_bulge(before: Distance, after: Distance, allowances: Allowances) -> Int {
+  claim result >= 0
+  claim result * 2 * allowances.k_thousandths * 6_371_000 >= before * after
+
+  (before * after).ceil_div(2 * allowances.k_thousandths * earth_radius_m)
+}
+
+// The radius of the first Fresnel zone: the square root of wavelength × d1 d2 / (d1 + d2).
+fn fresnel_radius(before: Distance, after: Distance, frequency: Kilohertz) -> Int {
+  require before + after > 0
+  claim result >= 0
+  claim result * result * frequency * (before + after) >= 299_792_458 * before * after
+
+  reduced_distance = (before * after).ceil_div(before + after)
+  square = (reduced_distance * light_speed_m_per_s).ceil_div(frequency)
+  radius = ceil_sqrt(square)
+  prove radius * radius * frequency >= reduced_distance * 299_792_458
+  prove radius * radius * frequency * (before + after)
+    >= reduced_distance * 299_792_458 * (before + after)
+  radius
+}
+
+fn ceil_sqrt(square: Int) -> Int {
+  require square >= 0
+  claim result >= 0 and result * result >= square
+
+  root = square.isqrt()
+  if root * root == square { root } else { root + 1 }
+}
+
+// The lowest elevation at which the beam's centre may pass over an obstacle.
+fn RadioPath.lowest_beam(self, obstacle: Obstacle) -> Int {
+  require obstacle.at <= @length
+  claim result >= obstacle.top
+
+  after = @length - obstacle.at
+  clear_space = fresnel_radius(obstacle.at, after, @frequency) * @allowances.fresnel_percent
+  obstacle.top + earth_bulge(obstacle.at, after, @allowances) + clear_space.ceil_div(100)
+}
+
+fn beam_elevation(antennas: Antennas, at: Distance, length: Distance) -> Int {
+  require at <= length, length > 0
+
+  (antennas.near * (length - at) + antennas.far * at).floor_div(length)
+}
+
+fn RadioPath.spare_over(self, obstacle: Obstacle, antennas: Antennas) -> Int {
+  require obstacle.at <= @length
+
+  beam_elevation(antennas, obstacle.at, @length) - @lowest_beam(obstacle)
+}
+
+pub fn RadioPath.is_clear(self, antennas: Antennas) -> Bool {
+  // With no rounding, the line between the antennas passes each obstacle with room for both the
+  // earth's bulge and the clear space.
+  claim if result {
+    every obstacle in @obstacles {
+      after = @length - obstacle.at
+      raised_top = obstacle.top + earth_bulge(obstacle.at, after, @allowances)
+      radius = fresnel_radius(obstacle.at, after, @frequency)
+      100 * (antennas.near * after + antennas.far * obstacle.at)
+        >= @length * (100 * raised_top + @allowances.fresnel_percent * radius)
+    }
+  }
+
+  @obstacles.all(obstacle => @spare_over(obstacle, antennas) >= 0)
+}
+
+pub fn RadioPath.clearance(self, antennas: Antennas) -> Clearance {
+  claim @obstacles.has(result.obstacle) and result.spare == @spare_over(result.obstacle, antennas)
+  claim every obstacle in @obstacles { result.spare <= @spare_over(obstacle, antennas) }
+  claim (result.spare >= 0) == @is_clear(antennas)
+
+  tightest = @obstacles.min_by(obstacle => @spare_over(obstacle, antennas))
+    else panic("a path has an obstacle")
+  Clearance { obstacle: tightest, spare: @spare_over(tightest, antennas) }
+}
+
+// The search relies on this: a link that the tallest masts can't clear is one that none can.
+pub proof fn raising_never_blocks(path: RadioPath, low: Antennas, high: Antennas) {
+  require low.near <= high.near, low.far <= high.far
+  claim if path.is_clear(low) { path.is_clear(high) }
+
+  prove every obstacle in path.obstacles {
+    beam_elevation(low, obstacle.at, path.length) <= beam_elevation(high, obstacle.at, path.length)
+  } by {
+    beam_rises(low, high, obstacle.at, path.length)
+  }
+}
+
+proof fn beam_rises(low: Antennas, high: Antennas, at: Distance, length: Distance) {
+  require low.near <= high.near, low.far <= high.far, at <= length, length > 0
+  claim beam_elevation(low, at, length) <= beam_elevation(high, at, length)
+
+  prove low.near * (length - at) <= high.near * (length - at)
+  prove low.far * at <= high.far * at
+}
