@@ -1,0 +1,217 @@
+// Reads a survey from JSON, and refuses one that doesn't make sense.
+import json { Json }
+import scan
+import ./beam { Allowances, RadioPath }
+import ./profile { Point }
+import ./radio { Decibels, Radio }
+import ./survey { Link, Role, Rupees, Site, Survey }
+
+pub data Invalid { message: Text }
+
+// Ends that disagree by more than this suggest a profile that's reversed, or is another link's.
+const end_tolerance_mm = 1000
+
+type Name = Text where not it.is_blank(), "can't be blank"
+type GroundMetres = F64 where -10_000.0 <= it <= 10_000.0
+type HeightMetres = F64 where 0.0 <= it <= 10_000.0
+type DistanceMetres = F64 where 0.0 <= it <= 1_000_000.0
+
+// These are exact, so that rounding can't let a mast past its limit.
+type Metres = Decimal(3)
+type SectionMetres = Metres where 0 < it <= 10_000
+type LimitMetres = Metres where 0 <= it <= 10_000
+
+type Megahertz = F64 where 30.0 <= it <= 300_000.0
+type Level = F64 where -200.0 <= it <= 200.0
+type Loss = F64 where 0.0 <= it <= 200.0
+type Sensitivity = F64 where -200.0 <= it <= 0.0
+type Margin = Decibels where 0 <= it <= 200
+type KFactor = F64 where 0.1 <= it <= 100.0
+
+// With less than 60% of the zone clear, the signal would be weaker than free space makes it.
+type FresnelPercent = Int where 60 <= it <= 100
+
+data SurveyEntry is Json {
+  section_m: SectionMetres,
+  mast_prices: List<Rupees>,
+  required_margin_db: Margin = 15.0,
+  k_factor: KFactor = 1.333,
+  fresnel_percent: FresnelPercent = 60,
+  radios: Map<Text, RadioEntry>,
+  sites: List<SiteEntry>,
+  links: List<LinkEntry>,
+}
+
+data RadioEntry {
+  frequency_mhz: Megahertz,
+  power_dbm: Level,
+  antenna_gain_dbi: Level,
+  cable_loss_db: Loss = 0.0,
+  sensitivity_dbm: Sensitivity,
+}
+
+data SiteEntry {
+  name: Name,
+  role: Role = :school,
+  ground_m: GroundMetres,
+  roof_m: HeightMetres = 0.0,
+  max_mast_m: LimitMetres,
+  setup_cost: Rupees = 0,
+}
+
+data LinkEntry { from: Text, to: Text, radio: Text, to_radio: Text?, profile: List<PointEntry> }
+
+data PointEntry {
+  at_m: DistanceMetres,
+  ground_m: GroundMetres,
+  trees_m: HeightMetres = 0.0,
+  name: Name?,
+}
+
+pub fn parse(bytes: [u8]) -> Survey {
+  text = bytes.utf8() else fail Invalid { message: "the survey isn't UTF-8 text" }
+  entry = json.decode_strict<SurveyEntry>(text) catch e { fail json_problem(text, e) }
+  if not entry.mast_prices.is_sorted() {
+    fail invalid(
+      "mast_prices",
+      "each is the price of a whole mast, so a taller one can't cost less",
+    )
+  }
+
+  sites = entry.sites.map(to_site)
+  source = find_source(sites)
+  positions = site_positions(sites)
+  var links = List<Link>()
+  for index, link in entry.links { links.push(entry.to_link(link, positions, "links[{index}]")) }
+
+  Survey {
+    sites,
+    source,
+    links,
+    section_height: entry.section_m.units,
+    mast_prices: entry.mast_prices,
+    required_margin: entry.required_margin_db,
+  }
+}
+
+fn invalid(place: Str, reason: Str) -> Invalid { Invalid { message: "\"{place}\": {reason}" } }
+
+// Only some of the JSON reader's messages give the line.
+fn json_problem(text: Str, problem: json.Error) -> Invalid {
+  message = "{problem}"
+  offset = problem.offset else return Invalid { message }
+  line = "line {scan.position(text, offset).line}"
+  Invalid { message: if message.contains(line) { message } else { "{line}: {message}" } }
+}
+
+fn thousandths(number: F64) -> Int {
+  (number * 1000.0).round().to_int() else panic("a number's range is checked as it's read")
+}
+
+fn to_site(site: SiteEntry) -> Site {
+  Site {
+    name: site.name,
+    role: site.role,
+    mast_base: thousandths(site.ground_m) + thousandths(site.roof_m),
+    mast_limit: site.max_mast_m.units,
+    setup_cost: site.setup_cost,
+  }
+}
+
+fn find_source(sites: [Site]) -> Size {
+  if sites.count(site => site.role is :source) > 1 {
+    fail invalid("sites", "only one site can have the role \"source\"")
+  }
+
+  sites.find_where(site => site.role is :source)
+    else fail invalid("sites", "one site needs the role \"source\"")
+}
+
+fn site_positions(sites: [Site]) -> Map<Text, Size> {
+  var positions = Map<Text, Size>()
+  for index, site in sites {
+    if positions.has(site.name) {
+      fail invalid("sites[{index}].name", "another site is named \"{site.name}\"")
+    }
+
+    positions[site.name] = index
+  }
+
+  positions
+}
+
+fn SurveyEntry.to_link(self, link: LinkEntry, positions: Map<Text, Size>, place: Str) -> Link {
+  near = find_site(positions, link.from, "{place}.from")
+  far = find_site(positions, link.to, "{place}.to")
+  if near == far { fail invalid(place, "it joins \"{link.from}\" to itself") }
+
+  near_radio = @find_radio(link.radio, "{place}.radio")
+  far_radio = @find_radio(link.to_radio else link.radio, "{place}.to_radio")
+  if near_radio.frequency_mhz != far_radio.frequency_mhz {
+    fail invalid(place, "its two radios are on different frequencies")
+  }
+
+  points = to_points(link.profile, @sites[near], @sites[far], "{place}.profile")
+  path = RadioPath {
+    length: points[points.size - 1].at,
+    frequency: thousandths(near_radio.frequency_mhz),
+    allowances: Allowances {
+      k_thousandths: thousandths(@k_factor),
+      fresnel_percent: @fresnel_percent,
+    },
+    obstacles: profile.obstacles(points),
+  }
+
+  Link { near, far, near_radio: to_radio(near_radio), far_radio: to_radio(far_radio), path }
+}
+
+fn find_site(positions: Map<Text, Size>, name: Str, place: Str) -> Size {
+  positions.get(name) else fail invalid(place, "no site is named \"{name}\"")
+}
+
+fn SurveyEntry.find_radio(self, name: Str, place: Str) -> RadioEntry {
+  @radios.get(name) else fail invalid(place, "no radio is named \"{name}\"")
+}
+
+fn to_radio(entry: RadioEntry) -> Radio {
+  Radio {
+    power_dbm: entry.power_dbm,
+    antenna_gain_dbi: entry.antenna_gain_dbi,
+    cable_loss_db: entry.cable_loss_db,
+    sensitivity_dbm: entry.sensitivity_dbm,
+  }
+}
+
+fn to_points(entries: [PointEntry], near: SiteEntry, far: SiteEntry, place: Str) -> List<Point> {
+  [first, .., last] = entries else fail invalid(place, "it needs a point at each end")
+  points = entries.map(to_point)
+  if points[0].at != 0 {
+    fail invalid("{place}[0].at_m", "the first point must be at 0")
+  }
+
+  for index in 1..points.size {
+    if points[index].at <= points[index - 1].at {
+      fail invalid("{place}[{index}].at_m", "must be beyond the point before it")
+    }
+  }
+
+  check_end(first, near, "{place}[0].ground_m")
+  check_end(last, far, "{place}[{entries.size - 1}].ground_m")
+  points
+}
+
+fn to_point(entry: PointEntry) -> Point {
+  ground = thousandths(entry.ground_m)
+  Point {
+    at: thousandths(entry.at_m),
+    ground,
+    top: ground + thousandths(entry.trees_m),
+    name: entry.name,
+  }
+}
+
+fn check_end(point: PointEntry, site: SiteEntry, place: Str) {
+  if thousandths(point.ground_m - site.ground_m).abs() > end_tolerance_mm {
+    fail invalid(place, "is {point.ground_m}, but the ground at \"{site.name}\" is {site.ground_m}")
+  }
+}

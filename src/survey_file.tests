@@ -1,0 +1,54 @@
+const sample: Str = embed "../test/one-link.json"
+
+test "a survey is read into millimetres, with the usual allowances" {
+  hills = parse(sample)
+  expect hills.source == 1 and hills.section_height == 3048 and hills.required_margin == 15.0
+  expect hills.sites == [
+    Site { name: "School", role: :school, mast_base: 120_000, mast_limit: 9144, setup_cost: 0 },
+    Site { name: "Town", role: :source, mast_base: 106_500, mast_limit: 12_000, setup_cost: 70 },
+  ]
+
+  link = hills.links[0]
+  expect (link.near, link.far, link.path.length, link.path.frequency) == (1, 0, 20_000, 5_800_000)
+  expect link.path.allowances == Allowances { k_thousandths: 1333, fresnel_percent: 60 }
+  expect link.near_radio
+    == Radio { power_dbm: 20.0, antenna_gain_dbi: 23.0, cable_loss_db: 1.0, sensitivity_dbm: -80.0 }
+  expect link.far_radio
+    == Radio { power_dbm: 17.0, antenna_gain_dbi: 13.0, cable_loss_db: 0.0, sensitivity_dbm: -75.0 }
+  expect link.path.obstacles[1]
+    == beam.Obstacle { at: 10_000, top: 122_123, feature: :trees, name: "Teak" }
+}
+
+test "the allowances can be set" {
+  settings = `"k_factor": 0.67, "fresnel_percent": 100, "required_margin_db": 9.5, "radios"`
+  hills = parse(sample.replace(`"radios"`, settings))
+  expect hills.required_margin == 9.5
+  expect hills.links[0].path.allowances == Allowances { k_thousandths: 670, fresnel_percent: 100 }
+}
+
+fn refusal(right: Str, wrong: Str) -> Text {
+  _ = parse(sample.replace(right, wrong)) catch e { return e.message }
+  "accepted"
+}
+
+test refusal {
+  `"roof_m"`, `"roof"`                               => `"sites[1]": line 10: roof isn't allowed here. Did you mean roof_m?`
+  `3.048`, `0`                                       => `line 2: "section_m": must be more than 0 and at most 10000`
+  `9.144`, `9.1439`                                  => `line 9: "sites[0].max_mast_m": must have at most 3 digits after the point`
+  `-80`, `80`                                        => `"radios.*.sensitivity_dbm, line 5": must be -200.0 to 0.0`
+  `"trees_m": 12`, `"trees_m": "NaN"`                => `line 15: "links[0].profile[1].trees_m": must be 0.0 to 10000.0`
+  `"radios"`, `"fresnel_percent": 40, "radios"`      => `line 4: "fresnel_percent": must be 60 to 100`
+  `2200`, `900`                                      => `"mast_prices": each is the price of a whole mast, so a taller one can't cost less`
+  `"source"`, `"relay"`                              => `"sites": one site needs the role "source"`
+  `"name": "School"`, `"name": "School", "role": "source"` => `"sites": only one site can have the role "source"`
+  `"name": "Town"`, `"name": "School"`               => `"sites[1].name": another site is named "School"`
+  `"to": "School"`, `"to": "Shool"`                  => `"links[0].to": no site is named "Shool"`
+  `"to": "School"`, `"to": "Town"`                   => `"links[0]": it joins "Town" to itself`
+  `"radio": "dish"`, `"radio": "horn"`               => `"links[0].radio": no radio is named "horn"`
+  `5800.0`, `2400`                                   => `"links[0]": its two radios are on different frequencies`
+  `"at_m": 0`, `"at_m": 5`                           => `"links[0].profile[0].at_m": the first point must be at 0`
+  `"at_m": 20`, `"at_m": 10.0001`                    => `"links[0].profile[2].at_m": must be beyond the point before it`
+  `"Town", "to": "School"`, `"School", "to": "Town"` => `"links[0].profile[0].ground_m": is 100, but the ground at "School" is 120`
+  `121`, `121.5`                                     => `"links[0].profile[2].ground_m": is 121.5, but the ground at "School" is 120`
+  `"links": [`, `"links": [{"from": "Town", "to": "School", "radio": "dish", "profile": []},` => `"links[0].profile": it needs a point at each end`
+}
