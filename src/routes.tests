@@ -1,0 +1,24 @@
+import graph
+
+type SiteNumber = Int where 0 <= it < 6
+
+test "hops match the library's shortest paths" (
+  source: SiteNumber,
+  drawn: List<(SiteNumber, SiteNumber, Bool)>,
+) {
+  joins = drawn.map(((near, far, is_open)) => Join { near, far, is_open })
+  edges = joins.filter(join => join.is_open).map(join => (Int(join.near), Int(join.far)))
+  network = graph.Network.undirected(6, edges) else panic("the sites exist")
+  paths = network.shortest_paths([source], List.filled(edges.size, u32(1)))
+  for site, hops in count_hops(6, source, joins) { expect hops == paths.cost(site) }
+}
+
+test "only an open join from a nearer site is a feed" {
+  hops: List<Size?> = [0, 1, 1, none]
+  expect Join { near: 0, far: 1, is_open: true }.feeds(1, hops)
+  expect Join { near: 1, far: 0, is_open: true }.feeds(1, hops)
+  expect not Join { near: 0, far: 1, is_open: true }.feeds(0, hops)
+  expect not Join { near: 0, far: 1, is_open: false }.feeds(1, hops)
+  expect not Join { near: 2, far: 1, is_open: true }.feeds(1, hops)
+  expect not Join { near: 3, far: 1, is_open: true }.feeds(1, hops)
+}
