@@ -3,7 +3,17 @@ import ./beam { Kilohertz }
 
 pub type Decibels = Decimal(1)
 
-pub data Radio { power_dbm: F64, antenna_gain_dbi: F64, cable_loss_db: F64, sensitivity_dbm: F64 }
+pub type Gain = F64 where -200.0 <= it <= 200.0
+pub type Loss = F64 where 0.0 <= it <= 200.0
+pub type Power = F64 where -200.0 <= it <= 200.0
+pub type Sensitivity = F64 where -200.0 <= it <= 0.0
+
+pub data Radio {
+  power_dbm: Power,
+  antenna_gain_dbi: Gain,
+  cable_loss_db: Loss,
+  sensitivity_dbm: Sensitivity,
+}
 
 fn Radio.net_gain_db(self) -> F64 { @antenna_gain_dbi - @cable_loss_db }
 

@@ -1,8 +1,11 @@
 // What the technician supplies, and what follows from it for one mast or one link.
-import ./beam { Antennas, Elevation, RadioPath }
+import ./beam { Antennas, RadioPath }
 import ./radio { Decibels, Radio }
 
-pub type Height = Int where 0 <= it <= 10_000_000  // in millimetres
+// These two are in millimetres.
+pub type Height = Int where 0 <= it <= 10_000_000
+pub type BaseElevation = Int where -10_000_000 <= it <= 20_000_000
+
 pub type Rupees = Int where 0 <= it <= 1_000_000_000_000
 
 pub type Role = source | school | relay
@@ -11,7 +14,7 @@ pub data Site {
   name: Text,
   role: Role,
   // The elevation of the roof, or of the ground if there's no building.
-  mast_base: Elevation,
+  mast_base: BaseElevation,
   mast_limit: Height,
   // This is paid if the site is used at all, even with no mast.
   setup_cost: Rupees,
@@ -66,4 +69,18 @@ pub fn Survey.has_signal(self, link: Link) -> Bool { @margin(link) >= @required_
 
 pub fn Survey.link_works(self, link: Link, near_sections: Size, far_sections: Size) -> Bool {
   @has_signal(link) and link.path.is_clear(@antennas(link, near_sections, far_sections))
+}
+
+// Whether any masts within the limits make the link work.
+pub fn Survey.link_can_work(self, link: Link) -> Bool {
+  @link_works(link, @most_sections(link.near), @most_sections(link.far))
+}
+
+pub proof fn tallest_masts_do_best(survey: Survey, link: Link, near: Size, far: Size) {
+  require link.near < survey.sites.size, link.far < survey.sites.size
+  require near <= survey.most_sections(link.near), far <= survey.most_sections(link.far)
+  claim if survey.link_works(link, near, far) { survey.link_can_work(link) }
+
+  tallest = survey.antennas(link, survey.most_sections(link.near), survey.most_sections(link.far))
+  beam.raising_never_blocks(link.path, survey.antennas(link, near, far), tallest)
 }

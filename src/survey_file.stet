@@ -22,9 +22,6 @@ type SectionMetres = Metres where 0 < it <= 10_000
 type LimitMetres = Metres where 0 <= it <= 10_000
 
 type Megahertz = F64 where 30.0 <= it <= 300_000.0
-type Level = F64 where -200.0 <= it <= 200.0
-type Loss = F64 where 0.0 <= it <= 200.0
-type Sensitivity = F64 where -200.0 <= it <= 0.0
 type Margin = Decibels where 0 <= it <= 200
 type KFactor = F64 where 0.1 <= it <= 100.0
 
@@ -44,10 +41,10 @@ data SurveyEntry is Json {
 
 data RadioEntry {
   frequency_mhz: Megahertz,
-  power_dbm: Level,
-  antenna_gain_dbi: Level,
-  cable_loss_db: Loss = 0.0,
-  sensitivity_dbm: Sensitivity,
+  power_dbm: radio.Power,
+  antenna_gain_dbi: radio.Gain,
+  cable_loss_db: radio.Loss = 0.0,
+  sensitivity_dbm: radio.Sensitivity,
 }
 
 data SiteEntry {

@@ -1,0 +1,42 @@
+import ./samples { sample_link, sample_site, sample_survey }
+
+fn valley() -> Survey {
+  sample_survey(
+    [
+      sample_site("Town", :source),
+      sample_site("Near", :school),
+      sample_site("Far", :school),
+      sample_site("Hidden", :school),
+      sample_site("Hilltop", :relay),
+    ],
+    [
+      sample_link(0, 1, needs_m: 3),
+      sample_link(2, 1, needs_m: 3),
+      sample_link(0, 2, needs_m: 6),
+      sample_link(0, 2, needs_m: 0, power_dbm: 18.0),
+      sample_link(2, 3, needs_m: 13, power_dbm: 18.0),
+      sample_link(0, 4, needs_m: 12),
+    ],
+  )
+}
+
+test "a link is kept only if it has both clearance and margin" {
+  checked = recheck(valley(), [0, 2, 0, none, none])
+  expect checked.links.map(link => link.verdict)
+    == [:kept, :kept, :blocked, :weak, :blocked_and_weak, :unbuilt]
+  expect checked.links.map(link => link.clearance.spare) == [7, 7, -5993, 7, -993, 7]
+  expect checked.feeds == [none, 0, 1, none, none]
+}
+
+test "a school with two routes is fed by the one with fewer hops" {
+  checked = recheck(valley(), [2, 0, 2, none, none])
+  expect checked.feeds == [none, 0, 2, none, none]
+  expect checked.links[1].verdict is :kept
+}
+
+test "masts that break a rule are refused" {
+  expect recheck(valley(), [0, 5, 0, none, none]) fails :too_tall
+  expect recheck(valley(), [1, 1, 0, none, none]) fails :cut_off
+  expect recheck(valley(), [0, 2, 0, 4, none]) fails :cut_off
+  expect recheck(valley(), [0, 2, none, none, none]) fails :left_out
+}
