@@ -1,4 +1,5 @@
 // Small surveys for the tests of several modules.
+import random
 import ./beam { Allowances, Obstacle, RadioPath }
 import ./radio { Radio }
 import ./survey { Link, Role, Site, Survey }
@@ -39,4 +40,27 @@ pub fn sample_survey(take sites: List<Site>, take links: List<Link>) -> Survey {
     mast_prices: [1000, 2200, 3600, 5200],
     required_margin: 15.0,
   }
+}
+
+// It has relays, low limits, links that are weak, blocked or doubled, and ties among its prices.
+pub fn random_survey(seed: u64, site_count: Size) -> Survey {
+  var rng = random.new(seed)
+  source = rng.below(site_count)
+  var sites = List<Site>(), links = List<Link>(), mast_prices = List<survey.Rupees>()
+  for site in 0..site_count {
+    role: Role = if site == source { :source } else if rng.chance(0.25) { :relay } else { :school }
+    sites.push(sample_site("Site {site}", role, rng.below(20), 100 * rng.below(3)))
+  }
+
+  for _ in 0..3 * site_count {
+    (near, far) = (rng.below(site_count), rng.below(site_count))
+    power_dbm = if rng.chance(0.1) { 18.0 } else { 20.0 }
+    if near != far {
+      links.push(sample_link(near, far, rng.between(2, 14), rng.between(1, 9), power_dbm))
+    }
+  }
+
+  for _ in 0..4 { mast_prices.push(100 * rng.below(30)) }
+
+  Survey { ..sample_survey(sites, links), source, mast_prices: mast_prices.sorted() }
 }
