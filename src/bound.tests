@@ -1,0 +1,31 @@
+import ./samples { random_survey, sample_link, sample_site, sample_survey }
+
+fn all_choices(ranges: [Range]) -> List<List<Int>> {
+  var choices: List<List<Int>> = [[]]
+  for range in ranges {
+    choices = choices.flat_map(
+      start => List.filled_by(range.high - range.low + 1, step => start + [range.low + step])
+    )
+  }
+
+  choices
+}
+
+test "no plan costs less than the bound and what's unpaid on its masts" (seed: u64) {
+  problem = Problem(random_survey(seed, 5))
+  bound = lower_bound(problem, problem.ranges) else panic("the tallest masts connect")
+  expect problem.connects(bound.levels)
+  for levels in all_choices(problem.ranges) {
+    if not problem.connects(levels) { continue }
+    unpaid = List.filled_by(levels.size, site => bound.unpaid[site][levels[site]])
+    expect unpaid.all(amount => amount >= 0) and problem.cost(levels) >= bound.cost + unpaid.sum()
+  }
+}
+
+test "narrower ranges raise the bound, until there's no plan" {
+  sites = [sample_site("Town", :source), sample_site("School", :school)]
+  problem = Problem(sample_survey(sites, [sample_link(0, 1, needs_m: 6)]))
+  bare = Range { low: 1, high: 1 }
+  expect lower_bound(problem, [bare, Range { low: 1, high: 5 }])?.cost == 5200
+  expect lower_bound(problem, [bare, Range { low: 1, high: 4 }]) is none
+}
