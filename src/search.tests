@@ -1,0 +1,83 @@
+import ./plan
+import ./samples { random_survey, sample_link, sample_site, sample_survey }
+
+fn star(school_count: Size) -> Survey {
+  schools = List.filled_by(school_count, index => sample_site("School {index}", :school))
+  links = List.filled_by(school_count, index => sample_link(0, index + 1, needs_m: 6))
+  sample_survey([sample_site("Town", :source)] + schools, links)
+}
+
+test "one link shares its height between its ends, but several raise the mast that they share" {
+  expect cheapest_masts(star(0)) == [0]
+  expect cheapest_masts(star(1)) == [2, 2]
+  expect cheapest_masts(star(3)) == [4, 0, 0, 0]
+}
+
+fn with_relay(setup_cost: Int) -> Survey {
+  sample_survey(
+    [
+      sample_site("Town", :source),
+      sample_site("School", :school),
+      sample_site("Hilltop", :relay, setup_cost: setup_cost),
+    ],
+    [sample_link(0, 1, needs_m: 6), sample_link(0, 2, needs_m: 0), sample_link(2, 1, needs_m: 0)],
+  )
+}
+
+test "a relay is built only if it saves money" {
+  expect cheapest_masts(with_relay(4399)) == [0, 0, 0]
+  expect cheapest_masts(with_relay(4401)) == [2, 2, none]
+}
+
+// The model ranks masts by the schools that they leave out, and then by their cost.
+type Score = (Int, Int)
+
+// Says, for each link, whether it works with each pair of masts.
+fn working_pairs(hills: Survey) -> List<List<List<Bool>>> {
+  hills.links.map(
+    link => List.filled_by(5, near => List.filled_by(5, far => hills.link_works(link, near, far)))
+  )
+}
+
+fn score(hills: Survey, works: [List<List<Bool>>], masts: [Size?]) -> Score {
+  var connected: List<Size> = [hills.source], known = 0
+  while known < connected.size {
+    known = connected.size
+    for index, link in hills.links {
+      (some(near), some(far)) = (masts[link.near], masts[link.far]) else continue
+      if works[index][near][far] and connected.has(link.near) != connected.has(link.far) {
+        connected.push(if connected.has(link.near) { link.far } else { link.near })
+      }
+    }
+  }
+
+  var left_out = 0, cost = 0
+  for index, site in hills.sites {
+    if site.role is :school and not connected.has(index) { left_out += 1 }
+    sections = masts[index] else continue
+    cost += site.setup_cost
+    if sections > 0 { cost += hills.mast_prices[sections - 1] }
+  }
+
+  (left_out, cost)
+}
+
+// Tries every mast at each site after those that are chosen.
+fn best_score(hills: Survey, works: [List<List<Bool>>], chosen: [Size?]) -> Score {
+  site = hills.sites.get(chosen.size) else return score(hills, works, chosen)
+  var options: List<Size?> = if site.role is :source { [] } else { [none] }
+  for sections in 0..=hills.mast_prices.size {
+    if sections * hills.section_height <= site.mast_limit { options.push(sections) }
+  }
+
+  options.map(mast => best_score(hills, works, chosen + [mast])).min()
+    else panic("a site can go without a mast")
+}
+
+test "no masts connect more schools, or as many for less" (seed: u64) {
+  hills = random_survey(seed, 5)
+  works = working_pairs(hills)
+  masts = cheapest_masts(hills)
+  expect score(hills, works, masts) == best_score(hills, works, [])
+  expect plan.recheck(hills, masts).masts == masts
+}
