@@ -1,0 +1,182 @@
+// The plan as the technician reads it.
+import unicode
+import ./beam { Obstacle }
+import ./plan { CheckedLink, Plan, Verdict, hops_with_tallest_masts }
+import ./survey { Link, Role, Survey }
+
+type Thousandths = Decimal(3)
+type Hundredths = Decimal(2)
+
+table LinkGroup | title: Str {
+  in_use        | "Links to build"
+  spare         | "Spare links, which also work with these masts"
+  dropped       | "Dropped links, which don't work with these masts"
+  unbuilt       | "Links to sites that aren't built, tried with the tallest masts at both ends"
+}
+
+pub fn report(survey: Survey, plan: Plan) -> Text {
+  var sections: List<Text> = [
+    summary(survey, plan),
+    unbuilt_section(survey, plan, :school, "Unreachable schools"),
+    mast_section(survey, plan),
+    unbuilt_section(survey, plan, :relay, "Relays that aren't built"),
+  ]
+
+  for group in LinkGroup.all { sections.push(link_section(survey, plan, group)) }
+
+  sections.filter(text => not text.is_empty()).join("\n")
+}
+
+pub fn unbuilt_sites(survey: Survey, plan: Plan, role: Role) -> List<Size> {
+  var found = List<Size>()
+  for index, site in survey.sites {
+    if site.role == role and plan.masts[index] is none { found.push(index) }
+  }
+
+  found
+}
+
+// A section with no rows is left out.
+fn section(
+  title: Str,
+  take headings: List<Text>,
+  rows: [List<Text>],
+  alignments: [unicode.Align],
+) -> Text {
+  if rows.is_empty() { return "" }
+  "{title}\n{"-".repeat(title.size)}\n{unicode.format_table([headings] + rows, alignments)}"
+}
+
+fn summary(survey: Survey, plan: Plan) -> Text {
+  schools = survey.sites.count(site => site.role is :school)
+  connected = schools - unbuilt_sites(survey, plan, :school).size
+  var total = 0
+  for site, mast in plan.masts {
+    if mast is some(sections) { total += survey.site_cost(site, sections) }
+  }
+
+  "Schools connected: {connected} of {schools}\nTotal cost: {rupees(total)}, the cheapest possible\n"
+}
+
+fn unbuilt_section(survey: Survey, plan: Plan, role: Role, title: Str) -> Text {
+  possible_hops = hops_with_tallest_masts(survey)
+  var rows = List<List<Text>>()
+  for site in unbuilt_sites(survey, plan, role) {
+    reason = if possible_hops[site] is none {
+      why_unreachable(survey, site)
+    } else {
+      "it isn't needed"
+    }
+
+    rows.push([survey.sites[site].name, reason])
+  }
+
+  section(title, ["Site", "Why"], rows, [])
+}
+
+fn why_unreachable(survey: Survey, site: Size) -> Str {
+  links = survey.links.filter(link => link.near == site or link.far == site)
+  if links.is_empty() { return "it has no candidate link" }
+  if links.any(link => survey.link_can_work(link)) {
+    return "its working links lead only to other unreachable sites"
+  }
+
+  if links.any(link => survey.has_signal(link)) {
+    return "no link with enough signal is clear, even with the tallest masts"
+  }
+
+  "none of its links has enough signal"
+}
+
+fn mast_section(survey: Survey, plan: Plan) -> Text {
+  var rows = List<List<Text>>()
+  for index, site in survey.sites {
+    sections = plan.masts[index] else continue
+    rows.push([
+      site.name,
+      site.role.name,
+      "{sections}",
+      metres(sections * survey.section_height),
+      metres(site.mast_limit),
+      rupees(survey.site_cost(index, sections)),
+      feeder_name(survey, plan, index) else "-",
+    ])
+  }
+
+  headings: List<Text> = ["Site", "Role", "Sections", "Mast", "Limit", "Cost", "Fed from"]
+  section("Masts", headings, rows, [:left, :left, :right, :right, :right, :right])
+}
+
+fn feeder_name(survey: Survey, plan: Plan, site: Size) -> Str? {
+  link = survey.links[try plan.feeds[site]]
+  survey.sites[if link.far == site { link.near } else { link.far }].name
+}
+
+fn link_section(survey: Survey, plan: Plan, group: LinkGroup) -> Text {
+  var rows = List<List<Text>>()
+  for index, link in survey.links {
+    if group_of(plan, index, link) == group {
+      rows.push(link_row(survey, index, plan.links[index]))
+    }
+  }
+
+  headings: List<Text> = [
+    "No.", "From", "To", "Length", "Margin", "Clearance", "Result", "Governed by",
+  ]
+  section(group.title, headings, rows, [:right, :left, :left, :right, :right, :right])
+}
+
+fn group_of(plan: Plan, index: Size, link: Link) -> LinkGroup {
+  if plan.masts[link.near] is none or plan.masts[link.far] is none { return :unbuilt }
+  if plan.links[index].verdict is not :kept { return :dropped }
+  if plan.feeds[link.near] == index or plan.feeds[link.far] == index { :in_use } else { :spare }
+}
+
+// Links are numbered, since two may join the same sites with different radios.
+fn link_row(survey: Survey, index: Size, checked: CheckedLink) -> List<Text> {
+  link = survey.links[index]
+  [
+    "{index + 1}",
+    survey.sites[link.near].name,
+    survey.sites[link.far].name,
+    kilometres(link.path.length),
+    "{checked.margin} dB",
+    spare_metres(checked.clearance.spare),
+    verdict_text(checked.verdict),
+    obstacle_text(checked.clearance.obstacle),
+  ]
+}
+
+table verdict_text(verdict: Verdict) -> Str {
+  :kept             => "kept"
+  :blocked          => "blocked"
+  :weak             => "weak"
+  :blocked_and_weak => "blocked, weak"
+  :unbuilt          => "unused"
+}
+
+fn obstacle_text(obstacle: Obstacle) -> Text {
+  place = "{obstacle.feature.name} at {kilometres(obstacle.at)}"
+  if obstacle.name is some(name) { "{place} ({name})" } else { place }
+}
+
+fn metres(millimetres: Int) -> Text {
+  "{Thousandths.units(millimetres).text().without_trailing_zeros()} m"
+}
+
+// This rounds down, so a beam that's blocked by a millimetre never shows as 0.
+fn spare_metres(millimetres: Int) -> Text { "{Hundredths.units(millimetres.floor_div(10))} m" }
+
+fn kilometres(millimetres: Int) -> Text { "{(F64(millimetres) / 1_000_000.0).to_fixed(2)} km" }
+
+// Digits are grouped in the Indian way, in thousands, lakhs and crores.
+fn rupees(amount: Int) -> Text {
+  var digits = "{amount}"
+  var comma_at = digits.size - 3
+  while comma_at > 0 {
+    digits.insert(comma_at, ",")
+    comma_at -= 2
+  }
+
+  "Rs {digits}"
+}

@@ -1,0 +1,39 @@
+import ./samples { sample_link, sample_site, sample_survey }
+
+test rupees {
+  0          => "Rs 0"
+  999        => "Rs 999"
+  1000       => "Rs 1,000"
+  12_345_678 => "Rs 1,23,45,678"
+}
+
+test spare_metres {
+  -1   => "-0.01 m"
+  0    => "0.00 m"
+  1239 => "1.23 m"
+}
+
+test "every site and every link is accounted for once" {
+  schools = ["Near", "Far", "Hidden", "Beyond", "Walled", "Faint", "Alone"].map(
+    name => sample_site(name, :school)
+  )
+  hills = sample_survey(
+    [sample_site("Town", :source, 13, setup_cost: 50)] + schools + [sample_site("Hilltop", :relay)],
+    [
+      sample_link(0, 1, needs_m: 3),
+      sample_link(2, 1, needs_m: 3),
+      sample_link(1, 2, needs_m: 2),
+      sample_link(0, 2, needs_m: 6),
+      sample_link(2, 3, needs_m: 13, power_dbm: 18.0),
+      sample_link(3, 4, needs_m: 0),
+      sample_link(0, 5, needs_m: 13),
+      sample_link(0, 6, needs_m: 0, power_dbm: 18.0),
+      sample_link(0, 8, needs_m: 12),
+    ],
+  )
+
+  checked = plan.recheck(hills, [0, 2, 0, none, none, none, none, none, none])
+  expect report(hills, checked) == every_section
+}
+
+const every_section: Str = embed "../test/every-section.txt"
