@@ -1,0 +1,37 @@
+Schools connected: 4 of 5
+Total cost: Rs 78,000, the cheapest possible
+
+Unreachable schools
+-------------------
+Site        Why
+Akkare LPS  no link with enough signal is clear, even with the tallest masts
+
+Masts
+-----
+Site            Role    Sections  Mast  Limit       Cost  Fed from
+Exchange        source         5  15 m   20 m  Rs 26,000  -
+Puzhayoram LPS  school         2   6 m   15 m   Rs 7,500  Exchange
+Thottam UPS     school         0   0 m   18 m       Rs 0  Exchange
+Kunnil HS       school         1   3 m   18 m   Rs 3,500  Exchange
+Kaadu LPS       school         2   6 m   10 m   Rs 7,500  Kurisumala
+Kurisumala      relay          1   3 m   12 m  Rs 33,500  Kunnil HS
+
+Links to build
+--------------
+No.  From        To               Length   Margin  Clearance  Result  Governed by
+  1  Exchange    Puzhayoram LPS  2.40 km  19.6 dB     0.55 m  kept    trees at 0.90 km (coconut grove)
+  2  Exchange    Thottam UPS     3.80 km  21.6 dB     0.47 m  kept    trees at 1.50 km (rubber estate)
+  3  Exchange    Kunnil HS       4.60 km  20.0 dB     0.80 m  kept    ridge at 2.20 km (Aanappara)
+  6  Kunnil HS   Kurisumala      1.70 km  19.6 dB     0.16 m  kept    trees at 1.50 km (silver oaks)
+  7  Kurisumala  Kaadu LPS       1.90 km  18.6 dB     0.73 m  kept    trees at 1.84 km (jackfruit tree)
+
+Dropped links, which don't work with these masts
+------------------------------------------------
+No.  From            To            Length   Margin  Clearance  Result   Governed by
+  4  Puzhayoram LPS  Thottam UPS  4.10 km  12.0 dB     6.43 m  weak     trees at 2.00 km
+  5  Kunnil HS       Kaadu LPS    3.00 km  23.7 dB   -41.20 m  blocked  ridge at 1.40 km (Pulimedu)
+
+Links to sites that aren't built, tried with the tallest masts at both ends
+---------------------------------------------------------------------------
+No.  From         To           Length   Margin  Clearance  Result   Governed by
+  8  Thottam UPS  Akkare LPS  4.20 km  20.8 dB    -8.26 m  blocked  ridge at 2.60 km (Karimala)
