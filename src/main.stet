@@ -9,7 +9,8 @@ import ./survey_file
 
 // Finds the cheapest mast heights that connect a survey's schools to their source.
 data Options {
-  survey: cli.FileOrDash,  // the survey, as JSON, or - for standard input
+  survey: cli.FileOrDash,     // the survey, as JSON, or - for standard input
+  time_limit: Duration = 1m,  // stop searching after this long, and give the best plan so far
 }
 
 Options is cli.Cli { survey as "SURVEY" }
@@ -31,11 +32,13 @@ fn main() -> u8 {
 
   survey = survey_file.parse(input) catch e { return complain(bad_input, e.message) }
 
-  checked = recheck(survey, cheapest_masts(survey)) catch flaw {
+  start = Clock.monotonic()
+  outcome = cheapest_masts(survey, () => Clock.monotonic() - start >= options.time_limit)
+  checked = recheck(survey, outcome.masts) catch flaw {
     panic("the search's masts failed their recheck: {flaw.message}")
   }
 
-  io.write_stdout(report(survey, checked)) catch e {
+  io.write_stdout(report(survey, checked, outcome.least_cost)) catch e {
     return complain(output_lost, "the plan wasn't all written: {e}")
   }
 

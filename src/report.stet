@@ -14,9 +14,10 @@ table LinkGroup | title: Str {
   unbuilt       | "Links to sites that aren't built, tried with the tallest masts at both ends"
 }
 
-pub fn report(survey: Survey, plan: Plan) -> Text {
+// `least_cost` is a cost that the search has shown no plan can beat.
+pub fn report(survey: Survey, plan: Plan, least_cost: Int) -> Text {
   var sections: List<Text> = [
-    summary(survey, plan),
+    summary(survey, plan, least_cost),
     unbuilt_section(survey, plan, :school, "Unreachable schools"),
     mast_section(survey, plan),
     unbuilt_section(survey, plan, :relay, "Relays that aren't built"),
@@ -47,7 +48,7 @@ fn section(
   "{title}\n{"-".repeat(title.size)}\n{unicode.format_table([headings] + rows, alignments)}"
 }
 
-fn summary(survey: Survey, plan: Plan) -> Text {
+fn summary(survey: Survey, plan: Plan, least_cost: Int) -> Text {
   schools = survey.sites.count(site => site.role is :school)
   connected = schools - unbuilt_sites(survey, plan, :school).size
   var total = 0
@@ -55,7 +56,13 @@ fn summary(survey: Survey, plan: Plan) -> Text {
     if mast is some(sections) { total += survey.site_cost(site, sections) }
   }
 
-  "Schools connected: {connected} of {schools}\nTotal cost: {rupees(total)}, the cheapest possible\n"
+  standing = if total == least_cost {
+    "the cheapest possible"
+  } else {
+    "the cheapest found within the time limit (none can cost less than {rupees(least_cost)})"
+  }
+
+  "Schools connected: {connected} of {schools}\nTotal cost: {rupees(total)}, {standing}\n"
 }
 
 fn unbuilt_section(survey: Survey, plan: Plan, role: Role, title: Str) -> Text {

@@ -1,5 +1,7 @@
 import ./samples { sample_link, sample_site, sample_survey }
 
+const every_section: Str = embed "../test/every-section.txt"
+
 test rupees {
   0          => "Rs 0"
   999        => "Rs 999"
@@ -33,7 +35,12 @@ test "every site and every link is accounted for once" {
   )
 
   checked = plan.recheck(hills, [0, 2, 0, none, none, none, none, none, none])
-  expect report(hills, checked) == every_section
+  expect report(hills, checked, least_cost: 2250) == every_section
 }
 
-const every_section: Str = embed "../test/every-section.txt"
+test "a plan isn't called the cheapest unless the search has shown that" {
+  sites = [sample_site("Town", :source), sample_site("School", :school)]
+  hills = sample_survey(sites, [sample_link(0, 1, needs_m: 6)])
+  expect report(hills, plan.recheck(hills, [4, 0]), least_cost: 4400).lines()[1]
+    == "Total cost: Rs 5,200, the cheapest found within the time limit (none can cost less than Rs 4,400)"
+}

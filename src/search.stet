@@ -9,16 +9,28 @@ data Branch { ranges: List<Range>, least_cost: Int }
 
 type Search { problem: Problem, best: List<Int>, best_cost: Int }
 
-// The sections in each site's mast, or none if the site isn't built.
-pub fn cheapest_masts(survey: Survey) -> List<Size?> {
-  problem = Problem(survey)
-  tallest = problem.ranges.map(range => range.high)
-  var branches: List<Branch> = [Branch { ranges: problem.ranges, least_cost: 0 }]
-  var search = Search { best: tallest, best_cost: problem.cost(tallest), problem }
-  search.adopt(tallest)
-  while branches.pop() is some(branch) { branches.append(search.explore(branch)) }
+pub data Outcome {
+  // The sections in each site's mast, or none if the site isn't built.
+  masts: List<Size?>,
+  // No plan costs less than this. It's the masts' own cost unless the search was stopped.
+  least_cost: Int,
+}
 
-  search.best.map(sections_at)
+// However soon it's stopped, the masts connect every school that can be connected.
+pub fn cheapest_masts(survey: Survey, should_stop: fn() -> Bool) -> Outcome {
+  problem = Problem(survey)
+  bound = lower_bound(problem, problem.ranges) else panic("only reachable schools are required")
+  var branches: List<Branch> = [Branch { ranges: problem.ranges, least_cost: bound.cost }]
+  var search = Search { best: bound.levels, best_cost: problem.cost(bound.levels), problem }
+  search.adopt(bound.levels)
+  while not should_stop() and branches.pop() is some(branch) {
+    branches.append(search.explore(branch))
+  }
+
+  var least_cost = search.best_cost
+  for branch in branches { least_cost = min(least_cost, branch.least_cost) }
+
+  Outcome { masts: search.best.map(sections_at), least_cost }
 }
 
 fn Search.adopt(edit self, take levels: List<Int>) {

@@ -1,6 +1,8 @@
 import ./plan
 import ./samples { random_survey, sample_link, sample_site, sample_survey }
 
+fn full_search(hills: Survey) -> List<Size?> { cheapest_masts(hills, () => false).masts }
+
 fn star(school_count: Size) -> Survey {
   schools = List.filled_by(school_count, index => sample_site("School {index}", :school))
   links = List.filled_by(school_count, index => sample_link(0, index + 1, needs_m: 6))
@@ -8,9 +10,9 @@ fn star(school_count: Size) -> Survey {
 }
 
 test "one link shares its height between its ends, but several raise the mast that they share" {
-  expect cheapest_masts(star(0)) == [0]
-  expect cheapest_masts(star(1)) == [2, 2]
-  expect cheapest_masts(star(3)) == [4, 0, 0, 0]
+  expect full_search(star(0)) == [0]
+  expect full_search(star(1)) == [2, 2]
+  expect full_search(star(3)) == [4, 0, 0, 0]
 }
 
 fn with_relay(setup_cost: Int) -> Survey {
@@ -25,8 +27,8 @@ fn with_relay(setup_cost: Int) -> Survey {
 }
 
 test "a relay is built only if it saves money" {
-  expect cheapest_masts(with_relay(4399)) == [0, 0, 0]
-  expect cheapest_masts(with_relay(4401)) == [2, 2, none]
+  expect full_search(with_relay(4399)) == [0, 0, 0]
+  expect full_search(with_relay(4401)) == [2, 2, none]
 }
 
 // The model ranks masts by the schools that they leave out, and then by their cost.
@@ -77,7 +79,21 @@ fn best_score(hills: Survey, works: [List<List<Bool>>], chosen: [Size?]) -> Scor
 test "no masts connect more schools, or as many for less" (seed: u64) {
   hills = random_survey(seed, 5)
   works = working_pairs(hills)
-  masts = cheapest_masts(hills)
-  expect score(hills, works, masts) == best_score(hills, works, [])
-  expect plan.recheck(hills, masts).masts == masts
+  best = best_score(hills, works, [])
+  outcome = cheapest_masts(hills, () => false)
+  expect score(hills, works, outcome.masts) == best and outcome.least_cost == best.1
+  expect plan.recheck(hills, outcome.masts).masts == outcome.masts
+}
+
+test "a search that's stopped still has a sound plan, and a true bound" (seed: u64, patience: u8) {
+  hills = random_survey(seed, 12)
+  var asked = 0
+  outcome = cheapest_masts(hills, () => {
+    asked += 1
+    asked > patience
+  })
+
+  (_, cost) = score(hills, working_pairs(hills), outcome.masts)
+  expect outcome.least_cost <= cheapest_masts(hills, () => false).least_cost <= cost
+  expect plan.recheck(hills, outcome.masts).masts == outcome.masts
 }
