@@ -1,8 +1,13 @@
 // Finds the cheapest masts by branch and bound. It splits a site's range of levels in two, and
 // drops a half once its lower bound shows that nothing in it beats the best plan so far.
+//
+// On a large network that can take too long to reach the good plans. So it takes turns with small
+// searches, each of which replans a few neighbouring sites and leaves the rest as they are.
 import ./bound { Bound, lower_bound }
 import ./problem { Problem, Range, sections_at }
 import ./survey { Survey }
+
+const neighbourhood_growth = 6
 
 // The plans whose levels are in these ranges. None of them costs less than `least_cost`.
 data Branch { ranges: List<Range>, least_cost: Int }
@@ -23,14 +28,66 @@ pub fn cheapest_masts(survey: Survey, should_stop: fn() -> Bool) -> Outcome {
   var branches: List<Branch> = [Branch { ranges: problem.ranges, least_cost: bound.cost }]
   var search = Search { best: bound.levels, best_cost: problem.cost(bound.levels), problem }
   search.adopt(bound.levels)
-  while not should_stop() and branches.pop() is some(branch) {
-    branches.append(search.explore(branch))
+
+  var size = neighbourhood_growth
+  while size < survey.sites.size and not branches.is_empty() and not should_stop() {
+    steps = search.replan_neighbourhoods(size, should_stop)
+
+    // A step over the whole network is slower in proportion, so this shares the time about evenly.
+    _ = search.run(edit branches, steps * size / survey.sites.size, should_stop)
+    size += neighbourhood_growth
   }
+
+  _ = search.run(edit branches, Int.max_value(), should_stop)
 
   var least_cost = search.best_cost
   for branch in branches { least_cost = min(least_cost, branch.least_cost) }
 
   Outcome { masts: search.best.map(sections_at), least_cost }
+}
+
+// Explores branches, the last one first, and returns how many it explored.
+fn Search.run(
+  edit self,
+  edit branches: List<Branch>,
+  most_steps: Int,
+  should_stop: fn() -> Bool,
+) -> Int {
+  var steps = 0
+  while steps < most_steps and not should_stop() and branches.pop() is some(branch) {
+    branches.append(@explore(branch))
+    steps += 1
+  }
+
+  steps
+}
+
+// Replans the neighbourhood of each site in turn, and returns how many branches that explored.
+fn Search.replan_neighbourhoods(edit self, size: Int, should_stop: fn() -> Bool) -> Int {
+  var steps = 0
+  for centre in 0..@best.size {
+    var ranges = @best.map(level => Range { low: level, high: level })
+    for site in neighbourhood(@problem, centre, size) { ranges[site] = @problem.ranges[site] }
+    var branches: List<Branch> = [Branch { ranges, least_cost: 0 }]
+    steps += @run(edit branches, size * size, should_stop)
+  }
+
+  steps
+}
+
+// Up to `size` sites, those with the fewest links between them and the centre.
+fn neighbourhood(problem: Problem, centre: Size, size: Int) -> List<Size> {
+  var sites: List<Size> = [centre], visited = 0
+  while visited < sites.size {
+    for arc in problem.nodes[sites[visited]].arcs {
+      if sites.size == size { return sites }
+      sites.push_unique(arc.to)
+    }
+
+    visited += 1
+  }
+
+  sites
 }
 
 fn Search.adopt(edit self, take levels: List<Int>) {

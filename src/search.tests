@@ -15,6 +15,16 @@ test "one link shares its height between its ends, but several raise the mast th
   expect full_search(star(3)) == [4, 0, 0, 0]
 }
 
+test "replanning raises a shared mast once enough of its neighbours can come down" {
+  problem = Problem(star(3))
+  even: List<Int> = [3, 3, 3, 3]
+  var search = Search { best: even, best_cost: problem.cost(even), problem }
+  _ = search.replan_neighbourhoods(2, () => false)
+  expect search.best == even
+  _ = search.replan_neighbourhoods(3, () => false)
+  expect search.best == [5, 1, 1, 1] and search.best_cost == 5200
+}
+
 fn with_relay(setup_cost: Int) -> Survey {
   sample_survey(
     [
