@@ -52,3 +52,8 @@ test refusal {
   `121`, `121.5`                                     => `"links[0].profile[2].ground_m": is 121.5, but the ground at "School" is 120`
   `"links": [`, `"links": [{"from": "Town", "to": "School", "radio": "dish", "profile": []},` => `"links[0].profile": it needs a point at each end`
 }
+
+test "a byte-order mark is skipped, but UTF-16 is refused" {
+  expect parse("\u{feff}{sample}").sites.size == 2
+  expect parse([0xff, 0xfe, '{', 0]) fails Invalid { message: "the survey isn't UTF-8 text" }
+}
