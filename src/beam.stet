@@ -55,8 +55,6 @@ fn fresnel_radius(before: Distance, after: Distance, frequency: Kilohertz) -> In
   square = (reduced_distance * light_speed_m_per_s).ceil_div(frequency)
   radius = ceil_sqrt(square)
   prove radius * radius * frequency >= reduced_distance * 299_792_458
-  prove radius * radius * frequency * (before + after)
-    >= reduced_distance * 299_792_458 * (before + after)
   radius
 }
 
@@ -123,15 +121,5 @@ pub proof fn raising_never_blocks(path: RadioPath, low: Antennas, high: Antennas
 
   prove every obstacle in path.obstacles {
     beam_elevation(low, obstacle.at, path.length) <= beam_elevation(high, obstacle.at, path.length)
-  } by {
-    beam_rises(low, high, obstacle.at, path.length)
   }
-}
-
-proof fn beam_rises(low: Antennas, high: Antennas, at: Distance, length: Distance) {
-  require low.near <= high.near, low.far <= high.far, at <= length, length > 0
-  claim beam_elevation(low, at, length) <= beam_elevation(high, at, length)
-
-  prove low.near * (length - at) <= high.near * (length - at)
-  prove low.far * at <= high.far * at
 }
