@@ -3,6 +3,7 @@
 ## Open questions
 - Does every candidate link have to be built? Taken as no: the program chooses the links and the heights together, and pays only for what connects each school once. It buys no second route.
 - Is every site a school? Taken as no: a site may be a relay, such as a hilltop, which is built only where it connects a school or saves money.
+- How long may a large network take? Showing that a plan is the cheapest can take far too long beyond about 60 sites, so by default the search stops after a minute, and the plan says so.
 
 ## Rules that must always hold
 1. Every mast is a whole number of sections, and none is taller than its site's limit.
@@ -11,3 +12,18 @@
 4. Every school either has a chain of kept links to the source, or is named as unreachable.
 5. No school is called unreachable if any masts within the limits could connect it.
 6. If a plan is called the cheapest, no other heights connect the same schools for less.
+
+## Other rules
+- Connecting a school comes before cost: every school that can be connected is, whatever it costs.
+- The cost is the masts and the sites' setup costs. Radios aren't priced, and neither hops nor bandwidth are limited.
+- There's exactly one source, and it's always built.
+- Every antenna is at the top of its site's one mast, or on the roof if that has no sections.
+- No mast has more sections than the price list, even if its site's limit would allow it.
+- A beam is checked at every surveyed point, ends included, and every 10 m after each. Surveyed lengths are taken to the nearest millimetre. A section's height and a mast's limit may have at most three decimal places, and the required margin one.
+- A margin is the free-space one, in the weaker direction, over the steepest beam that the two sites' masts could give. For a blocked link, it's what the link would have if it were clear.
+- Margins are rounded down to 0.1 dB before they're judged. Clearances are shown rounded down to a centimetre.
+- What governs a link is called trees, a ridge (a bare surveyed point above the line between its neighbours) or ground.
+- Each site is fed by the kept link with the fewest hops to the source, the first listed if there's a tie. Other kept links are listed as spare.
+- Links are numbered from 1 in the plan. A complaint about the survey gives a JSON path, which counts from 0.
+- A survey is refused if it has an unknown field or name, two sites of one name, a taller mast that costs less, a link from a site to itself or between two frequencies, a profile that doesn't start at 0 and run forward, a profile's end more than 1 m from its site's ground, or a number far outside what's physical, such as a link over 1,000 km.
+- The time limit starts once the survey has been read. A first plan is always finished, and so is the step that's under way.
