@@ -2,6 +2,7 @@
 //
 // Lengths are whole millimetres, and each division rounds against the link, so that rounding never
 // makes a blocked beam look clear.
+part proofs/beam
 
 const earth_radius_m = 6_371_000
 const light_speed_m_per_s = 299_792_458
@@ -37,10 +38,28 @@ pub data RadioPath {
 // That's negative if the beam is blocked.
 pub data Clearance { obstacle: Obstacle, spare: Int }
 
+// The textbook's rule for one place on a path, in micrometres that are rounded against the link.
+// The claims measure the code against this, so it must share no helper or constant with the code.
+pub spec fn RadioPath.has_room(self, antennas: Antennas, at: Int, top_um: Int) -> Bool {
+  after = @length - at
+  beam_um = (1000 * (antennas.near * after + antennas.far * at)).floor_div(@length)
+  bulge_um = (1000 * at * after).ceil_div(2 * @allowances.k_thousandths * 6_371_000)
+  @holds_clear_space(at, beam_um - bulge_um - top_um)
+}
+
+// Both sides are squared, so that there's no root to round.
+pub spec fn RadioPath.holds_clear_space(self, at: Int, gap_um: Int) -> Bool {
+  thousandths = 10 * @allowances.fresnel_percent
+  gap_um >= 0
+    and gap_um * gap_um * @frequency * @length
+      >= thousandths * thousandths * 299_792_458 * at * (@length - at)
+}
+
 // How far the earth rises above the chord between a path's ends: d1 d2 / 2kR.
 fn earth_bulge(before: Distance, after: Distance, allowances: Allowances) -> Int {
   claim result >= 0
   claim result * 2 * allowances.k_thousandths * 6_371_000 >= before * after
+  claim (result - 1) * 2 * allowances.k_thousandths * 6_371_000 < before * after
 
   (before * after).ceil_div(2 * allowances.k_thousandths * earth_radius_m)
 }
@@ -50,17 +69,24 @@ fn fresnel_radius(before: Distance, after: Distance, frequency: Kilohertz) -> In
   require before + after > 0
   claim result >= 0
   claim result * result * frequency * (before + after) >= 299_792_458 * before * after
+  claim result == 0
+    or (result - 1) * (result - 1) * frequency * (before + after) < 299_792_458 * before * after
 
-  reduced_distance = (before * after).ceil_div(before + after)
-  square = (reduced_distance * light_speed_m_per_s).ceil_div(frequency)
-  radius = ceil_sqrt(square)
-  prove radius * radius * frequency >= reduced_distance * 299_792_458
+  // The remainder is scaled separately, since the whole product wouldn't fit in an Int.
+  (product, length) = (before * after, before + after)
+  scaled = product / length * light_speed_m_per_s
+    + (product % length * light_speed_m_per_s).ceil_div(length)
+  prove (scaled - 1) * length < 299_792_458 * product <= scaled * length
+  radius = ceil_sqrt(scaled.ceil_div(frequency))
+  prove radius * radius * frequency >= scaled
+  prove radius == 0 or (radius - 1) * (radius - 1) * frequency <= scaled - 1
   radius
 }
 
 fn ceil_sqrt(square: Int) -> Int {
   require square >= 0
   claim result >= 0 and result * result >= square
+  claim result == 0 or (result - 1) * (result - 1) < square
 
   root = square.isqrt()
   if root * root == square { root } else { root + 1 }
@@ -101,6 +127,17 @@ pub fn RadioPath.is_clear(self, antennas: Antennas) -> Bool {
     }
   }
 
+  // It's only called blocked if it has less than 3 mm to spare.
+  claim if not result {
+    any obstacle in @obstacles {
+      not @has_room(antennas, obstacle.at, 1000 * (obstacle.top + 3))
+    }
+  } by {
+    if @obstacles.first_where(each => @spare_over(each, antennas) < 0) is some(blocker) {
+      spare_is_true(self, antennas, blocker, 3)
+    }
+  }
+
   @obstacles.all(obstacle => @spare_over(obstacle, antennas) >= 0)
 }
 
@@ -108,6 +145,21 @@ pub fn RadioPath.clearance(self, antennas: Antennas) -> Clearance {
   claim @obstacles.has(result.obstacle) and result.spare == @spare_over(result.obstacle, antennas)
   claim every obstacle in @obstacles { result.spare <= @spare_over(obstacle, antennas) }
   claim (result.spare >= 0) == @is_clear(antennas)
+
+  // Every obstacle could be taller by the spare height, but the one that governs not by 4 mm more.
+  claim every obstacle in @obstacles {
+    @has_room(antennas, obstacle.at, 1000 * (obstacle.top + result.spare))
+  } by {
+    spare_is_true(self, antennas, obstacle, result.spare)
+  }
+
+  claim not @has_room(
+    antennas,
+    result.obstacle.at,
+    1000 * (result.obstacle.top + result.spare + 4),
+  ) by {
+    spare_is_true(self, antennas, result.obstacle, result.spare + 4)
+  }
 
   tightest = @obstacles.min_by(obstacle => @spare_over(obstacle, antennas))
     else panic("a path has an obstacle")

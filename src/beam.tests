@@ -10,6 +10,10 @@ test "halfway along 10 km, the earth rises 1.47 m and a 5.8 GHz beam's radius is
   expect fresnel_radius(5 * km, 5 * km, 5_800_000) == 11_368
 }
 
+test "a radius is rounded up only once, however short the path" {
+  expect fresnel_radius(1, 1, 30_000) == 71  // The root of 9,993 × 0.5 is 70.7.
+}
+
 test "a beam with exactly the space that it needs is clear, and a millimetre lower it isn't" {
   path = ten_km_path([Obstacle { at: 5 * km, top: 100_000, feature: :ridge }])
   needed = 100_000 + 1472 + 6821
