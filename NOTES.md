@@ -19,7 +19,8 @@
 - There's exactly one source, and it's always built.
 - Every antenna is at the top of its site's one mast, or on the roof if that has no sections.
 - No mast has more sections than the price list, even if its site's limit would allow it.
-- A beam is checked at every surveyed point, ends included, and every 10 m after each. Surveyed lengths are taken to the nearest millimetre. A section's height and a mast's limit may have at most three decimal places, and the required margin one.
+- A beam needs its clear space all along its path, right up to each antenna. So an antenna on the bare ground, or level with a canopy, is blocked, and a site with no roof needs a mast.
+- Surveyed lengths are taken to the nearest millimetre. A section's height and a mast's limit may have at most three decimal places, and the required margin one.
 - A margin is the free-space one, in the weaker direction, over the steepest beam that the two sites' masts could give. For a blocked link, it's what the link would have if it were clear.
 - Margins are rounded down to 0.1 dB before they're judged. Clearances are shown rounded down to a centimetre.
 - What governs a link is called trees, a ridge (a bare surveyed point above the line between its neighbours) or ground.

@@ -23,7 +23,7 @@ No.  From        To               Length   Margin  Clearance  Result  Governed b
   2  Exchange    Thottam UPS     3.80 km  21.6 dB     0.47 m  kept    trees at 1.50 km (rubber estate)
   3  Exchange    Kunnil HS       4.60 km  20.0 dB     0.80 m  kept    ridge at 2.20 km (Aanappara)
   6  Kunnil HS   Kurisumala      1.70 km  19.6 dB     0.16 m  kept    trees at 1.50 km (silver oaks)
-  7  Kurisumala  Kaadu LPS       1.90 km  18.6 dB     0.73 m  kept    trees at 1.84 km (jackfruit tree)
+  7  Kurisumala  Kaadu LPS       1.90 km  18.6 dB     0.72 m  kept    trees at 1.84 km (jackfruit tree)
 
 Dropped links, which don't work with these masts
 ------------------------------------------------

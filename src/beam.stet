@@ -92,6 +92,24 @@ fn ceil_sqrt(square: Int) -> Int {
   if root * root == square { root } else { root + 1 }
 }
 
+// Whether the edge of the Fresnel zone, between two places, bows no more than 0.9 mm beyond the
+// line that joins its radii there.
+pub fn is_zone_straight(
+  from: Distance,
+  to: Distance,
+  length: Distance,
+  frequency: Kilohertz,
+) -> Bool {
+  require from < to <= length
+
+  // Squared, the edge and that line are both parabolas. The line's is outside at each end, so it's
+  // outside all the way if its middle control point is. These radii are in tenths of a millimetre.
+  first = 10 * fresnel_radius(from, length - from, frequency) + 9
+  last = 10 * fresnel_radius(to, length - to, frequency) + 9
+  2 * i128(first) * last * frequency * length
+    >= 100 * light_speed_m_per_s * i128(from * (length - to) + to * (length - from))
+}
+
 // The lowest elevation at which the beam's centre may pass over an obstacle.
 fn RadioPath.lowest_beam(self, obstacle: Obstacle) -> Int {
   require obstacle.at <= @length

@@ -1,7 +1,7 @@
 // Reads a survey from JSON, and refuses one that doesn't make sense.
 import json { Json }
 import scan
-import ./beam { Allowances, RadioPath }
+import ./beam { Allowances }
 import ./profile { Point }
 import ./radio { Decibels, Radio }
 import ./survey { Link, Role, Rupees, Site, Survey }
@@ -149,16 +149,12 @@ fn SurveyEntry.to_link(self, link: LinkEntry, positions: Map<Text, Size>, place:
   }
 
   points = to_points(link.profile, @sites[near], @sites[far], "{place}.profile")
-  path = RadioPath {
-    length: points[points.size - 1].at,
-    frequency: thousandths(near_radio.frequency_mhz),
-    allowances: Allowances {
-      k_thousandths: thousandths(@k_factor),
-      fresnel_percent: @fresnel_percent,
-    },
-    obstacles: profile.obstacles(points),
+  allowances = Allowances {
+    k_thousandths: thousandths(@k_factor),
+    fresnel_percent: @fresnel_percent,
   }
 
+  path = profile.radio_path(points, thousandths(near_radio.frequency_mhz), allowances)
   Link { near, far, near_radio: to_radio(near_radio), far_radio: to_radio(far_radio), path }
 }
 

@@ -15,8 +15,8 @@ test "a survey is read into millimetres, with the usual allowances" {
     == Radio { power_dbm: 20.0, antenna_gain_dbi: 23.0, cable_loss_db: 1.0, sensitivity_dbm: -80.0 }
   expect link.far_radio
     == Radio { power_dbm: 17.0, antenna_gain_dbi: 13.0, cable_loss_db: 0.0, sensitivity_dbm: -75.0 }
-  expect link.path.obstacles[1]
-    == beam.Obstacle { at: 10_000, top: 122_123, feature: :trees, name: "Teak" }
+  expect link.path.obstacles.first_where(found => found.at == 10_000)
+    == beam.Obstacle { at: 10_000, top: 122_124, feature: :trees, name: "Teak" }
 }
 
 test "the allowances can be set" {

@@ -13,23 +13,34 @@ EFFECTIVE_RADIUS_M = 1.333 * 6_371_000
 REQUIRED_MARGIN_DB = 15
 
 
-def checkpoints(profile):
-    for start, end in zip(profile, profile[1:] + profile[-1:]):
-        yield start["at_m"], start["ground_m"] + start["trees_m"]
+def least_of_convex(function, low, high):
+    while high - low > 2:
+        left, right = (2 * low + high) // 3, (low + 2 * high) // 3
+        low, high = (low, right) if function(left) < function(right) else (left, high)
+    return min(map(function, range(low, high + 1)), default=math.inf)
+
+
+def clearance(link, near, far, window=(0, math.inf)):
+    """The least spare height at any millimetre in the window, between antennas at these elevations."""
+    profile = link["profile"]
+    length = profile[-1]["at_m"]
+
+    def spare(at, top):
+        return (near + (far - near) * at / length - top
+                - at * (length - at) / (2 * EFFECTIVE_RADIUS_M)
+                - 0.6 * math.sqrt(WAVELENGTH_M * at * (length - at) / length))
+
+    def least_between(start, end):
         is_canopy = start["trees_m"] > 0 and end["trees_m"] > 0
         first, last = (point["ground_m"] + is_canopy * point["trees_m"] for point in (start, end))
-        gap = round(end["at_m"] - start["at_m"], 3)
-        for offset in range(10, math.ceil(gap), 10):
-            yield start["at_m"] + offset, first + (last - first) * offset / gap
+        slope = (last - first) / (end["at_m"] - start["at_m"])
+        return least_of_convex(lambda mm: spare(mm / 1000, first + slope * (mm / 1000 - start["at_m"])),
+                               round(1000 * max(start["at_m"], window[0])),
+                               round(1000 * min(end["at_m"], window[1])))
 
-
-def clearances(link, near, far):
-    """The spare height at each distance along the link, between antennas at these elevations."""
-    length = link["profile"][-1]["at_m"]
-    return {at: near + (far - near) * at / length - top
-            - at * (length - at) / (2 * EFFECTIVE_RADIUS_M)
-            - 0.6 * math.sqrt(WAVELENGTH_M * at * (length - at) / length)
-            for at, top in checkpoints(link["profile"])}
+    at_points = [spare(point["at_m"], point["ground_m"] + point["trees_m"])
+                 for point in profile if window[0] <= point["at_m"] <= window[1]]
+    return min(at_points + list(map(least_between, profile, profile[1:])))
 
 
 def margin(link, near, far):
@@ -67,8 +78,7 @@ def check_link(link, row, built, tallest):
     assert (near, far) == (link["from"], link["to"]), row
     is_built = near in built and far in built
     ends = [(built if is_built else tallest)[name] for name in (near, far)]
-    spares = clearances(link, *ends)
-    least = min(spares.values())
+    least = clearance(link, *ends)
 
     # Both figures are rounded down, and the margin is for the steepest beam that masts could give.
     assert 0 <= least - number(shown_clearance) + 1e-9 < 0.015, (row, least)
@@ -76,8 +86,8 @@ def check_link(link, row, built, tallest):
         assert margin(link, *ends) - number(shown_margin) < 0.2, row
     assert number(shown_margin) <= margin(link, *ends), row
 
-    nearby = [spare for at, spare in spares.items() if abs(at - 1000 * number(obstacle)) < 5.001]
-    assert min(nearby) - least < 0.005, row
+    at = 1000 * number(obstacle)
+    assert clearance(link, *ends, (at - 5.001, at + 5.001)) - least < 0.005, row
     works = number(shown_clearance) >= 0 and number(shown_margin) >= REQUIRED_MARGIN_DB
     assert (result == "kept") == (works and is_built), row
 
@@ -104,7 +114,7 @@ def check_plan(survey, *options):
 
     def can_work(link):
         ends = tallest[link["from"]], tallest[link["to"]]
-        return min(clearances(link, *ends).values()) >= 0 and margin(link, *ends) >= REQUIRED_MARGIN_DB
+        return clearance(link, *ends) >= 0 and margin(link, *ends) >= REQUIRED_MARGIN_DB
 
     schools = {name for name, site in sites.items() if site["role"] == "school"}
     unreachable = {row[0] for row in tables.get("Unreachable schools", [])}
