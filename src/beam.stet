@@ -41,6 +41,8 @@ pub data Clearance { obstacle: Obstacle, spare: Int }
 // The textbook's rule for one place on a path, in micrometres that are rounded against the link.
 // The claims measure the code against this, so it must share no helper or constant with the code.
 pub spec fn RadioPath.has_room(self, antennas: Antennas, at: Int, top_um: Int) -> Bool {
+  opaque
+
   after = @length - at
   beam_um = (1000 * (antennas.near * after + antennas.far * at)).floor_div(@length)
   bulge_um = (1000 * at * after).ceil_div(2 * @allowances.k_thousandths * 6_371_000)
