@@ -1,6 +1,7 @@
 # Notes
 
 ## Open questions
+- May an antenna go below the top of its mast? Taken as yes, but only where a beam from the top would be too steep, and so too long, to have its margin. Otherwise rules 3 and 5 can't both hold: one school may need a tall mast at a site, and the school next door a low antenna there.
 - Does every candidate link have to be built? Taken as no: the program chooses the links and the heights together, and pays only for what connects each school once. It buys no second route.
 - Is every site a school? Taken as no: a site may be a relay, such as a hilltop, which is built only where it connects a school or saves money.
 - How long may a large network take? Showing that a plan is the cheapest can take far too long beyond about 60 sites, so by default the search stops after a minute, and the plan says so.
@@ -17,11 +18,11 @@
 - Connecting a school comes before cost: every school that can be connected is, whatever it costs.
 - The cost is the masts and the sites' setup costs. Radios aren't priced, and neither hops nor bandwidth are limited.
 - There's exactly one source, and it's always built.
-- Every antenna is at the top of its site's one mast, or on the roof if that has no sections.
+- Every antenna is at the top of its site's one mast, or on the roof if that has no sections. If a link is too weak there but works lower down, one of its antennas comes down by as few whole sections as it can, and the plan lists it. A link that doesn't work is shown with both at the top.
 - No mast has more sections than the price list, even if its site's limit would allow it.
 - A beam needs its clear space all along its path, right up to each antenna. So an antenna on the bare ground, or level with a canopy, is blocked, and a site with no roof needs a mast.
 - Surveyed lengths are taken to the nearest millimetre. A section's height and a mast's limit may have at most three decimal places, and the required margin one.
-- A margin is the free-space one, in the weaker direction, over the steepest beam that the two sites' masts could give. For a blocked link, it's what the link would have if it were clear.
+- A margin is the free-space one, in the weaker direction, over the sloping beam between its two antennas. For a blocked link, it's what the link would have if it were clear.
 - Margins are rounded down to 0.1 dB before they're judged. Clearances are shown rounded down to a centimetre.
 - What governs a link is called trees, a ridge (a bare surveyed point above the line between its neighbours) or ground.
 - Each site is fed by the kept link with the fewest hops to the source, the first listed if there's a tie. Other kept links are listed as spare.

@@ -3,6 +3,8 @@ import server/scenarios { CommandResult, run_command, start_command }
 const valley: Str = embed "../examples/valley.json"
 const valley_plan: Str = embed "../examples/valley.txt"
 const one_link: Str = embed "../test/one-link.json"
+const next_door: Str = embed "../test/next-door.json"
+const next_door_plan: Str = embed "../test/next-door.txt"
 
 fn with_tool(scene: fn()) {
   scenarios.run(main, autostart: false, files: [("valley.json", valley)], scene)
@@ -18,6 +20,23 @@ test "a survey on standard input whose schools all connect gives exit code 0" wi
   with_tool(() => {
     run = run_command("-", input: one_link.replace(`"trees_m": 12`, `"trees_m": 8`))
     expect run.exit_code == 0 and run.stdout.starts_with("Schools connected: 1 of 1\n")
+  })
+}
+
+test "a school that needs no masts is connected, however tall they may be" with scenarios {
+  with_tool(() => {
+    limit = each(`"max_mast_m": 6`, `"max_mast_m": 60`)
+    without_far_school = next_door.replace(`"name": "Far"`, `"name": "Far", "role": "relay"`)
+    run = run_command("-", input: without_far_school.replace(`"max_mast_m": 60`, limit))
+    expect run.stdout.starts_with("Schools connected: 1 of 1\nTotal cost: Rs 0,")
+    expect run.stdout.contains("15.2 dB")
+  })
+}
+
+test "a mast that's tall for one school carries another's antenna lower down" with scenarios {
+  with_tool(() => {
+    expect run_command("-", input: next_door)
+      == CommandResult { exit_code: 0, stdout: next_door_plan }
   })
 }
 

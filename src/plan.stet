@@ -3,13 +3,19 @@
 import ./beam { Clearance }
 import ./radio { Decibels }
 import ./routes { Join }
-import ./survey { Link, Survey }
+import ./survey { Link, Mounts, Survey }
 
 // An `unbuilt` link would work, but one of its sites isn't in the network.
 pub type Verdict = kept | blocked | weak | blocked_and_weak | unbuilt
 
-// If either site isn't built, the clearance is for the tallest masts that both could have.
-pub data CheckedLink { verdict: Verdict, margin: Decibels, clearance: Clearance }
+// If either site isn't built, the figures are for the tallest masts that both could have.
+pub data CheckedLink {
+  verdict: Verdict,
+  tops: Mounts,
+  mounts: Mounts,
+  margin: Decibels,
+  clearance: Clearance,
+}
 
 // These lists are in the order of the survey's sites and links.
 pub type Plan {
@@ -50,16 +56,18 @@ fn check_link(survey: Survey, link: Link, near_mast: Size?, far_mast: Size?) -> 
     result.clearance.spare >= 0 and result.margin >= survey.required_margin
   }
 
-  antennas = if near_mast is some(near) and far_mast is some(far) {
-    survey.antennas(link, near, far)
+  tops = if near_mast is some(near) and far_mast is some(far) {
+    Mounts { near, far }
   } else {
-    survey.antennas(link, survey.most_sections(link.near), survey.most_sections(link.far))
+    Mounts { near: survey.most_sections(link.near), far: survey.most_sections(link.far) }
   }
 
-  clearance = link.path.clearance(antennas)
+  mounts = survey.mounts(link, tops.near, tops.far) else tops
+  margin = survey.margin(link, mounts.near, mounts.far)
+  clearance = link.path.clearance(survey.antennas(link, mounts.near, mounts.far))
   is_built = near_mast is not none and far_mast is not none
-  verdict = judge(clearance.spare >= 0, survey.has_signal(link), is_built)
-  CheckedLink { verdict, margin: survey.margin(link), clearance }
+  verdict = judge(clearance.spare >= 0, margin >= survey.required_margin, is_built)
+  CheckedLink { verdict, tops, mounts, margin, clearance }
 }
 
 table judge(is_clear: Bool, has_signal: Bool, is_built: Bool) -> Verdict {

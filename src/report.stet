@@ -24,6 +24,7 @@ pub fn report(survey: Survey, plan: Plan, least_cost: Int) -> Text {
   ]
 
   for group in LinkGroup.all { sections.push(link_section(survey, plan, group)) }
+  sections.push(lowered_section(survey, plan))
 
   sections.filter(text => not text.is_empty()).join("\n")
 }
@@ -88,7 +89,7 @@ fn why_unreachable(survey: Survey, site: Size) -> Str {
     return "its working links lead only to other unreachable sites"
   }
 
-  if links.any(link => survey.has_signal(link)) {
+  if links.any(link => survey.can_have_signal(link)) {
     return "no link with enough signal is clear, even with the tallest masts"
   }
 
@@ -152,6 +153,24 @@ fn link_row(survey: Survey, index: Size, checked: CheckedLink) -> List<Text> {
     verdict_text(checked.verdict),
     obstacle_text(checked.clearance.obstacle),
   ]
+}
+
+fn lowered_section(survey: Survey, plan: Plan) -> Text {
+  var rows = List<List<Text>>()
+  for index, link in survey.links {
+    CheckedLink { tops, mounts, .. } = plan.links[index]
+    for (site, mount, top) in [
+      (link.near, mounts.near, tops.near),
+      (link.far, mounts.far, tops.far),
+    ] {
+      if mount < top {
+        rows.push(["{index + 1}", survey.sites[site].name, metres(mount * survey.section_height)])
+      }
+    }
+  }
+
+  title = "Antennas to fix below the top of the mast, where the signal would be too weak"
+  section(title, ["Link", "Site", "Up the mast"], rows, [:right, :left, :right])
 }
 
 table verdict_text(verdict: Verdict) -> Str {

@@ -64,3 +64,38 @@ pub fn random_survey(seed: u64, site_count: Size) -> Survey {
 
   Survey { ..sample_survey(sites, links), source, mast_prices: mast_prices.sorted() }
 }
+
+// The same with each site at its own elevation. Some links are so short and so faint that a steep
+// beam loses its margin.
+pub fn uneven_survey(seed: u64, site_count: Size) -> Survey {
+  hills = random_survey(seed, site_count)
+  var rng = random.new(~seed)
+  sites = hills.sites.map(site => Site { ..site, mast_base: 100_000 + rng.below(20_000) })
+  links = hills.links.map(link => {
+    level = if rng.chance(0.3) {
+      short_link(link.near, link.far, rng.below(9000), rng.float())
+    } else {
+      link
+    }
+
+    tilted(level, sites[link.near].mast_base - 100_000, sites[link.far].mast_base - 100_000)
+  })
+
+  Survey { ..hills, sites, links }
+}
+
+// A 30 m link over one tree. A level beam has `spare_db` more than a 15 dB margin.
+pub fn short_link(near: Size, far: Size, tree_mm: Int, spare_db: F64) -> Link {
+  link = sample_link(near, far, 0, power_dbm: spare_db - 31.74)
+  tree = Obstacle { at: 15_000, top: 100_000 + tree_mm, feature: :trees }
+  Link { ..link, path: RadioPath { ..link.path, length: 30_000, obstacles: [tree] } }
+}
+
+fn tilted(link: Link, near_rise: Int, far_rise: Int) -> Link {
+  obstacles = link.path.obstacles.map(obstacle => {
+    rise = near_rise + (far_rise - near_rise) * obstacle.at / link.path.length
+    Obstacle { ..obstacle, top: obstacle.top + rise }
+  })
+
+  Link { ..link, path: RadioPath { ..link.path, obstacles } }
+}

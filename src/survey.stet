@@ -23,6 +23,9 @@ pub data Site {
 // `near` and `far` are positions in the survey's sites.
 pub data Link { near: Size, far: Size, near_radio: Radio, far_radio: Radio, path: RadioPath }
 
+// How many sections up its mast each of a link's antennas is.
+pub data Mounts { near: Size, far: Size }
+
 pub data Survey {
   sites: List<Site>,
   source: Size,
@@ -55,20 +58,61 @@ pub fn Survey.antennas(self, link: Link, near_sections: Size, far_sections: Size
   }
 }
 
-// The margin over the steepest, and so the longest, beam that the sites' masts could give. It holds
-// whichever masts are built, so raising a mast never costs a link its signal.
-pub fn Survey.margin(self, link: Link) -> Decibels {
-  uphill = @antennas(link, 0, @most_sections(link.far))
-  downhill = @antennas(link, @most_sections(link.near), 0)
-  rise = max(uphill.far - uphill.near, downhill.near - downhill.far)
-  distance = F64(link.path.length).hypot(F64(rise))
-  radio.margin(link.near_radio, link.far_radio, distance, link.path.frequency)
+// A steep beam is longer than the map says, so raising an antenna can weaken its link.
+fn Link.margin(self, rise: Int) -> Decibels {
+  radio.margin(@near_radio, @far_radio, F64(@path.length).hypot(F64(rise)), @path.frequency)
 }
 
-pub fn Survey.has_signal(self, link: Link) -> Bool { @margin(link) >= @required_margin }
+pub fn Survey.margin(self, link: Link, near_mount: Size, far_mount: Size) -> Decibels {
+  antennas = @antennas(link, near_mount, far_mount)
+  link.margin(antennas.far - antennas.near)
+}
+
+pub fn Survey.has_signal(self, link: Link, near_mount: Size, far_mount: Size) -> Bool {
+  @margin(link, near_mount, far_mount) >= @required_margin
+}
+
+// Whether any masts within the limits would give the link its margin, if it were clear.
+pub fn Survey.can_have_signal(self, link: Link) -> Bool {
+  for mount in 0..=@most_sections(link.near) {
+    if @has_signal(link, mount, 0) { return true }
+  }
+
+  for mount in 1..=@most_sections(link.far) {
+    if @has_signal(link, 0, mount) { return true }
+  }
+
+  false
+}
+
+pub fn Survey.beam_works(self, link: Link, near_mount: Size, far_mount: Size) -> Bool {
+  @has_signal(link, near_mount, far_mount)
+    and link.path.is_clear(@antennas(link, near_mount, far_mount))
+}
+
+// Where the antennas go on these masts, or none if the link can't work on them. They go at the
+// top, unless that beam is too steep to have its margin. Then one comes down as little as it can.
+pub fn Survey.mounts(self, link: Link, near_sections: Size, far_sections: Size) -> Mounts? {
+  if not link.path.is_clear(@antennas(link, near_sections, far_sections)) { return none }
+  tops = Mounts { near: near_sections, far: far_sections }
+  if @has_signal(link, tops.near, tops.far) { return tops }
+
+  // Lowering both would only lose clearance, since the margin depends on their difference.
+  for drop in 1..=max(tops.near, tops.far) {
+    if drop <= tops.near and @beam_works(link, tops.near - drop, tops.far) {
+      return Mounts { ..tops, near: tops.near - drop }
+    }
+
+    if drop <= tops.far and @beam_works(link, tops.near, tops.far - drop) {
+      return Mounts { ..tops, far: tops.far - drop }
+    }
+  }
+
+  none
+}
 
 pub fn Survey.link_works(self, link: Link, near_sections: Size, far_sections: Size) -> Bool {
-  @has_signal(link) and link.path.is_clear(@antennas(link, near_sections, far_sections))
+  @mounts(link, near_sections, far_sections) is not none
 }
 
 // Whether any masts within the limits make the link work.
