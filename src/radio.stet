@@ -23,10 +23,28 @@ fn free_space_loss_db(distance_mm: F64, frequency: Kilohertz) -> F64 {
   20.0 * (km * megahertz).log10() + 32.4478
 }
 
-// The margin in the weaker direction, rounded down.
-pub fn margin(near: Radio, far: Radio, distance_mm: F64, frequency: Kilohertz) -> Decibels {
-  gain = near.net_gain_db() + far.net_gain_db() - free_space_loss_db(distance_mm, frequency)
+// The most that a path may lose before one end can't hear the other.
+fn budget_db(near: Radio, far: Radio) -> F64 {
+  claim result <= one_way_db(near, far) + 1e-9 and result <= one_way_db(far, near) + 1e-9
+  claim result >= one_way_db(near, far) - 1e-9 or result >= one_way_db(far, near) - 1e-9
+
+  gain = near.net_gain_db() + far.net_gain_db()
   outward = near.power_dbm + gain - far.sensitivity_dbm
   back = far.power_dbm + gain - near.sensitivity_dbm
-  Decibels.from_float(min(outward, back), :floor) else panic("a radio's figures are in range")
+  min(outward, back)
+}
+
+spec fn one_way_db(sender: Radio, receiver: Radio) -> F64 {
+  radiated = sender.power_dbm - sender.cable_loss_db + sender.antenna_gain_dbi
+  radiated + receiver.antenna_gain_dbi - receiver.cable_loss_db - receiver.sensitivity_dbm
+}
+
+pub fn spare_db(near: Radio, far: Radio, distance_mm: F64, frequency: Kilohertz) -> F64 {
+  budget_db(near, far) - free_space_loss_db(distance_mm, frequency)
+}
+
+// The margin in the weaker direction, rounded down.
+pub fn margin(near: Radio, far: Radio, distance_mm: F64, frequency: Kilohertz) -> Decibels {
+  Decibels.from_float(spare_db(near, far, distance_mm, frequency), :floor)
+    else panic("a radio's figures are in range")
 }

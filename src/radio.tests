@@ -1,3 +1,5 @@
+import math { pi }
+
 const ten_km = 10_000_000.0
 
 const dish = Radio {
@@ -25,4 +27,29 @@ test "the weaker direction sets the margin" {
   )
   expect margin(dish, weak, ten_km, 5_800_000) == 10.2
   expect margin(weak, dish, ten_km, 5_800_000) == 10.2
+}
+
+fn ratio(db: F64) -> F64 { F64(10).pow(db / 10.0) }
+
+// How many times the power that it needs reaches the receiver, by Friis's equation.
+fn friis_surplus(sender: Radio, receiver: Radio, wavelengths: F64) -> F64 {
+  gains = ratio(sender.antenna_gain_dbi) * ratio(receiver.antenna_gain_dbi)
+  cables = ratio(sender.cable_loss_db) * ratio(receiver.cable_loss_db)
+  milliwatts = ratio(sender.power_dbm) * gains / cables / (4.0 * pi * wavelengths).powi(2)
+  milliwatts / ratio(receiver.sensitivity_dbm)
+}
+
+test "both ends get the margin by Friis's equation, and one gets less than 0.1 dB more" (
+  near: Radio,
+  far: Radio,
+  length: beam.Distance,
+  frequency: Kilohertz,
+) {
+  distance_mm = F64(length + 1)
+  wavelengths = distance_mm * F64(frequency) / 299_792_458.0
+  weaker = min(friis_surplus(near, far, wavelengths), friis_surplus(far, near, wavelengths))
+  found_db = F64(margin(near, far, distance_mm, frequency).units) / 10.0
+
+  // The loss's constant is rounded up, by less than 0.0001 dB.
+  expect ratio(found_db) <= weaker < ratio(found_db + 0.1001)
 }

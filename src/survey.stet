@@ -1,4 +1,6 @@
 // What the technician supplies, and what follows from it for one mast or one link.
+part proofs/survey
+
 import ./beam { Antennas, RadioPath }
 import ./radio { Decibels, Radio }
 
@@ -39,10 +41,47 @@ pub data Survey {
     source < sites.size,
     every link in links { link.near < sites.size and link.far < sites.size }
 
+// The claims measure the code against these spec functions, so the code mustn't share them.
+pub spec fn Survey.allows(self, site: Int, sections: Int) -> Bool {
+  0 <= sections <= @mast_prices.size and sections * @section_height <= @sites[site].mast_limit
+}
+
+// This is none if the elevations are out of range.
+pub spec fn Survey.elevations(self, link: Link, near_mount: Int, far_mount: Int) -> Antennas? {
+  near = (try @sites.get(link.near)).mast_base + near_mount * @section_height
+  far = (try @sites.get(link.far)).mast_base + far_mount * @section_height
+  if min(near, far) < -100_000_000 or max(near, far) > 100_000_000 { return none }
+  Antennas { near, far }
+}
+
+pub spec fn Link.margin_over(self, rise: Int) -> Decibels? {
+  opaque
+
+  if not (-200_000_000 <= rise <= 200_000_000) { return none }
+  distance = F64(@path.length).hypot(F64(rise))
+  Decibels.from_float(radio.spare_db(@near_radio, @far_radio, distance, @path.frequency), :floor)
+}
+
+pub spec fn Survey.is_sound(self, link: Link, near_mount: Int, far_mount: Int) -> Bool {
+  opaque
+
+  antennas = @elevations(link, near_mount, far_mount) else return false
+  margin = link.margin_over(antennas.far - antennas.near) else return false
+  margin >= @required_margin and link.path.is_clear(antennas)
+}
+
+// Whether the link has clearance and margin with its antennas anywhere on these masts' joints.
+pub spec fn Survey.can_carry(self, link: Link, near_sections: Int, far_sections: Int) -> Bool {
+  any near in 0..=near_sections {
+    any far in 0..=far_sections { @is_sound(link, near, far) }
+  }
+}
+
 pub fn Survey.most_sections(self, site: Size) -> Size {
   require site < @sites.size
   claim result * @section_height <= @sites[site].mast_limit and result <= @mast_prices.size
   claim result == @mast_prices.size or (result + 1) * @section_height > @sites[site].mast_limit
+  claim every sections: Size { @allows(site, sections) == (sections <= result) }
 
   min(@sites[site].mast_limit / @section_height, @mast_prices.size)
 }
@@ -52,6 +91,8 @@ pub fn Survey.site_cost(self, site: Size, sections: Size) -> Int {
 }
 
 pub fn Survey.antennas(self, link: Link, near_sections: Size, far_sections: Size) -> Antennas {
+  claim result == @elevations(link, near_sections, far_sections)
+
   Antennas {
     near: @sites[link.near].mast_base + near_sections * @section_height,
     far: @sites[link.far].mast_base + far_sections * @section_height,
@@ -60,15 +101,20 @@ pub fn Survey.antennas(self, link: Link, near_sections: Size, far_sections: Size
 
 // A steep beam is longer than the map says, so raising an antenna can weaken its link.
 fn Link.margin(self, rise: Int) -> Decibels {
+  claim if -200_000_000 <= rise <= 200_000_000 { result == @margin_over(rise) }
+
   radio.margin(@near_radio, @far_radio, F64(@path.length).hypot(F64(rise)), @path.frequency)
 }
 
 pub fn Survey.margin(self, link: Link, near_mount: Size, far_mount: Size) -> Decibels {
+  claim @elevations(link, near_mount, far_mount) is some(ends)
+    and result == link.margin_over(ends.far - ends.near)
+
   antennas = @antennas(link, near_mount, far_mount)
   link.margin(antennas.far - antennas.near)
 }
 
-pub fn Survey.has_signal(self, link: Link, near_mount: Size, far_mount: Size) -> Bool {
+fn Survey.has_signal(self, link: Link, near_mount: Size, far_mount: Size) -> Bool {
   @margin(link, near_mount, far_mount) >= @required_margin
 }
 
@@ -85,7 +131,9 @@ pub fn Survey.can_have_signal(self, link: Link) -> Bool {
   false
 }
 
-pub fn Survey.beam_works(self, link: Link, near_mount: Size, far_mount: Size) -> Bool {
+fn Survey.beam_works(self, link: Link, near_mount: Size, far_mount: Size) -> Bool {
+  claim result == @is_sound(link, near_mount, far_mount)
+
   @has_signal(link, near_mount, far_mount)
     and link.path.is_clear(@antennas(link, near_mount, far_mount))
 }
@@ -93,12 +141,34 @@ pub fn Survey.beam_works(self, link: Link, near_mount: Size, far_mount: Size) ->
 // Where the antennas go on these masts, or none if the link can't work on them. They go at the
 // top, unless that beam is too steep to have its margin. Then one comes down as little as it can.
 pub fn Survey.mounts(self, link: Link, near_sections: Size, far_sections: Size) -> Mounts? {
+  claim if result is some(found) {
+    found.near <= near_sections
+      and found.far <= far_sections
+      and @is_sound(link, found.near, found.far)
+  }
+
+  claim if @is_sound(link, near_sections, far_sections) {
+    result == Mounts { near: near_sections, far: far_sections }
+  }
+
+  claim if result is none { not @can_carry(link, near_sections, far_sections) } by {
+    one_antenna_stays_on_top(self, link, near_sections, far_sections)
+  }
+
   if not link.path.is_clear(@antennas(link, near_sections, far_sections)) { return none }
   tops = Mounts { near: near_sections, far: far_sections }
   if @has_signal(link, tops.near, tops.far) { return tops }
 
   // Lowering both would only lose clearance, since the margin depends on their difference.
-  for drop in 1..=max(tops.near, tops.far) {
+  for drop in 1..max(tops.near, tops.far) + 1 {
+    invariant every near in max(tops.near - drop + 1, 0)..=tops.near {
+      not @is_sound(link, near, tops.far)
+    }
+
+    invariant every far in max(tops.far - drop + 1, 0)..=tops.far {
+      not @is_sound(link, tops.near, far)
+    }
+
     if drop <= tops.near and @beam_works(link, tops.near - drop, tops.far) {
       return Mounts { ..tops, near: tops.near - drop }
     }
@@ -112,19 +182,22 @@ pub fn Survey.mounts(self, link: Link, near_sections: Size, far_sections: Size) 
 }
 
 pub fn Survey.link_works(self, link: Link, near_sections: Size, far_sections: Size) -> Bool {
+  claim result == @can_carry(link, near_sections, far_sections)
+
   @mounts(link, near_sections, far_sections) is not none
 }
 
 // Whether any masts within the limits make the link work.
 pub fn Survey.link_can_work(self, link: Link) -> Bool {
+  claim result == @can_carry(link, @most_sections(link.near), @most_sections(link.far))
+
   @link_works(link, @most_sections(link.near), @most_sections(link.far))
 }
 
 pub proof fn tallest_masts_do_best(survey: Survey, link: Link, near: Size, far: Size) {
   require link.near < survey.sites.size, link.far < survey.sites.size
-  require near <= survey.most_sections(link.near), far <= survey.most_sections(link.far)
-  claim if survey.link_works(link, near, far) { survey.link_can_work(link) }
-
-  tallest = survey.antennas(link, survey.most_sections(link.near), survey.most_sections(link.far))
-  beam.raising_never_blocks(link.path, survey.antennas(link, near, far), tallest)
+  require survey.allows(link.near, near), survey.allows(link.far, far)
+  claim if survey.can_carry(link, near, far) {
+    survey.can_carry(link, survey.most_sections(link.near), survey.most_sections(link.far))
+  }
 }
