@@ -1,9 +1,11 @@
 // Checks every link again with the masts as they'll be built. It trusts nothing from the search,
 // and is the only way to make the Plan that's reported.
+part proofs/plan
+
 import ./beam { Clearance }
 import ./radio { Decibels }
 import ./routes { Join }
-import ./survey { Link, Mounts, Survey }
+import ./survey { Link, Mounts, Survey, tallest_masts_do_best }
 
 // An `unbuilt` link would work, but one of its sites isn't in the network.
 pub type Verdict = kept | blocked | weak | blocked_and_weak | unbuilt
@@ -33,13 +35,52 @@ pub table Flaw | message: Str {
   left_out     | "a school that could be connected is left out"
 }
 
+// Masts that could be built, with a count for each site that falls along its route to the source.
+pub data Network { masts: List<Size?>, hops: List<Size?> }
+
+pub spec fn works_as_built(survey: Survey, link: Link, masts: [Size?]) -> Bool {
+  masts.get(link.near) is some(some(near))
+    and masts.get(link.far) is some(some(far))
+    and survey.can_carry(link, near, far)
+}
+
+pub spec fn leads_nearer(link: Link, site: Int, hops: [Size?]) -> Bool {
+  other = if site == link.far { link.near } else { link.far }
+  (site == link.near or site == link.far)
+    and hops.get(other) is some(some(fewer))
+    and hops.get(site) is some(some(more))
+    and fewer < more
+}
+
+// The source is built, each mast is within its limit, and each built site is connected.
+pub spec fn Network.is_sound(self, survey: Survey) -> Bool {
+  @masts.size == survey.sites.size
+    and @masts[survey.source] is not none
+    and every site, mast in @masts {
+      if mast is some(sections) {
+        survey.allows(site, sections)
+          and (site == survey.source or any link in survey.links {
+            works_as_built(survey, link, @masts) and leads_nearer(link, site, @hops)
+          })
+      }
+    }
+}
+
 // Each site's hops from the source if every mast were as tall as it may be.
 pub fn hops_with_tallest_masts(survey: Survey) -> List<Size?> {
   claim result.size == survey.sites.size and result[survey.source] == 0
 
   // No masts can make a link work between a site that's counted and one that isn't.
-  claim every link in survey.links {
-    if survey.link_can_work(link) { (result[link.near] is none) == (result[link.far] is none) }
+  claim is_closed(survey, result)
+  claim is_traceable(survey, result)
+
+  // So no masts within the limits connect a site that isn't counted.
+  claim every network: Network {
+    every site in 0..survey.sites.size {
+      if network.is_sound(survey) and result[site] is none { network.masts[site] is none }
+    }
+  } by {
+    built_is_counted(survey, result, network, site)
   }
 
   joins = survey.links.map(link => {
@@ -49,9 +90,66 @@ pub fn hops_with_tallest_masts(survey: Survey) -> List<Size?> {
   routes.count_hops(survey.sites.size, survey.source, joins)
 }
 
+pub proof fn raising_limits_loses_no_site(before: Survey, after: Survey, site: Size) {
+  require has_raised_limits(before, after), site < before.sites.size
+  claim if hops_with_tallest_masts(before) returns old_hops {
+    if hops_with_tallest_masts(after) returns new_hops {
+      old_hops[site] is none or new_hops[site] is not none
+    }
+  }
+
+  if hops_with_tallest_masts(before) returns old_hops {
+    if hops_with_tallest_masts(after) returns new_hops {
+      stays_counted(before, after, old_hops, new_hops, site)
+    }
+  }
+}
+
+pub spec fn has_raised_limits(before: Survey, after: Survey) -> Bool {
+  identical(after.links, before.links)
+    and after.source == before.source
+    and after.section_height == before.section_height
+    and after.required_margin == before.required_margin
+    and after.mast_prices.size >= before.mast_prices.size
+    and after.sites.size == before.sites.size
+    and every index, site in before.sites {
+      after.sites[index].mast_base == site.mast_base
+        and after.sites[index].mast_limit >= site.mast_limit
+    }
+}
+
+// Whether a link's figures and verdict are those of antennas on these masts.
+spec fn CheckedLink.is_true_of(
+  self,
+  survey: Survey,
+  link: Link,
+  near_mast: Size?,
+  far_mast: Size?,
+) -> Bool {
+  opaque
+
+  antennas = survey.elevations(link, @mounts.near, @mounts.far) else return false
+  is_built = near_mast is not none and far_mast is not none
+  has_right_tops = if is_built {
+    near_mast == @tops.near and far_mast == @tops.far
+  } else {
+    @tops.near == survey.most_sections(link.near) and @tops.far == survey.most_sections(link.far)
+  }
+
+  has_right_tops
+    and @mounts.near <= @tops.near
+    and @mounts.far <= @tops.far
+    and (@mounts == @tops or not survey.is_sound(link, @tops.near, @tops.far))
+    and link.margin_over(antennas.far - antennas.near) == @margin
+    and @clearance == link.path.clearance(antennas)
+    and (@verdict is :blocked | :blocked_and_weak) == (@clearance.spare < 0)
+    and (@verdict is :weak | :blocked_and_weak) == (@margin < survey.required_margin)
+}
+
 fn check_link(survey: Survey, link: Link, near_mast: Size?, far_mast: Size?) -> CheckedLink {
+  claim result.is_true_of(survey, link, near_mast, far_mast)
   claim (result.verdict is :kept)
-    == (near_mast is some(near) and far_mast is some(far) and survey.link_works(link, near, far))
+    == (near_mast is some(near) and far_mast is some(far) and survey.can_carry(link, near, far))
   claim if result.verdict is :kept {
     result.clearance.spare >= 0 and result.margin >= survey.required_margin
   }
@@ -78,12 +176,6 @@ table judge(is_clear: Bool, has_signal: Bool, is_built: Bool) -> Verdict {
   true  | true  | true  => :kept
 }
 
-spec fn works_as_built(survey: Survey, link: Link, masts: [Size?]) -> Bool {
-  masts[link.near] is some(near)
-    and masts[link.far] is some(far)
-    and survey.link_works(link, near, far)
-}
-
 spec fn is_fed(survey: Survey, plan: Plan, site: Size) -> Bool {
   index = plan.feeds[site] else return false
   link = survey.links[index]
@@ -97,7 +189,11 @@ spec fn is_fed(survey: Survey, plan: Plan, site: Size) -> Bool {
 
 pub fn recheck(survey: Survey, masts: [Size?]) -> Plan {
   require masts.size == survey.sites.size
-  claim if succeeds { result.masts == masts }
+  claim if succeeds { result.masts == masts and masts[survey.source] is not none }
+  claim if succeeds {
+    Network { masts: result.masts, hops: result.hops }.is_sound(survey)
+  }
+
   claim if succeeds {
     every site, mast in masts {
       if mast is some(sections) {
@@ -113,6 +209,13 @@ pub fn recheck(survey: Survey, masts: [Size?]) -> Plan {
     }
   }
 
+  // The margin, clearance and obstacle that will be printed are those of these masts.
+  claim if succeeds {
+    every index, link in survey.links {
+      result.links[index].is_true_of(survey, link, masts[link.near], masts[link.far])
+    }
+  }
+
   // Each built site is fed over a kept link from one that's fewer hops from the source.
   claim if succeeds {
     every site, mast in masts {
@@ -125,6 +228,17 @@ pub fn recheck(survey: Survey, masts: [Size?]) -> Plan {
     every site, mast in masts {
       if mast is none and survey.sites[site].role is :school {
         hops_with_tallest_masts(survey)[site] is none
+      }
+    }
+  }
+
+  // Nor would any other masts.
+  claim if succeeds {
+    every network: Network {
+      every site, mast in masts {
+        if network.is_sound(survey) and mast is none and survey.sites[site].role is :school {
+          network.masts[site] is none
+        }
       }
     }
   }

@@ -40,3 +40,9 @@ test "masts that break a rule are refused" {
   expect recheck(valley(), [0, 2, 0, 4, none]) fails :cut_off
   expect recheck(valley(), [0, 2, none, none, none]) fails :left_out
 }
+
+test "the source is built even if it can reach no school" {
+  alone = sample_survey([sample_site("Town", :source), sample_site("School", :school)], [])
+  expect recheck(alone, [none, none]) fails :left_out
+  expect recheck(alone, [0, none]).masts == [0, none]
+}

@@ -30,11 +30,11 @@ pub fn sample_link(
   Link { near, far, near_radio: dish, far_radio: dish, path }
 }
 
-// The first site is the source.
 pub fn sample_survey(take sites: List<Site>, take links: List<Link>) -> Survey {
+  source = sites.find_where(site => site.role is :source) else panic("a sample has a source")
   Survey {
     sites,
-    source: 0,
+    source,
     links,
     section_height: 3000,
     mast_prices: [1000, 2200, 3600, 5200],
@@ -62,7 +62,7 @@ pub fn random_survey(seed: u64, site_count: Size) -> Survey {
 
   for _ in 0..4 { mast_prices.push(100 * rng.below(30)) }
 
-  Survey { ..sample_survey(sites, links), source, mast_prices: mast_prices.sorted() }
+  Survey { ..sample_survey(sites, links), mast_prices: mast_prices.sorted() }
 }
 
 // The same with each site at its own elevation. Some links are so short and so faint that a steep

@@ -39,6 +39,7 @@ pub data Survey {
 }
   where section_height > 0,
     source < sites.size,
+    every index, site in sites { (site.role is :source) == (index == source) },
     every link in links { link.near < sites.size and link.far < sites.size }
 
 // The claims measure the code against these spec functions, so the code mustn't share them.

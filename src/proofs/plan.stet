@@ -1,0 +1,87 @@
+part of plan
+
+pub spec fn works_at_tallest(survey: Survey, link: Link) -> Bool {
+  link.near < survey.sites.size
+    and link.far < survey.sites.size
+    and survey.can_carry(link, survey.most_sections(link.near), survey.most_sections(link.far))
+}
+
+spec fn is_closed(survey: Survey, hops: [Size?]) -> Bool {
+  hops.size == survey.sites.size
+    and hops[survey.source] is not none
+    and every link in survey.links {
+      if works_at_tallest(survey, link) { (hops[link.near] is none) == (hops[link.far] is none) }
+    }
+}
+
+spec fn is_traceable(survey: Survey, hops: [Size?]) -> Bool {
+  every site, count in hops {
+    if count is not none and site != survey.source {
+      any link in survey.links {
+        works_at_tallest(survey, link) and leads_nearer(link, site, hops)
+      }
+    }
+  }
+}
+
+pub spec fn depth(hops: [Size?], site: Int) -> Int {
+  if hops.get(site) is some(some(count)) { count } else { 0 }
+}
+
+proof fn built_is_counted(survey: Survey, hops: [Size?], network: Network, site: Int) {
+  require is_closed(survey, hops), network.is_sound(survey), 0 <= site < survey.sites.size
+  decreases depth(network.hops, site)
+  claim network.masts[site] is none or hops[site] is not none
+
+  feed = survey.links.first_where(
+    link => works_as_built(survey, link, network.masts) and leads_nearer(link, site, network.hops)
+  ) else return
+  built_is_counted(survey, hops, network, if site == feed.far { feed.near } else { feed.far })
+  tallest_masts_do_best(
+    survey,
+    feed,
+    network.masts[feed.near] else 0,
+    network.masts[feed.far] else 0,
+  )
+}
+
+proof fn stays_counted(
+  before: Survey,
+  after: Survey,
+  old_hops: [Size?],
+  new_hops: [Size?],
+  site: Int,
+) {
+  require has_raised_limits(before, after),
+    is_traceable(before, old_hops),
+    is_closed(after, new_hops)
+  require 0 <= site < old_hops.size, old_hops.size == new_hops.size
+  decreases depth(old_hops, site)
+  claim old_hops[site] is none or new_hops[site] is not none
+
+  feed = before.links.first_where(
+    link => works_at_tallest(before, link) and leads_nearer(link, site, old_hops)
+  ) else return
+  stays_counted(
+    before,
+    after,
+    old_hops,
+    new_hops,
+    if site == feed.far { feed.near } else { feed.far },
+  )
+  still_works(before, after, feed)
+}
+
+proof fn still_works(before: Survey, after: Survey, link: Link) {
+  require has_raised_limits(before, after), works_at_tallest(before, link)
+  claim works_at_tallest(after, link)
+
+  (near_top, far_top) = (before.most_sections(link.near), before.most_sections(link.far))
+  prove every near in 0..=near_top {
+    every far in 0..=far_top {
+      before.is_sound(link, near, far) == after.is_sound(link, near, far)
+    }
+  }
+
+  tallest_masts_do_best(after, link, near_top, far_top)
+}
