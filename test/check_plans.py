@@ -1,16 +1,25 @@
 #!/usr/bin/env python3
 """Runs the built program on made-up hills, and checks what it prints against textbook formulas."""
+import itertools
 import json
 import math
 import os
 import re
 import subprocess
 
-from hills import DISH, PRICES, make_survey
+from hills import make_survey, make_varied_survey
 
-WAVELENGTH_M = 299.792458 / DISH["frequency_mhz"]
-EFFECTIVE_RADIUS_M = 1.333 * 6_371_000
-REQUIRED_MARGIN_DB = 15
+DEFAULTS = {"required_margin_db": 15, "k_factor": 1.333, "fresnel_percent": 60}
+ROUNDING_M = 0.006
+LOWERED = "Antennas to fix below the top of the mast, where the signal would be too weak"
+
+
+def radios(survey, link):
+    return survey["radios"][link["radio"]], survey["radios"][link.get("to_radio", link["radio"])]
+
+
+def wavelength(survey, link):
+    return 299.792458 / radios(survey, link)[0]["frequency_mhz"]
 
 
 def least_of_convex(function, low, high):
@@ -20,15 +29,17 @@ def least_of_convex(function, low, high):
     return min(map(function, range(low, high + 1)), default=math.inf)
 
 
-def clearance(link, near, far, window=(0, math.inf)):
+def clearance(survey, link, near, far, window=(0, math.inf)):
     """The least spare height at any millimetre in the window, between antennas at these elevations."""
     profile = link["profile"]
     length = profile[-1]["at_m"]
+    earth_radius = survey["k_factor"] * 6_371_000
+    share, wave = survey["fresnel_percent"] / 100, wavelength(survey, link)
 
     def spare(at, top):
         return (near + (far - near) * at / length - top
-                - at * (length - at) / (2 * EFFECTIVE_RADIUS_M)
-                - 0.6 * math.sqrt(WAVELENGTH_M * at * (length - at) / length))
+                - at * (length - at) / (2 * earth_radius)
+                - share * math.sqrt(wave * at * (length - at) / length))
 
     def least_between(start, end):
         is_canopy = start["trees_m"] > 0 and end["trees_m"] > 0
@@ -43,15 +54,27 @@ def clearance(link, near, far, window=(0, math.inf)):
     return min(at_points + list(map(least_between, profile, profile[1:])))
 
 
-def margin(link, near, far):
+def margin(survey, link, near, far):
     distance = math.hypot(link["profile"][-1]["at_m"], far - near)
-    gain = 2 * (DISH["antenna_gain_dbi"] - DISH["cable_loss_db"])
-    loss = 20 * math.log10(4 * math.pi * distance / WAVELENGTH_M)
-    return DISH["power_dbm"] + gain - loss - DISH["sensitivity_dbm"]
+    loss = 20 * math.log10(4 * math.pi * distance / wavelength(survey, link))
+    pair = radios(survey, link)
+    gain = sum(radio["antenna_gain_dbi"] - radio["cable_loss_db"] for radio in pair)
+    return min(sender["power_dbm"] + gain - loss - receiver["sensitivity_dbm"]
+               for sender, receiver in (pair, pair[::-1]))
 
 
-def antenna(site, sections):
-    return site["ground_m"] + site["roof_m"] + 3 * sections
+def joints(survey, site, mast_m):
+    """The elevations at which a mast of up to this height could carry an antenna, lowest first."""
+    heights = (round(count * survey["section_m"], 3) for count in range(len(survey["mast_prices"]) + 1))
+    return [site["ground_m"] + site["roof_m"] + height for height in heights if height <= mast_m]
+
+
+def can_work(survey, link, masts, spare_m=0):
+    near, far = masts[link["from"]], masts[link["to"]]
+    if clearance(survey, link, near[-1], far[-1]) < 0:
+        return False
+    return any(margin(survey, link, *ends) >= survey["required_margin_db"] and clearance(survey, link, *ends) >= spare_m
+               for ends in itertools.product(near[::-1], far[::-1]))
 
 
 def connected_by(links):
@@ -65,65 +88,73 @@ def number(text):
     return float(re.search(r"-?[\d.]+", text.replace(",", "")).group())
 
 
-def check_masts(sites, rows, total):
+def check_masts(survey, sites, rows, total):
     for name, _, count, height, _, cost, _ in rows:
         sections = int(count)
-        assert number(height) == 3 * sections <= sites[name]["max_mast_m"], name
-        assert number(cost) == sites[name]["setup_cost"] + ([0] + PRICES)[sections], name
+        assert number(height) == round(survey["section_m"] * sections, 3) <= sites[name]["max_mast_m"], name
+        assert number(cost) == sites[name]["setup_cost"] + ([0] + survey["mast_prices"])[sections], name
     assert total == sum(number(row[5]) for row in rows)
 
 
-def check_link(link, row, built, tallest):
-    _, near, far, _, shown_margin, shown_clearance, result, obstacle = row
+def check_link(survey, row, built, tallest, lowered):
+    index, near, far, _, shown_margin, shown_clearance, result, obstacle = row
+    link = survey["links"][int(index) - 1]
     assert (near, far) == (link["from"], link["to"]), row
     is_built = near in built and far in built
-    ends = [(built if is_built else tallest)[name] for name in (near, far)]
-    least = clearance(link, *ends)
+    masts = built if is_built else tallest
+    ends = [lowered.get((index, name), masts[name][-1]) for name in (near, far)]
+    assert ends[0] in masts[near] and ends[1] in masts[far], row
+    least = clearance(survey, link, *ends)
 
-    # Both figures are rounded down, and the margin is for the steepest beam that masts could give.
+    # Both figures are rounded down.
     assert 0 <= least - number(shown_clearance) + 1e-9 < 0.015, (row, least)
-    if link["profile"][-1]["at_m"] > 500:
-        assert margin(link, *ends) - number(shown_margin) < 0.2, row
-    assert number(shown_margin) <= margin(link, *ends), row
+    assert 0 <= margin(survey, link, *ends) - number(shown_margin) < 0.1001, row
 
     at = 1000 * number(obstacle)
-    assert clearance(link, *ends, (at - 5.001, at + 5.001)) - least < 0.005, row
-    works = number(shown_clearance) >= 0 and number(shown_margin) >= REQUIRED_MARGIN_DB
-    assert (result == "kept") == (works and is_built), row
+    assert clearance(survey, link, *ends, (at - 5.001, at + 5.001)) - least < 0.005, row
+    is_blocked, is_weak = number(shown_clearance) < 0, number(shown_margin) < survey["required_margin_db"]
+    assert ("blocked" in result, "weak" in result) == (is_blocked, is_weak), row
+    assert (result == "kept") == (is_built and not is_blocked and not is_weak), row
+    if is_blocked or is_weak:
+        assert not can_work(survey, link, masts, ROUNDING_M), row
 
 
 def check_plan(survey, *options):
-    """Returns the line that gives the plan's cost."""
+    """Returns the line that gives the plan's cost, and its tables by title."""
     run = subprocess.run([os.environ["PROGRAM"], "-", *options], input=json.dumps(survey),
                          capture_output=True, text=True, timeout=120)
     summary, *sections = (section.splitlines() for section in run.stdout.split("\n\n"))
     tables = {title: [re.split(r"  +", row.strip()) for row in rows] for title, _, _, *rows in sections}
     sites, links = {site["name"]: site for site in survey["sites"]}, survey["links"]
-    check_masts(sites, tables["Masts"], number(summary[1]))
+    survey = DEFAULTS | survey
+    check_masts(survey, sites, tables["Masts"], number(summary[1]))
 
-    built = {row[0]: antenna(sites[row[0]], int(row[2])) for row in tables["Masts"]}
-    tallest = {name: antenna(site, site["max_mast_m"] // 3) for name, site in sites.items()}
+    built = {row[0]: joints(survey, sites[row[0]], number(row[3])) for row in tables["Masts"]}
+    tallest = {name: joints(survey, site, site["max_mast_m"]) for name, site in sites.items()}
+    lowered = {(index, name): joints(survey, sites[name], number(height))[-1]
+               for index, name, height in tables.get(LOWERED, [])}
     link_rows = [row for title, rows in tables.items() if "links" in title.lower() for row in rows]
     assert sorted(int(row[0]) for row in link_rows) == list(range(1, len(links) + 1))
     for row in link_rows:
-        check_link(links[int(row[0]) - 1], row, built, tallest)
+        check_link(survey, row, built, tallest, lowered)
 
-    to_build = tables["Links to build"]
+    to_build = tables.get("Links to build", [])
     assert len(to_build) == len(built) - 1 and all(row[6] == "kept" for row in to_build)
     assert connected_by([links[int(row[0]) - 1] for row in to_build]) == set(built)
 
-    def can_work(link):
-        ends = tallest[link["from"]], tallest[link["to"]]
-        return clearance(link, *ends) >= 0 and margin(link, *ends) >= REQUIRED_MARGIN_DB
-
+    possible = [link for link in links if can_work(survey, link, tallest)]
     schools = {name for name, site in sites.items() if site["role"] == "school"}
     unreachable = {row[0] for row in tables.get("Unreachable schools", [])}
-    assert unreachable == schools - set(built) == schools - connected_by(list(filter(can_work, links)))
+    assert unreachable == schools - set(built) == schools - connected_by(possible)
     assert run.returncode == (1 if unreachable else 0) and run.stderr == ""
-    return summary[1]
+    return summary[1], tables
 
 
 for seed in (1, 2, 3):
-    assert check_plan(make_survey(30, seed)).endswith("the cheapest possible")
+    assert check_plan(make_survey(30, seed))[0].endswith("the cheapest possible")
 
-assert "within the time limit" in check_plan(make_survey(500, 1), "--time-limit", "2s")
+varied = [check_plan(make_varied_survey(12, seed)) for seed in range(45)]
+assert all(cost.endswith("the cheapest possible") for cost, _ in varied)
+assert any(LOWERED in tables for _, tables in varied)
+
+assert "within the time limit" in check_plan(make_survey(500, 1), "--time-limit", "2s")[0]

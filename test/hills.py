@@ -8,7 +8,7 @@ DISH = {"frequency_mhz": 5800, "power_dbm": 17, "antenna_gain_dbi": 19, "cable_l
         "sensitivity_dbm": -83}
 
 
-def make_survey(site_count, seed):
+def make_survey(site_count, seed, spacing_m=1500):
     rng = random.Random(seed)
     waves = [(wavelength, rng.uniform(0, math.tau), rng.uniform(0, math.tau))
              for wavelength in (1500, 2500, 4000, 7000, 12000, 20000)]
@@ -27,7 +27,7 @@ def make_survey(site_count, seed):
                  "trees_m": rng.randint(6, 20) if 0 < step < steps and rng.random() < 0.5 else 0}
                 for step in range(steps + 1)]
 
-    side = 1500 * math.sqrt(site_count)
+    side = spacing_m * math.sqrt(site_count)
     places, sites = [], []
     for number in range(site_count):
         role = "source" if number == 0 else "relay" if number % 6 == 0 else "school"
@@ -45,3 +45,26 @@ def make_survey(site_count, seed):
     links = [{"from": f"S{a}", "to": f"S{b}", "radio": "dish", "profile": profile(places[a], places[b])}
              for a, b in sorted(pairs)]
     return {"section_m": 3, "mast_prices": PRICES, "radios": {"dish": DISH}, "sites": sites, "links": links}
+
+
+def make_varied_survey(site_count, seed):
+    """One with its own sections, allowances and radios, whose sites may be only metres apart."""
+    rng = random.Random(seed)
+    spacing_m = (20, 200, 3000)[seed % 3]
+    survey = make_survey(site_count, seed, spacing_m)
+    survey.update(section_m=rng.choice([1.5, 2, 3.048, 6]),
+                  mast_prices=PRICES[:rng.randint(6, 10)],
+                  required_margin_db=rng.choice([0, 9.5, 20]),
+                  k_factor=rng.choice([0.4, 0.667, 1, 4]),
+                  fresnel_percent=rng.choice([60, 75, 100]))
+
+    # The powers put a link of typical length near its required margin.
+    frequency = rng.choice([900, 2400, 5800, 24000])
+    typical_loss = 20 * math.log10(spacing_m * frequency) - 27.55
+    power = round(typical_loss + survey["required_margin_db"] - 105)
+    survey["radios"] = {name: {"frequency_mhz": frequency, "power_dbm": power + rng.randint(-3, 3),
+                               "antenna_gain_dbi": rng.randint(12, 18), "cable_loss_db": rng.choice([0, 0.5, 2]),
+                               "sensitivity_dbm": rng.randint(-83, -77)} for name in "abc"}
+    for link in survey["links"]:
+        link.update(radio=rng.choice("abc"), to_radio=rng.choice("abc"))
+    return survey
