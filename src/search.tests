@@ -1,5 +1,5 @@
 import ./plan
-import ./samples { random_survey, sample_link, sample_site, sample_survey }
+import ./samples { random_survey, sample_link, sample_site, sample_survey, uneven_survey }
 
 fn full_search(hills: Survey) -> List<Size?> { cheapest_masts(hills, () => false).masts }
 
@@ -86,10 +86,86 @@ fn best_score(hills: Survey, works: [List<List<Bool>>], chosen: [Size?]) -> Scor
     else panic("a site can go without a mast")
 }
 
+const impossible = 1_000_000_000
+
+fn holds(set: Int, site: Int) -> Bool { ((set >> site) & 1) == 1 }
+
+// For each set of sites, this finds the cheapest tree that joins just those, with each mast at each
+// of them. A tree is a smaller one with a branch hung from it. A set has a bit for each site.
+fn best_score_by_sets(hills: Survey, works: [List<List<Bool>>]) -> Score {
+  var trees = List.filled(1 << hills.sites.size, List.filled(hills.sites.size, [impossible; 5]))
+  var branches = copy trees, scores = List<Score>()
+  for set in 1..trees.size {
+    var left_out = 0
+    for index, site in hills.sites {
+      if set == 1 << index {
+        trees[set][index] = lone_costs(hills, site)
+      } else if holds(set, index) {
+        trees[set][index] = joined_costs(trees, branches, set, index)
+      } else if site.role is :school {
+        left_out += 1
+      }
+    }
+
+    branches[set] = branch_costs(hills, works, trees[set])
+    if trees[set][hills.source].min() is some(cost) and cost < impossible {
+      scores.push((left_out, cost))
+    }
+  }
+
+  scores.min() else panic("the source is a tree by itself")
+}
+
+fn lone_costs(hills: Survey, site: survey.Site) -> [Int; 5] {
+  var costs = [impossible; 5]
+  costs[0] = site.setup_cost
+  for index, price in hills.mast_prices {
+    if (index + 1) * hills.section_height <= site.mast_limit {
+      costs[index + 1] = site.setup_cost + price
+    }
+  }
+
+  costs
+}
+
+fn joined_costs(
+  trees: [List<[Int; 5]>],
+  branches: [List<[Int; 5]>],
+  set: Int,
+  root: Int,
+) -> [Int; 5] {
+  others = set - (1 << root)
+  var costs = [impossible; 5], branch = others
+  while branch > 0 {
+    (rest, hung) = (trees[set - branch][root], branches[branch][root])
+    for mast in 0..5 { costs[mast] = min(costs[mast], rest[mast] + hung[mast]) }
+    branch = (branch - 1) & others
+  }
+
+  costs
+}
+
+// What one set's tree costs if it has to have a working link to each mast at each site.
+fn branch_costs(hills: Survey, works: [List<List<Bool>>], tree: [[Int; 5]]) -> List<[Int; 5]> {
+  var costs = List.filled(tree.size, [impossible; 5])
+  for index, link in hills.links {
+    for near in 0..5 {
+      for far in 0..5 {
+        if not works[index][near][far] { continue }
+        costs[link.near][near] = min(costs[link.near][near], tree[link.far][far])
+        costs[link.far][far] = min(costs[link.far][far], tree[link.near][near])
+      }
+    }
+  }
+
+  costs
+}
+
 test "no masts connect more schools, or as many for less" (seed: u64) {
-  hills = random_survey(seed, 5)
+  hills = each(random_survey(seed, 5), uneven_survey(seed, 5))
   works = working_pairs(hills)
   best = best_score(hills, works, [])
+  expect best_score_by_sets(hills, works) == best
   outcome = cheapest_masts(hills, () => false)
   expect score(hills, works, outcome.masts) == best and outcome.least_cost == best.1
   expect plan.recheck(hills, outcome.masts).masts == outcome.masts
@@ -106,4 +182,24 @@ test "a search that's stopped still has a sound plan, and a true bound" (seed: u
   (_, cost) = score(hills, working_pairs(hills), outcome.masts)
   expect outcome.least_cost <= cheapest_masts(hills, () => false).least_cost <= cost
   expect plan.recheck(hills, outcome.masts).masts == outcome.masts
+}
+
+test "on ten uneven sites, each stage of the search brackets the true least cost, and the last meets it" (
+  seed: u64,
+) {
+  set_time_limit(120s)
+  hills = uneven_survey(seed, 10)
+  works = working_pairs(hills)
+  (fewest_left_out, least) = best_score_by_sets(hills, works)
+  for patience in [0, 3, 10, 30, 100, Int.max_value()] {
+    var asked = 0
+    outcome = cheapest_masts(hills, () => {
+      asked += 1
+      asked > patience
+    })
+
+    (left_out, cost) = score(hills, works, plan.recheck(hills, outcome.masts).masts)
+    expect left_out == fewest_left_out and outcome.least_cost <= least <= cost
+    expect asked > patience or outcome.least_cost == cost
+  }
 }
