@@ -5,7 +5,9 @@
 // the price of the cheapest exit can be added to the bound, as long as it's then counted as paid
 // toward every one of those exits, so that no rupee is counted twice. A mast goes up once it's paid
 // for, and islands merge until there are none.
-import ./problem { Problem, Range }
+part proofs/bound
+
+import ./problem { Problem, Range, Rival, are_within }
 
 pub data Bound {
   cost: Int,
@@ -21,8 +23,33 @@ data Exit { site: Size, level: Int }
 data Island { exit_count: Size, leader: Size }
 Island is Ordered
 
+pub spec fn Bound.unpaid_at(self, levels: [Int], site: Int) -> Int {
+  if 0 <= site < min(levels.size, @unpaid.size) {
+    @unpaid[site].get(levels[site]) else 0
+  } else {
+    0
+  }
+}
+
 // Returns none if no levels in these ranges connect every school.
 pub fn lower_bound(problem: Problem, ranges: [Range]) -> Bound? {
+  require problem.contains(ranges)
+  claim if result is some(bound) { are_within(bound.levels, ranges) }
+  claim if result is none {
+    every rival: Rival { not problem.admits(rival, ranges) }
+  }
+
+  claim every rival: Rival {
+    if result is some(bound) and problem.admits(rival, ranges) {
+      total = problem.total(rival.levels)
+      bound.cost <= total and every site in 0..ranges.size {
+        bound.cost + bound.unpaid_at(rival.levels, site) <= total
+      }
+    }
+  } by {
+    if result is some(found) { each_share_is_covered(problem, ranges, found, rival) }
+  }
+
   var bound = nothing_paid(problem, ranges)
   var explorer = Explorer {
     is_leader: ranges.map(range => range.low > 0),
@@ -32,17 +59,25 @@ pub fn lower_bound(problem: Problem, ranges: [Range]) -> Bound? {
   // Taking the island with the fewest exits first uses up the least, which gives a higher bound.
   var islands = Heap<Island>()
   for site, range in ranges {
+    invariant every each in islands.items() { is_school(problem, ranges, each.leader) }
+
     if range.low > 0 and site != problem.source {
       islands.push(Island { exit_count: 0, leader: site }, comes_first)
     }
   }
 
   while islands.pop(comes_first) is some(island) {
+    invariant every each in islands.items() { is_school(problem, ranges, each.leader) }
+    invariant explorer.is_ready(problem) and bound.fits(ranges) and bound.is_true(problem, ranges)
+
+    prove is_school(problem, ranges, island.leader)
     exits = explorer.find_exits(problem, ranges, bound.levels, island.leader) else continue
     has_lost_turn = islands.peek() is some(next) and next.exit_count < exits.size
     if not has_lost_turn {
-      price = try exits.map(exit => bound.price_of(exit)).min()
+      price = try bound.least_price(exits)
+      spec before = bound
       bound.pay(exits, price)
+      proof paying_keeps_true(problem, ranges, before, bound, exits, price)
     }
 
     islands.push(Island { ..island, exit_count: exits.size }, comes_first)
@@ -54,6 +89,10 @@ pub fn lower_bound(problem: Problem, ranges: [Range]) -> Bound? {
 fn comes_first(first: Island, second: Island) -> Bool { first < second }
 
 fn nothing_paid(problem: Problem, ranges: [Range]) -> Bound {
+  proved require problem.contains(ranges)
+  claim result.fits(ranges)
+  claim result.is_true(problem, ranges) by { starts_true(problem, ranges, result) }
+
   levels = ranges.map(range => range.low)
   unpaid = List.filled_by(ranges.size, site => {
     costs = problem.nodes[site].costs
@@ -63,18 +102,49 @@ fn nothing_paid(problem: Problem, ranges: [Range]) -> Bound {
   Bound { cost: problem.cost(levels), levels, unpaid }
 }
 
+fn Bound.least_price(self, exits: [Exit]) -> Int? {
+  claim if result is some(price) { @is_least_price(exits, price) } else { exits.size == 0 }
+
+  exits.map(exit => @price_of(exit)).min()
+}
+
 fn Bound.price_of(self, exit: Exit) -> Int {
+  claim @is_owed(exit, result) and @is_some_price(exit, result)
+
   @unpaid[exit.site][exit.level..].min() else panic("an exit is within its site's range")
 }
 
 fn Bound.pay(edit self, exits: [Exit], price: Int) {
+  proved require are_distinct(exits), @levels.size == @unpaid.size
+  claim @has_paid(old self, exits, price)
+
   @cost += price
-  for exit in exits {
-    edit unpaid = @unpaid[exit.site]
-    for level in exit.level..unpaid.size {
-      unpaid[level] -= price
-      if unpaid[level] == 0 { @levels[exit.site] = level }
+  for index, exit in exits {
+    invariant @has_paid(old self, exits[..index], price)
+
+    spec before = self
+    @pay_toward(exit, price)
+    proof pays_one_more(old self, before, self, exits, index, price)
+  }
+}
+
+fn Bound.pay_toward(edit self, exit: Exit, price: Int) {
+  proved require @levels.size == @unpaid.size
+  claim @has_paid_toward(old self, exit, price)
+
+  edit unpaid = @unpaid[exit.site]
+  spec owed = unpaid
+  for level in exit.level..unpaid.size {
+    invariant unpaid.size == owed.size and every each, amount in owed {
+      unpaid[each] == amount - if exit.level <= each < level { price } else { 0 }
     }
+
+    invariant @levels.size == (old @levels).size and every site, was in old @levels {
+      @levels[site] == was or (site == exit.site and exit.level <= @levels[site] < owed.size)
+    }
+
+    unpaid[level] -= price
+    if unpaid[level] == 0 { @levels[exit.site] = level }
   }
 }
 
@@ -97,15 +167,54 @@ fn Explorer.find_exits(
   levels: [Int],
   leader: Size,
 ) -> List<Exit>? {
+  proved require @is_ready(problem), problem.contains(ranges), are_within(levels, ranges)
+  proved require is_school(problem, ranges, leader)
+  claim @is_ready(problem)
+  claim if result is some(exits) { are_ways_out(exits, problem, ranges, levels) }
+
+  seen = @explore(problem, ranges, levels, leader)
+  spec needs = @needs
+  exits = take_exits(edit @needs, seen, ranges, levels)
+  if not @is_leader[leader] { return none }
+  proof every_rival_exits(problem, ranges, levels, needs, leader, exits)
+  exits
+}
+
+// Fills in `needs` around the leader's island, and returns the sites that it changed.
+fn Explorer.explore(
+  edit self,
+  problem: Problem,
+  ranges: [Range],
+  levels: [Int],
+  leader: Size,
+) -> List<Size> {
+  proved require @is_ready(problem), problem.contains(ranges), are_within(levels, ranges)
+  proved require is_school(problem, ranges, leader)
+  claim @is_leader.get(problem.source) == true and are_marks(@needs, levels, result)
+  claim @needs[leader] == on_island
+  claim if @is_leader.get(leader) == true {
+    is_explored_except(problem, ranges, levels, @needs, [], -1)
+  }
+
   var seen: List<Size> = [leader], pending: List<Size> = [leader]
   @needs[leader] = on_island
   while pending.pop() is some(site) {
+    invariant are_marks(@needs, levels, seen) and @needs[leader] == on_island
+    invariant @is_leader == old @is_leader
+    invariant is_explored_except(problem, ranges, levels, @needs, pending, -1)
+
     if site != leader and @is_leader[site] {
       @is_leader[leader] = false
       break
     }
 
-    for arc in problem.nodes[site].arcs {
+    for index, arc in problem.nodes[site].arcs {
+      invariant are_marks(@needs, levels, seen) and @needs[leader] == on_island
+      invariant is_explored_except(problem, ranges, levels, @needs, pending, site)
+      invariant every done in 0..index {
+        is_followed(problem.nodes[site].arcs[done], levels[site], ranges, @needs)
+      }
+
       need = arc.needs[levels[site]]
       if need > ranges[arc.to].high or need >= @needs[arc.to] { continue }
       if @needs[arc.to] == unseen { seen.push(arc.to) }
@@ -118,11 +227,34 @@ fn Explorer.find_exits(
     }
   }
 
+  seen
+}
+
+// This leaves every site unseen again.
+fn take_exits(edit needs: List<Int>, seen: [Size], ranges: [Range], levels: [Int]) -> List<Exit> {
+  proved require are_marks(needs, levels, seen), ranges.size == levels.size
+  proved require every range in ranges { range.high < unseen }
+  claim needs.size == levels.size and every need in needs { need == unseen }
+  claim are_distinct(result) and are_above(result, levels)
+  claim every site in 0..needs.size {
+    is_listed(result, site, max((old needs)[site], levels[site] + 1), ranges[site])
+  }
+
   var exits = List<Exit>()
-  for site in seen {
-    level = max(replace(edit @needs[site], unseen), levels[site] + 1)
+  for index, site in seen {
+    invariant needs.size == levels.size
+      and every done in 0..index { needs.get(seen[done]) == unseen }
+    invariant are_distinct(exits) and are_above(exits, levels)
+    invariant every exit in exits { needs[exit.site] == unseen }
+    invariant every each, need in old needs {
+      needs[each] == need
+        or (needs[each] == unseen
+          and is_listed(exits, each, max(need, levels[each] + 1), ranges[each]))
+    }
+
+    level = max(replace(edit needs[site], unseen), levels[site] + 1)
     if level <= ranges[site].high { exits.push(Exit { site, level }) }
   }
 
-  if @is_leader[leader] { exits } else { none }
+  exits
 }

@@ -5,39 +5,105 @@ import ./survey { Link, Survey }
 
 // One direction of a link. With this site at level n, the site `to` needs at least level needs[n],
 // which is above its highest if no mast there would do.
-pub data Arc { to: Size, needs: List<Int> }
+pub type Arc { pub readonly to: Size, pub readonly needs: List<Int> }
+  claim never_rises(@needs)
 
-// A higher level never costs less, and never needs more of a neighbour.
-pub data Node { costs: List<Int>, arcs: List<Arc> }
+pub type Node { pub readonly costs: List<Int>, pub readonly arcs: List<Arc> }
+  claim @costs.is_sorted()
+  claim every arc in @arcs { arc.needs.size == @costs.size }
 
 // The levels that a site may take. It has to be connected unless 0 is one of them.
 pub data Range { low: Int, high: Int }
 
-pub data Problem { source: Size, nodes: List<Node>, ranges: List<Range> }
+pub type Problem {
+  pub readonly source: Size,
+  pub readonly nodes: List<Node>,
+  pub readonly ranges: List<Range>,
+}
+  claim @source < @nodes.size == @ranges.size and @ranges[@source].low > 0
+  claim every site, range in @ranges { 0 <= range.low <= range.high < @nodes[site].costs.size }
+
+pub spec fn never_rises(needs: [Int]) -> Bool {
+  every low in 0..needs.size {
+    every high in low..needs.size { needs[high] <= needs[low] }
+  }
+}
+
+// Any plan at all, for the claims to compare with. `depths` falls along each site's route.
+pub spec data Rival { levels: List<Int>, depths: List<Int> }
+
+pub spec fn are_within(levels: [Int], ranges: [Range]) -> Bool {
+  levels.size == ranges.size
+    and every site, range in ranges { range.low <= levels[site] <= range.high }
+}
+
+pub spec fn Rival.is_fed_by(self, site: Int, arc: Arc) -> Bool {
+  0 <= site < @levels.size == @depths.size
+    and arc.to < @levels.size
+    and arc.needs.get(@levels[site]) is some(need)
+    and @levels[arc.to] >= max(need, 1)
+    and 0 <= @depths[arc.to] < @depths[site]
+}
+
+pub spec fn Problem.routes(self, rival: Rival) -> Bool {
+  opaque
+
+  rival.levels.size == @nodes.size and every site, node in @nodes {
+    if rival.levels[site] > 0 and site != @source {
+      any arc in node.arcs { rival.is_fed_by(site, arc) }
+    }
+  }
+}
+
+pub spec fn Problem.admits(self, rival: Rival, ranges: [Range]) -> Bool {
+  are_within(rival.levels, ranges) and @routes(rival)
+}
+
+pub spec fn Problem.cost_at(self, levels: [Int], site: Int) -> Int {
+  if 0 <= site < min(levels.size, @nodes.size) {
+    @nodes[site].costs.get(levels[site]) else 0
+  } else {
+    0
+  }
+}
+
+pub spec fn Problem.total(self, levels: [Int]) -> Int {
+  opaque
+
+  range_list(0, levels.size).sum(site => @cost_at(levels, site))
+}
+
+pub fn Problem.contains(self, ranges: [Range]) -> Bool {
+  ranges.size == @ranges.size and every site, range in ranges {
+    @ranges[site].low <= range.low <= range.high <= @ranges[site].high
+  }
+}
 
 pub fn Problem.new(survey: Survey) -> Problem {
   var nodes = List<Node>(), ranges = List<Range>()
   for site, hops in plan.hops_with_tallest_masts(survey) {
-    high = survey.most_sections(site) + 1
-    costs = List.filled_by(high + 1, level => if level == 0 {
-      0
-    } else {
-      survey.site_cost(site, level - 1)
-    })
+    invariant nodes.size == site == ranges.size
+    invariant every done, node in nodes { node.costs.size == survey.most_sections(done) + 2 }
+    invariant every done, range in ranges {
+      0 <= range.low <= range.high < survey.most_sections(done) + 2
+    }
 
-    nodes.push(Node { costs, arcs: [] })
+    invariant site <= survey.source or ranges[survey.source].low > 0
+
+    high = survey.most_sections(site) + 1
+    nodes.push(Node { costs: level_costs(survey, site), arcs: [] })
 
     low = if survey.sites[site].role is :relay { 0 } else { 1 }
     ranges.push(if hops is none { Range { low: 0, high: 0 } } else { Range { low, high } })
   }
 
   for link in survey.links {
+    invariant nodes.size == survey.sites.size
+    invariant every site, node in nodes { node.costs.size == survey.most_sections(site) + 2 }
+
     if not survey.link_can_work(link) { continue }
     outward = far_levels_needed(survey, link)
-    back = List.filled_by(
-      nodes[link.far].costs.size,
-      level => outward.partition_point(need => need > level),
-    )
+    back = reversed_needs(outward, nodes[link.far].costs.size)
     nodes[link.near].arcs.push(Arc { to: link.far, needs: outward })
     nodes[link.far].arcs.push(Arc { to: link.near, needs: back })
   }
@@ -45,8 +111,43 @@ pub fn Problem.new(survey: Survey) -> Problem {
   Problem { source: survey.source, nodes, ranges }
 }
 
+fn level_costs(survey: Survey, site: Size) -> List<Int> {
+  require site < survey.sites.size
+  claim result.size == survey.most_sections(site) + 2 and result.is_sorted()
+
+  List.filled_by(survey.most_sections(site) + 2, level => {
+    if level == 0 { 0 } else { survey.site_cost(site, level - 1) }
+  })
+}
+
+fn reversed_needs(outward: [Int], level_count: Size) -> List<Int> {
+  proved require never_rises(outward)
+  claim result.size == level_count and never_rises(result)
+  claim every far in 0..level_count {
+    every near, need in outward { (need <= far) == (result[far] <= near) }
+  }
+
+  var back = List<Int>()
+  for level in 0..level_count {
+    invariant back.size == level and never_rises(back)
+    invariant every far in 0..level {
+      0 <= back[far] <= outward.size
+        and every near, need in outward { (need <= far) == (back[far] <= near) }
+    }
+
+    least = outward.partition_point(need => need > level)
+    prove every near, need in outward { (need <= level) == (least <= near) }
+    back.push(least)
+  }
+
+  back
+}
+
 // The far mast can only come down as the near one goes up, so one walk finds every step.
 fn far_levels_needed(survey: Survey, link: Link) -> List<Int> {
+  require link.near < survey.sites.size, link.far < survey.sites.size
+  claim result.size == survey.most_sections(link.near) + 2 and never_rises(result)
+
   var far_sections = survey.most_sections(link.far) + 1
   var needs: List<Int> = [far_sections + 1]
   for near_sections in 0..=survey.most_sections(link.near) {
@@ -65,8 +166,15 @@ pub fn sections_at(level: Int) -> Size? {
 }
 
 pub fn Problem.cost(self, levels: [Int]) -> Int {
+  claim result == @total(levels)
+
   var total = 0
-  for site, level in levels { total += @nodes[site].costs[level] }
+  for site, level in levels {
+    invariant total == range_list(0, site).sum(done => @cost_at(levels, done))
+
+    total += @nodes[site].costs[level]
+  }
+
   total
 }
 

@@ -38,6 +38,7 @@ pub data Survey {
   required_margin: Decibels,
 }
   where section_height > 0,
+    mast_prices.is_sorted(),
     source < sites.size,
     every index, site in sites { (site.role is :source) == (index == source) },
     every link in links { link.near < sites.size and link.far < sites.size }
