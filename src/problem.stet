@@ -1,7 +1,9 @@
 // The survey as the search sees it: a level to choose at each site, and which pairs of levels make
 // each link work. Level 0 leaves a site unbuilt, and level n builds it with n - 1 sections.
-import ./plan
-import ./survey { Link, Survey }
+part proofs/problem
+
+import ./plan { Network }
+import ./survey { Link, Survey, tallest_masts_do_best }
 
 // One direction of a link. With this site at level n, the site `to` needs at least level needs[n],
 // which is above its highest if no mast there would do.
@@ -80,40 +82,81 @@ pub fn Problem.contains(self, ranges: [Range]) -> Bool {
 }
 
 pub fn Problem.new(survey: Survey) -> Problem {
-  var nodes = List<Node>(), ranges = List<Range>()
-  for site, hops in plan.hops_with_tallest_masts(survey) {
-    invariant nodes.size == site == ranges.size
-    invariant every done, node in nodes { node.costs.size == survey.most_sections(done) + 2 }
-    invariant every done, range in ranges {
-      0 <= range.low <= range.high < survey.most_sections(done) + 2
-    }
+  claim result.ranges.size == survey.sites.size
+  claim every site, range in result.ranges {
+    range.low == 0 or survey.sites[site].role is not :relay
+  }
 
+  // No way to build the network is lost, or changes its cost.
+  claim every network: Network {
+    if network.is_sound(survey) and builds_required_sites(network, result.ranges) {
+      rival = as_rival(network)
+      result.admits(rival, result.ranges)
+        and result.total(rival.levels) == survey.bill(network.masts)
+    }
+  } by {
+    network_is_rival(survey, result, network)
+  }
+
+  Problem { source: survey.source, nodes: linked_nodes(survey), ranges: level_ranges(survey) }
+}
+
+fn level_ranges(survey: Survey) -> List<Range> {
+  claim result.size == survey.sites.size and result[survey.source].low > 0
+  claim every site, range in result { is_range_of(survey, site, range) }
+
+  var ranges = List<Range>()
+  for site, hops in plan.hops_with_tallest_masts(survey) {
+    invariant ranges.size == site
+      and every done, range in ranges { is_range_of(survey, done, range) }
     invariant site <= survey.source or ranges[survey.source].low > 0
 
-    high = survey.most_sections(site) + 1
-    nodes.push(Node { costs: level_costs(survey, site), arcs: [] })
-
     low = if survey.sites[site].role is :relay { 0 } else { 1 }
+    high = survey.most_sections(site) + 1
     ranges.push(if hops is none { Range { low: 0, high: 0 } } else { Range { low, high } })
   }
 
-  for link in survey.links {
-    invariant nodes.size == survey.sites.size
-    invariant every site, node in nodes { node.costs.size == survey.most_sections(site) + 2 }
+  ranges
+}
 
-    if not survey.link_can_work(link) { continue }
-    outward = far_levels_needed(survey, link)
-    back = reversed_needs(outward, nodes[link.far].costs.size)
-    nodes[link.near].arcs.push(Arc { to: link.far, needs: outward })
-    nodes[link.far].arcs.push(Arc { to: link.near, needs: back })
+fn linked_nodes(survey: Survey) -> List<Node> {
+  claim are_priced(survey, result)
+  claim every link in survey.links { has_arcs(survey, result, link) }
+
+  var nodes =
+    List.filled_by(survey.sites.size, site => Node { costs: level_costs(survey, site), arcs: [] })
+  for index, link in survey.links {
+    invariant are_priced(survey, nodes)
+    invariant every done in 0..index { has_arcs(survey, nodes, survey.links[done]) }
+
+    spec before = nodes
+    add_arcs(edit nodes, survey, link)
+    prove every done in 0..index { has_arcs(survey, nodes, survey.links[done]) } by {
+      arcs_stay(survey, before, nodes, survey.links[done])
+    }
   }
 
-  Problem { source: survey.source, nodes, ranges }
+  nodes
+}
+
+fn add_arcs(edit nodes: List<Node>, survey: Survey, link: Link) {
+  proved require are_priced(survey, nodes), link.near < nodes.size, link.far < nodes.size
+  claim has_only_gained_arcs(old nodes, nodes)
+  claim has_arcs(survey, nodes, link)
+
+  if not survey.link_can_work(link) { return }
+  outward = far_levels_needed(survey, link)
+  back = reversed_needs(outward, nodes[link.far].costs.size)
+  prove asks_no_more_back(survey, link, back)
+  nodes[link.near].arcs.push(Arc { to: link.far, needs: outward })
+  nodes[link.far].arcs.push(Arc { to: link.near, needs: back })
+  prove nodes[link.near].arcs[(old nodes)[link.near].arcs.size].to == link.far
+  prove nodes[link.far].arcs[nodes[link.far].arcs.size - 1].to == link.near
 }
 
 fn level_costs(survey: Survey, site: Size) -> List<Int> {
   require site < survey.sites.size
-  claim result.size == survey.most_sections(site) + 2 and result.is_sorted()
+  claim are_costs_of(survey, site, result) and result.is_sorted()
 
   List.filled_by(survey.most_sections(site) + 2, level => {
     if level == 0 { 0 } else { survey.site_cost(site, level - 1) }
@@ -147,14 +190,24 @@ fn reversed_needs(outward: [Int], level_count: Size) -> List<Int> {
 fn far_levels_needed(survey: Survey, link: Link) -> List<Int> {
   require link.near < survey.sites.size, link.far < survey.sites.size
   claim result.size == survey.most_sections(link.near) + 2 and never_rises(result)
+  claim asks_no_more(survey, link, result)
 
   var far_sections = survey.most_sections(link.far) + 1
   var needs: List<Int> = [far_sections + 1]
-  for near_sections in 0..=survey.most_sections(link.near) {
+  for near_sections in 0..survey.most_sections(link.near) + 1 {
+    invariant needs.size == near_sections + 1
+    invariant every near in 0..near_sections {
+      every far in 0..=survey.most_sections(link.far) {
+        if survey.can_carry(link, near, far) { needs[near + 1] <= far + 1 }
+      }
+    }
+
     while far_sections > 0 and survey.link_works(link, near_sections, far_sections - 1) {
       far_sections -= 1
     }
 
+    prove not survey.can_carry(link, near_sections, far_sections - 1)
+    prove every far in 0..far_sections { not survey.can_carry(link, near_sections, far) }
     needs.push(far_sections + 1)
   }
 

@@ -48,6 +48,15 @@ pub spec fn Survey.allows(self, site: Int, sections: Int) -> Bool {
   0 <= sections <= @mast_prices.size and sections * @section_height <= @sites[site].mast_limit
 }
 
+pub spec fn Survey.bill_at(self, site: Int, mast: Size?) -> Int {
+  (some(built), some(sections)) = (@sites.get(site), mast) else return 0
+  built.setup_cost + (@mast_prices.get(sections - 1) else 0)
+}
+
+pub spec fn Survey.bill(self, masts: [Size?]) -> Int {
+  range_list(0, masts.size).sum(site => @bill_at(site, masts.get(site) else none))
+}
+
 // This is none if the elevations are out of range.
 pub spec fn Survey.elevations(self, link: Link, near_mount: Int, far_mount: Int) -> Antennas? {
   near = (try @sites.get(link.near)).mast_base + near_mount * @section_height
@@ -89,6 +98,8 @@ pub fn Survey.most_sections(self, site: Size) -> Size {
 }
 
 pub fn Survey.site_cost(self, site: Size, sections: Size) -> Int {
+  claim result == @bill_at(site, sections)
+
   @sites[site].setup_cost + if sections == 0 { 0 } else { @mast_prices[sections - 1] }
 }
 

@@ -1,0 +1,135 @@
+part of problem
+
+pub spec fn as_rival(network: Network) -> Rival {
+  Rival {
+    levels: network.masts.map(mast => if mast is some(sections) { sections + 1 } else { 0 }),
+    depths: range_list(0, network.masts.size).map(site => plan.depth(network.hops, site)),
+  }
+}
+
+pub spec fn builds_required_sites(network: Network, ranges: [Range]) -> Bool {
+  every site, range in ranges { range.low == 0 or network.masts.get(site) is some(some(_)) }
+}
+
+spec fn is_range_of(survey: Survey, site: Int, range: Range) -> Bool {
+  0 <= site < survey.sites.size
+    and 0 <= range.low <= range.high <= survey.most_sections(site) + 1
+    and (range.low == 0 or (range.low == 1 and survey.sites[site].role is not :relay))
+    and (range.high == survey.most_sections(site) + 1 or every network: Network {
+      if network.is_sound(survey) { network.masts[site] is none }
+    })
+}
+
+spec fn are_costs_of(survey: Survey, site: Int, costs: [Int]) -> Bool {
+  0 <= site < survey.sites.size
+    and costs.size == survey.most_sections(site) + 2
+    and costs[0] == 0
+    and every sections in 0..=survey.most_sections(site) {
+      costs[sections + 1] == survey.bill_at(site, sections)
+    }
+}
+
+spec fn are_priced(survey: Survey, nodes: [Node]) -> Bool {
+  nodes.size == survey.sites.size
+    and every site, node in nodes { are_costs_of(survey, site, node.costs) }
+}
+
+spec fn asks_no_more(survey: Survey, link: Link, needs: [Int]) -> Bool {
+  opaque
+
+  link.near < survey.sites.size
+    and link.far < survey.sites.size
+    and every near in 0..=survey.most_sections(link.near) {
+      every far in 0..=survey.most_sections(link.far) {
+        if survey.can_carry(link, near, far) {
+          near + 1 < needs.size and needs[near + 1] <= far + 1
+        }
+      }
+    }
+}
+
+spec fn asks_no_more_back(survey: Survey, link: Link, needs: [Int]) -> Bool {
+  opaque
+
+  link.near < survey.sites.size
+    and link.far < survey.sites.size
+    and every near in 0..=survey.most_sections(link.near) {
+      every far in 0..=survey.most_sections(link.far) {
+        if survey.can_carry(link, near, far) { far + 1 < needs.size and needs[far + 1] <= near + 1 }
+      }
+    }
+}
+
+spec fn has_arcs(survey: Survey, nodes: [Node], link: Link) -> Bool {
+  opaque
+
+  if not plan.works_at_tallest(survey, link) { return true }
+  link.near < nodes.size
+    and link.far < nodes.size
+    and (any arc in nodes[link.near].arcs {
+      arc.to == link.far and asks_no_more(survey, link, arc.needs)
+    })
+    and (any arc in nodes[link.far].arcs {
+      arc.to == link.near and asks_no_more_back(survey, link, arc.needs)
+    })
+}
+
+spec fn has_only_gained_arcs(before: [Node], after: [Node]) -> Bool {
+  after.size == before.size and every site, node in before {
+    after[site].costs == node.costs
+      and node.arcs.size <= after[site].arcs.size
+      and every index, arc in node.arcs { after[site].arcs[index] == arc }
+  }
+}
+
+proof fn arcs_stay(survey: Survey, before: [Node], after: [Node], link: Link) {
+  require has_only_gained_arcs(before, after), has_arcs(survey, before, link)
+  claim has_arcs(survey, after, link)
+}
+
+proof fn link_feeds(survey: Survey, nodes: [Node], network: Network, link: Link, site: Int) {
+  require network.is_sound(survey), has_arcs(survey, nodes, link), 0 <= site < nodes.size
+  require plan.works_as_built(survey, link, network.masts),
+    plan.leads_nearer(link, site, network.hops)
+  claim any arc in nodes[site].arcs { as_rival(network).is_fed_by(site, arc) }
+
+  (some(near), some(far)) = (network.masts[link.near], network.masts[link.far]) else return
+  tallest_masts_do_best(survey, link, near, far)
+  prove near <= survey.most_sections(link.near) and far <= survey.most_sections(link.far)
+  prove plan.works_at_tallest(survey, link)
+  rival = as_rival(network)
+  prove rival.levels[link.near] == near + 1 and rival.levels[link.far] == far + 1
+}
+
+proof fn network_is_rival(survey: Survey, problem: Problem, network: Network) {
+  require problem.source == survey.source, are_priced(survey, problem.nodes)
+  require every link in survey.links { has_arcs(survey, problem.nodes, link) }
+  require every site, range in problem.ranges { is_range_of(survey, site, range) }
+  require network.is_sound(survey), builds_required_sites(network, problem.ranges)
+  claim problem.admits(as_rival(network), problem.ranges)
+  claim problem.total(as_rival(network).levels) == survey.bill(network.masts)
+
+  rival = as_rival(network)
+  prove every site, mast in network.masts {
+    if mast is some(sections) { sections <= survey.most_sections(site) }
+  }
+
+  prove are_within(rival.levels, problem.ranges)
+  prove every site, node in problem.nodes {
+    every link in survey.links {
+      if plan.works_as_built(survey, link, network.masts)
+          and plan.leads_nearer(link, site, network.hops) {
+        any arc in node.arcs { rival.is_fed_by(site, arc) }
+      }
+    }
+  } by {
+    link_feeds(survey, problem.nodes, network, link, site)
+  }
+
+  prove problem.routes(rival)
+  sum_same(
+    range_list(0, network.masts.size),
+    site => problem.cost_at(rival.levels, site),
+    site => survey.bill_at(site, network.masts.get(site) else none),
+  )
+}
