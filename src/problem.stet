@@ -254,10 +254,16 @@ pub fn Problem.connects(self, levels: [Int]) -> Bool {
 
 // Lowers each mast as far as it can go without cutting off a school, the dearest first.
 pub fn Problem.trim(self, edit levels: List<Int>) {
+  claim is_trimmed(levels, old levels, @ranges)
+
   order =
     List.filled_by(levels.size, site => site).sorted_by(site => -@nodes[site].costs[levels[site]])
   for site in order {
+    invariant is_trimmed(levels, old levels, @ranges)
+
     while levels[site] > @ranges[site].low {
+      invariant is_trimmed(levels, old levels, @ranges)
+
       levels[site] -= 1
       if not @connects(levels) {
         levels[site] += 1

@@ -3,8 +3,11 @@
 //
 // On a large network that can take too long to reach the good plans. So it takes turns with small
 // searches, each of which replans a few neighbouring sites and leaves the rest as they are.
+part proofs/search
+
 import ./bound { Bound, lower_bound }
-import ./problem { Problem, Range, sections_at }
+import ./plan { Network }
+import ./problem { Problem, Range, Rival, are_within, as_rival, sections_at, trimming_saves }
 import ./survey { Survey }
 
 const neighbourhood_growth = 6
@@ -21,9 +24,25 @@ pub data Outcome {
   least_cost: Int,
 }
 
+pub spec fn builds_same_schools(survey: Survey, network: Network, masts: [Size?]) -> Bool {
+  every index, site in survey.sites {
+    if site.role is :school and masts.get(index) is some(some(_)) {
+      network.masts.get(index) is some(some(_))
+    }
+  }
+}
+
 // However soon it's stopped, the masts connect every school that can be connected.
 pub fn cheapest_masts(survey: Survey, should_stop: fn() -> Bool) -> Outcome {
+  // No masts connect the same schools for less than the least cost.
+  claim every network: Network {
+    if network.is_sound(survey) and builds_same_schools(survey, network, result.masts) {
+      result.least_cost <= survey.bill(network.masts)
+    }
+  }
+
   problem = Problem(survey)
+  spec whole = problem
   bound = lower_bound(problem, problem.ranges) else panic("only reachable schools are required")
   var branches: List<Branch> = [Branch { ranges: problem.ranges, least_cost: bound.cost }]
   var search = Search { best: bound.levels, best_cost: problem.cost(bound.levels), problem }
@@ -31,6 +50,8 @@ pub fn cheapest_masts(survey: Survey, should_stop: fn() -> Bool) -> Outcome {
 
   var size = neighbourhood_growth
   while size < survey.sites.size and not branches.is_empty() and not should_stop() {
+    invariant search.is_for(whole) and search.has_lost_nothing(branches)
+
     steps = search.replan_neighbourhoods(size, should_stop)
 
     // A step over the whole network is slower in proportion, so this shares the time about evenly.
@@ -41,7 +62,19 @@ pub fn cheapest_masts(survey: Survey, should_stop: fn() -> Bool) -> Outcome {
   _ = search.run(edit branches, Int.max_value(), should_stop)
 
   var least_cost = search.best_cost
-  for branch in branches { least_cost = min(least_cost, branch.least_cost) }
+  for index, branch in branches {
+    invariant least_cost <= search.best_cost
+    invariant every done in 0..index { least_cost <= branches[done].least_cost }
+
+    least_cost = min(least_cost, branch.least_cost)
+  }
+
+  prove search.has_lost_nothing(branches)
+  prove every rival: Rival {
+    if whole.admits(rival, whole.ranges) { least_cost <= whole.total(rival.levels) }
+  } by {
+    cases search.is_beaten_by(rival)
+  }
 
   Outcome { masts: search.best.map(sections_at), least_cost }
 }
@@ -53,9 +86,19 @@ fn Search.run(
   most_steps: Int,
   should_stop: fn() -> Bool,
 ) -> Int {
+  claim @follows(old self)
+  claim if (old self).has_lost_nothing(old branches) { @has_lost_nothing(branches) }
+
   var steps = 0
   while steps < most_steps and not should_stop() and branches.pop() is some(branch) {
-    branches.append(@explore(branch))
+    invariant @follows(old self)
+    invariant if (old self).has_lost_nothing(old branches) { @has_lost_nothing(branches) }
+
+    spec before = self
+    spec explored = branch
+    parts = @explore(branch)
+    proof parts_lose_nothing(before, self, branches, explored, parts)
+    branches.append(parts)
     steps += 1
   }
 
@@ -64,8 +107,12 @@ fn Search.run(
 
 // Replans the neighbourhood of each site in turn, and returns how many branches that explored.
 fn Search.replan_neighbourhoods(edit self, size: Int, should_stop: fn() -> Bool) -> Int {
+  claim @follows(old self)
+
   var steps = 0
   for centre in 0..@best.size {
+    invariant @follows(old self)
+
     var ranges = @best.map(level => Range { low: level, high: level })
     for site in neighbourhood(@problem, centre, size) { ranges[site] = @problem.ranges[site] }
     var branches: List<Branch> = [Branch { ranges, least_cost: 0 }]
@@ -91,13 +138,22 @@ fn neighbourhood(problem: Problem, centre: Size, size: Int) -> List<Size> {
 }
 
 fn Search.adopt(edit self, take levels: List<Int>) {
+  proved require are_within(levels, @problem.ranges)
+  claim @is_for(old @problem) and @best_cost <= @problem.total(old levels)
+
+  spec untrimmed = levels
   @problem.trim(edit levels)
+  proof trimming_saves(@problem, levels, untrimmed)
   @best_cost = @problem.cost(levels)
   @best = levels
 }
 
 // Returns the parts of the branch that may still hold a cheaper plan.
 fn Search.explore(edit self, take branch: Branch) -> List<Branch> {
+  claim @follows(old self)
+  claim @keeps_rivals(old branch, result)
+
+  spec whole = branch
   if branch.least_cost >= @best_cost { return [] }
   bound = lower_bound(@problem, branch.ranges) else return []
   if @problem.cost(bound.levels) < @best_cost { @adopt(bound.levels) }
@@ -105,14 +161,54 @@ fn Search.explore(edit self, take branch: Branch) -> List<Branch> {
 
   branch.least_cost = max(branch.least_cost, bound.cost)
   for site, edit range in branch.ranges {
-    while bound.cost + bound.unpaid[site][range.high] >= @best_cost { range.high -= 1 }
+    invariant branch.ranges.size == whole.ranges.size
+      and branch.least_cost == max(whole.least_cost, bound.cost)
+    invariant every each, was in whole.ranges {
+      branch.ranges[each].low == was.low
+        and are_too_dear(bound, each, branch.ranges[each].high, was.high, @best_cost)
+    }
+
+    range.high = highest_under(bound, site, range.high, @best_cost)
+  }
+
+  prove every rival: Rival {
+    if @is_beaten_by(rival) and whole.holds(@problem, rival) { branch.holds(@problem, rival) }
+  } by {
+    prove @problem.admits(rival, whole.ranges)
+    prove every site in 0..whole.ranges.size {
+      bound.cost + bound.unpaid_at(rival.levels, site) < @best_cost
+    }
+
+    prove every site in 0..whole.ranges.size { rival.levels[site] <= branch.ranges[site].high } by {
+      prove bound.cost + bound.unpaid_at(rival.levels, site) < @best_cost
+    }
   }
 
   split(@problem, branch, bound)
 }
 
+// The highest level, up to `high`, at which a site could be in a plan that costs less than `cost`.
+fn highest_under(bound: Bound, site: Size, high: Int, cost: Int) -> Int {
+  claim are_too_dear(bound, site, result, high, cost)
+
+  var level = high
+  while bound.cost + bound.unpaid[site][level] >= cost {
+    invariant are_too_dear(bound, site, level, high, cost)
+
+    level -= 1
+  }
+
+  level
+}
+
 // Splits at the site where the bound raised the mast by the most money, halfway up that rise.
 fn split(problem: Problem, branch: Branch, bound: Bound) -> List<Branch> {
+  claim every rival: Rival {
+    if branch.holds(problem, rival) {
+      any part in result { part.holds(problem, rival) }
+    }
+  }
+
   rises = List.filled_by(branch.ranges.size, site => {
     costs = problem.nodes[site].costs
     costs[bound.levels[site]] - costs[branch.ranges[site].low]

@@ -133,3 +133,20 @@ proof fn network_is_rival(survey: Survey, problem: Problem, network: Network) {
     site => survey.bill_at(site, network.masts.get(site) else none),
   )
 }
+
+pub spec fn is_trimmed(levels: [Int], before: [Int], ranges: [Range]) -> Bool {
+  levels.size == before.size and every site, level in levels {
+    level == before[site] or (site < ranges.size and ranges[site].low <= level < before[site])
+  }
+}
+
+pub proof fn trimming_saves(problem: Problem, levels: [Int], before: [Int]) {
+  require is_trimmed(levels, before, problem.ranges), are_within(before, problem.ranges)
+  claim are_within(levels, problem.ranges) and problem.total(levels) <= problem.total(before)
+
+  sum_le(
+    range_list(0, levels.size),
+    site => problem.cost_at(levels, site),
+    site => problem.cost_at(before, site),
+  )
+}
