@@ -30,6 +30,11 @@ pub fn report(survey: Survey, plan: Plan, least_cost: Int) -> Text {
 }
 
 pub fn unbuilt_sites(survey: Survey, plan: Plan, role: Role) -> List<Size> {
+  require plan.masts.size == survey.sites.size
+  claim every index, site in survey.sites {
+    result.has(index) == (site.role == role and plan.masts[index] is none)
+  }
+
   var found = List<Size>()
   for index, site in survey.sites {
     if site.role == role and plan.masts[index] is none { found.push(index) }
@@ -52,11 +57,7 @@ fn section(
 fn summary(survey: Survey, plan: Plan, least_cost: Int) -> Text {
   schools = survey.sites.count(site => site.role is :school)
   connected = schools - unbuilt_sites(survey, plan, :school).size
-  var total = 0
-  for site, mast in plan.masts {
-    if mast is some(sections) { total += survey.site_cost(site, sections) }
-  }
-
+  total = survey.total_cost(plan.masts)
   standing = if total == least_cost {
     "the cheapest possible"
   } else {

@@ -103,6 +103,19 @@ pub fn Survey.site_cost(self, site: Size, sections: Size) -> Int {
   @sites[site].setup_cost + if sections == 0 { 0 } else { @mast_prices[sections - 1] }
 }
 
+pub fn Survey.total_cost(self, masts: [Size?]) -> Int {
+  claim result == @bill(masts)
+
+  var total = 0
+  for site, mast in masts {
+    invariant total == range_list(0, site).sum(done => @bill_at(done, masts.get(done) else none))
+
+    if mast is some(sections) { total += @site_cost(site, sections) }
+  }
+
+  total
+}
+
 pub fn Survey.antennas(self, link: Link, near_sections: Size, far_sections: Size) -> Antennas {
   claim result == @elevations(link, near_sections, far_sections)
 
