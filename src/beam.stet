@@ -80,7 +80,6 @@ fn fresnel_radius(before: Distance, after: Distance, frequency: Kilohertz) -> In
     + (product % length * light_speed_m_per_s).ceil_div(length)
   prove (scaled - 1) * length < 299_792_458 * product <= scaled * length
   radius = ceil_sqrt(scaled.ceil_div(frequency))
-  prove radius * radius * frequency >= scaled
   prove radius == 0 or (radius - 1) * (radius - 1) * frequency <= scaled - 1
   radius
 }

@@ -59,8 +59,6 @@ pub fn lower_bound(problem: Problem, ranges: [Range]) -> Bound? {
   // Taking the island with the fewest exits first uses up the least, which gives a higher bound.
   var islands = Heap<Island>()
   for site, range in ranges {
-    invariant every each in islands.items() { is_school(problem, ranges, each.leader) }
-
     if range.low > 0 and site != problem.source {
       islands.push(Island { exit_count: 0, leader: site }, comes_first)
     }
@@ -68,9 +66,10 @@ pub fn lower_bound(problem: Problem, ranges: [Range]) -> Bound? {
 
   while islands.pop(comes_first) is some(island) {
     invariant every each in islands.items() { is_school(problem, ranges, each.leader) }
+
+    // Every plan costs at least what's been paid, plus what's still unpaid on its own masts.
     invariant explorer.is_ready(problem) and bound.fits(ranges) and bound.is_true(problem, ranges)
 
-    prove is_school(problem, ranges, island.leader)
     exits = explorer.find_exits(problem, ranges, bound.levels, island.leader) else continue
     has_lost_turn = islands.peek() is some(next) and next.exit_count < exits.size
     if not has_lost_turn {
@@ -119,13 +118,7 @@ fn Bound.pay(edit self, exits: [Exit], price: Int) {
   claim @has_paid(old self, exits, price)
 
   @cost += price
-  for index, exit in exits {
-    invariant @has_paid(old self, exits[..index], price)
-
-    spec before = self
-    @pay_toward(exit, price)
-    proof pays_one_more(old self, before, self, exits, index, price)
-  }
+  for exit in exits { @pay_toward(exit, price) }
 }
 
 fn Bound.pay_toward(edit self, exit: Exit, price: Int) {
@@ -137,10 +130,6 @@ fn Bound.pay_toward(edit self, exit: Exit, price: Int) {
   for level in exit.level..unpaid.size {
     invariant unpaid.size == owed.size and every each, amount in owed {
       unpaid[each] == amount - if exit.level <= each < level { price } else { 0 }
-    }
-
-    invariant @levels.size == (old @levels).size and every site, was in old @levels {
-      @levels[site] == was or (site == exit.site and exit.level <= @levels[site] < owed.size)
     }
 
     unpaid[level] -= price
@@ -200,7 +189,6 @@ fn Explorer.explore(
   @needs[leader] = on_island
   while pending.pop() is some(site) {
     invariant are_marks(@needs, levels, seen) and @needs[leader] == on_island
-    invariant @is_leader == old @is_leader
     invariant is_explored_except(problem, ranges, levels, @needs, pending, -1)
 
     if site != leader and @is_leader[site] {
@@ -209,7 +197,6 @@ fn Explorer.explore(
     }
 
     for index, arc in problem.nodes[site].arcs {
-      invariant are_marks(@needs, levels, seen) and @needs[leader] == on_island
       invariant is_explored_except(problem, ranges, levels, @needs, pending, site)
       invariant every done in 0..index {
         is_followed(problem.nodes[site].arcs[done], levels[site], ranges, @needs)
@@ -241,10 +228,7 @@ fn take_exits(edit needs: List<Int>, seen: [Size], ranges: [Range], levels: [Int
   }
 
   var exits = List<Exit>()
-  for index, site in seen {
-    invariant needs.size == levels.size
-      and every done in 0..index { needs.get(seen[done]) == unseen }
-    invariant are_distinct(exits) and are_above(exits, levels)
+  for site in seen {
     invariant every exit in exits { needs[exit.site] == unseen }
     invariant every each, need in old needs {
       needs[each] == need

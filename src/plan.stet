@@ -5,7 +5,7 @@ part proofs/plan
 import ./beam { Clearance }
 import ./radio { Decibels }
 import ./routes { Join }
-import ./survey { Link, Mounts, Survey, tallest_masts_do_best }
+import ./survey { Link, Mounts, Survey }
 
 // An `unbuilt` link would work, but one of its sites isn't in the network.
 pub type Verdict = kept | blocked | weak | blocked_and_weak | unbuilt

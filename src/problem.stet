@@ -3,7 +3,7 @@
 part proofs/problem
 
 import ./plan { Network }
-import ./survey { Link, Survey, tallest_masts_do_best }
+import ./survey { Link, Survey }
 
 // One direction of a link. With this site at level n, the site `to` needs at least level needs[n],
 // which is above its highest if no mast there would do.
@@ -107,8 +107,6 @@ fn level_ranges(survey: Survey) -> List<Range> {
 
   var ranges = List<Range>()
   for site, hops in plan.hops_with_tallest_masts(survey) {
-    invariant ranges.size == site
-      and every done, range in ranges { is_range_of(survey, done, range) }
     invariant site <= survey.source or ranges[survey.source].low > 0
 
     low = if survey.sites[site].role is :relay { 0 } else { 1 }
@@ -126,14 +124,9 @@ fn linked_nodes(survey: Survey) -> List<Node> {
   var nodes =
     List.filled_by(survey.sites.size, site => Node { costs: level_costs(survey, site), arcs: [] })
   for index, link in survey.links {
-    invariant are_priced(survey, nodes)
     invariant every done in 0..index { has_arcs(survey, nodes, survey.links[done]) }
 
-    spec before = nodes
     add_arcs(edit nodes, survey, link)
-    prove every done in 0..index { has_arcs(survey, nodes, survey.links[done]) } by {
-      arcs_stay(survey, before, nodes, survey.links[done])
-    }
   }
 
   nodes
@@ -150,8 +143,6 @@ fn add_arcs(edit nodes: List<Node>, survey: Survey, link: Link) {
   prove asks_no_more_back(survey, link, back)
   nodes[link.near].arcs.push(Arc { to: link.far, needs: outward })
   nodes[link.far].arcs.push(Arc { to: link.near, needs: back })
-  prove nodes[link.near].arcs[(old nodes)[link.near].arcs.size].to == link.far
-  prove nodes[link.far].arcs[nodes[link.far].arcs.size - 1].to == link.near
 }
 
 fn level_costs(survey: Survey, site: Size) -> List<Int> {
@@ -179,7 +170,6 @@ fn reversed_needs(outward: [Int], level_count: Size) -> List<Int> {
     }
 
     least = outward.partition_point(need => need > level)
-    prove every near, need in outward { (need <= level) == (least <= near) }
     back.push(least)
   }
 
@@ -196,18 +186,11 @@ fn far_levels_needed(survey: Survey, link: Link) -> List<Int> {
   var needs: List<Int> = [far_sections + 1]
   for near_sections in 0..survey.most_sections(link.near) + 1 {
     invariant needs.size == near_sections + 1
-    invariant every near in 0..near_sections {
-      every far in 0..=survey.most_sections(link.far) {
-        if survey.can_carry(link, near, far) { needs[near + 1] <= far + 1 }
-      }
-    }
 
     while far_sections > 0 and survey.link_works(link, near_sections, far_sections - 1) {
       far_sections -= 1
     }
 
-    prove not survey.can_carry(link, near_sections, far_sections - 1)
-    prove every far in 0..far_sections { not survey.can_carry(link, near_sections, far) }
     needs.push(far_sections + 1)
   }
 
@@ -222,11 +205,7 @@ pub fn Problem.cost(self, levels: [Int]) -> Int {
   claim result == @total(levels)
 
   var total = 0
-  for site, level in levels {
-    invariant total == range_list(0, site).sum(done => @cost_at(levels, done))
-
-    total += @nodes[site].costs[level]
-  }
+  for site, level in levels { total += @nodes[site].costs[level] }
 
   total
 }
@@ -259,11 +238,7 @@ pub fn Problem.trim(self, edit levels: List<Int>) {
   order =
     List.filled_by(levels.size, site => site).sorted_by(site => -@nodes[site].costs[levels[site]])
   for site in order {
-    invariant is_trimmed(levels, old levels, @ranges)
-
     while levels[site] > @ranges[site].low {
-      invariant is_trimmed(levels, old levels, @ranges)
-
       levels[site] -= 1
       if not @connects(levels) {
         levels[site] += 1

@@ -88,7 +88,6 @@ pub fn radio_path(points: [Point], frequency: Kilohertz, allowances: Allowances)
 
     invariant index == 0
       or is_checked(obstacles, points[index - 1].at, 1000 * points[index - 1].top)
-    invariant every obstacle in obstacles { is_surveyed(obstacle, points) }
 
     spec before = obstacles
     if index > 0 {
@@ -97,9 +96,6 @@ pub fn radio_path(points: [Point], frequency: Kilohertz, allowances: Allowances)
 
     feature = feature_at(points, index)
     obstacles.push(Obstacle { at: point.at, top: point.top + padding, feature, name: point.name })
-    prove is_checked(obstacles, point.at, 1000 * point.top) by {
-      last_is_checked(obstacles, 1000 * point.top)
-    }
 
     prove every done in 1..index {
       is_stretch_covered(obstacles, points[done - 1], points[done], length, frequency)
@@ -109,15 +105,6 @@ pub fn radio_path(points: [Point], frequency: Kilohertz, allowances: Allowances)
 
     prove if index > 0 {
       is_stretch_covered(obstacles, points[index - 1], point, length, frequency)
-    } by {
-      more_obstacles_cover(
-        obstacles[before.size..obstacles.size - 1],
-        obstacles,
-        points[index - 1],
-        point,
-        length,
-        frequency,
-      )
     }
 
     proof point_is_surveyed(points, index, obstacles[obstacles.size - 1])
@@ -159,22 +146,14 @@ fn obstacles_between(
     invariant start.at <= at < end.at and step >= 1
     invariant is_stop(found, start, end, at)
     invariant every done in start.at..at { is_covered(found, start, end, done, length, frequency) }
-    invariant every obstacle in found { is_on_surface(obstacle, start, end) }
 
     step = safe_step(at, min(step + step / 4 + 1, end.at - at), length, frequency)
-    spec from = at
-    spec before = found
     at += step
-    if at == end.at {
-      proof step_covers(before, found, start, end, from, at, length, frequency)
-      return found
-    }
+    if at == end.at { return found }
 
     top = on_slope(first, last, at - start.at, end.at - start.at)
     found.push(Obstacle { at, top: top + padding, feature })
     proof rounds_up_surface(start, end, at, top)
-    proof last_is_checked(found, surface_um(start, end, at))
-    proof step_covers(before, found, start, end, from, at, length, frequency)
   }
 }
 

@@ -7,7 +7,7 @@ part proofs/search
 
 import ./bound { Bound, lower_bound }
 import ./plan { Network }
-import ./problem { Problem, Range, Rival, are_within, as_rival, sections_at, trimming_saves }
+import ./problem { Problem, Range, Rival, are_within, sections_at }
 import ./survey { Survey }
 
 const neighbourhood_growth = 6
@@ -69,13 +69,6 @@ pub fn cheapest_masts(survey: Survey, should_stop: fn() -> Bool) -> Outcome {
     least_cost = min(least_cost, branch.least_cost)
   }
 
-  prove search.has_lost_nothing(branches)
-  prove every rival: Rival {
-    if whole.admits(rival, whole.ranges) { least_cost <= whole.total(rival.levels) }
-  } by {
-    cases search.is_beaten_by(rival)
-  }
-
   Outcome { masts: search.best.map(sections_at), least_cost }
 }
 
@@ -91,14 +84,10 @@ fn Search.run(
 
   var steps = 0
   while steps < most_steps and not should_stop() and branches.pop() is some(branch) {
-    invariant @follows(old self)
+    // A plan only leaves the branches once the best so far is at least as cheap.
     invariant if (old self).has_lost_nothing(old branches) { @has_lost_nothing(branches) }
 
-    spec before = self
-    spec explored = branch
-    parts = @explore(branch)
-    proof parts_lose_nothing(before, self, branches, explored, parts)
-    branches.append(parts)
+    branches.append(@explore(branch))
     steps += 1
   }
 
@@ -111,8 +100,6 @@ fn Search.replan_neighbourhoods(edit self, size: Int, should_stop: fn() -> Bool)
 
   var steps = 0
   for centre in 0..@best.size {
-    invariant @follows(old self)
-
     var ranges = @best.map(level => Range { low: level, high: level })
     for site in neighbourhood(@problem, centre, size) { ranges[site] = @problem.ranges[site] }
     var branches: List<Branch> = [Branch { ranges, least_cost: 0 }]
@@ -141,9 +128,7 @@ fn Search.adopt(edit self, take levels: List<Int>) {
   proved require are_within(levels, @problem.ranges)
   claim @is_for(old @problem) and @best_cost <= @problem.total(old levels)
 
-  spec untrimmed = levels
   @problem.trim(edit levels)
-  proof trimming_saves(@problem, levels, untrimmed)
   @best_cost = @problem.cost(levels)
   @best = levels
 }
@@ -161,27 +146,12 @@ fn Search.explore(edit self, take branch: Branch) -> List<Branch> {
 
   branch.least_cost = max(branch.least_cost, bound.cost)
   for site, edit range in branch.ranges {
-    invariant branch.ranges.size == whole.ranges.size
-      and branch.least_cost == max(whole.least_cost, bound.cost)
     invariant every each, was in whole.ranges {
       branch.ranges[each].low == was.low
         and are_too_dear(bound, each, branch.ranges[each].high, was.high, @best_cost)
     }
 
     range.high = highest_under(bound, site, range.high, @best_cost)
-  }
-
-  prove every rival: Rival {
-    if @is_beaten_by(rival) and whole.holds(@problem, rival) { branch.holds(@problem, rival) }
-  } by {
-    prove @problem.admits(rival, whole.ranges)
-    prove every site in 0..whole.ranges.size {
-      bound.cost + bound.unpaid_at(rival.levels, site) < @best_cost
-    }
-
-    prove every site in 0..whole.ranges.size { rival.levels[site] <= branch.ranges[site].high } by {
-      prove bound.cost + bound.unpaid_at(rival.levels, site) < @best_cost
-    }
   }
 
   split(@problem, branch, bound)
@@ -192,11 +162,7 @@ fn highest_under(bound: Bound, site: Size, high: Int, cost: Int) -> Int {
   claim are_too_dear(bound, site, result, high, cost)
 
   var level = high
-  while bound.cost + bound.unpaid[site][level] >= cost {
-    invariant are_too_dear(bound, site, level, high, cost)
-
-    level -= 1
-  }
+  while bound.cost + bound.unpaid[site][level] >= cost { level -= 1 }
 
   level
 }

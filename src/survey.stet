@@ -108,8 +108,6 @@ pub fn Survey.total_cost(self, masts: [Size?]) -> Int {
 
   var total = 0
   for site, mast in masts {
-    invariant total == range_list(0, site).sum(done => @bill_at(done, masts.get(done) else none))
-
     if mast is some(sections) { total += @site_cost(site, sections) }
   }
 

@@ -32,13 +32,7 @@ proof fn wide_gap_holds(path: RadioPath, at: Int, gap_um: Int, radius: Int) {
 
   share = 10 * path.allowances.fresnel_percent
   if gap_um >= share * radius {
-    product_grows(share * radius, share * radius, gap_um, gap_um)
     mul_monotonic(share * radius * share * radius, gap_um * gap_um, path.frequency * path.length)
-    mul_monotonic(
-      299_792_458 * at * (path.length - at),
-      radius * radius * path.frequency * path.length,
-      share * share,
-    )
   }
 }
 
@@ -51,13 +45,7 @@ proof fn narrow_gap_fails(path: RadioPath, at: Int, gap_um: Int, radius: Int) {
 
   share = 10 * path.allowances.fresnel_percent
   if 0 <= gap_um <= share * radius {
-    product_grows(gap_um, gap_um, share * radius, share * radius)
     mul_monotonic(gap_um * gap_um, share * radius * share * radius, path.frequency * path.length)
-    scaling_keeps_order(
-      radius * radius * path.frequency * path.length,
-      299_792_458 * at * (path.length - at),
-      share * share,
-    )
   }
 }
 
@@ -76,10 +64,7 @@ pub proof fn lower_leaves_room(
   beam_um = (1000 * (antennas.near * after + antennas.far * at)).floor_div(path.length)
   bulge_um = (1000 * at * after).ceil_div(2 * path.allowances.k_thousandths * 6_371_000)
   (narrow, wide) = (beam_um - bulge_um - high_um, beam_um - bulge_um - low_um)
-  if 0 <= narrow <= wide {
-    product_grows(narrow, narrow, wide, wide)
-    mul_monotonic(narrow * narrow, wide * wide, path.frequency * path.length)
-  }
+  if 0 <= narrow <= wide { product_grows(narrow, narrow, wide, wide) }
 }
 
 // Between two obstacles that are close enough, a beam has room over whatever is a millimetre below
@@ -162,9 +147,7 @@ proof fn beam_is_straight(
 
   Between { from, at, to } = place
   mul_monotonic(first * length, near * (length - from) + far * from, to - at)
-  mul_monotonic(last * length, near * (length - to) + far * to, at - from)
   mul_monotonic(1000 * (near * (length - at) + far * at), (beam_um + 1) * length, to - from)
-  scaling_keeps_order((beam_um + 1) * (to - from), 1000 * place.blend(first, last), length)
 }
 
 proof fn earth_bows_little(
@@ -182,12 +165,9 @@ proof fn earth_bows_little(
   claim (bulge_um - 80) * (place.to - place.from) <= 1000 * place.blend(first, last)
 
   Between { from, at, to } = place
-  prove (to + from - 2 * at) * (to + from - 2 * at) >= 0
-  product_grows(to - from, to - from, 20_000, 20_000)
   mul_monotonic(1000 * (to - at) * (at - from), 79 * diameter, to - from)
   mul_monotonic(from * (length - from), first * diameter, to - at)
   mul_monotonic(to * (length - to), last * diameter, at - from)
-  mul_monotonic((bulge_um - 1) * diameter, 1000 * at * (length - at), to - from)
   scaling_keeps_order((bulge_um - 80) * (to - from), 1000 * place.blend(first, last), diameter)
 }
 
@@ -235,8 +215,6 @@ proof fn straight_zone_fits(
   (scale, span) = (path.frequency * path.length, place.to - place.from)
   (first, last) = (10 * first_radius + 9, 10 * last_radius + 9)
   (percent, line) = (path.allowances.fresnel_percent, place.blend(first, last))
-  square_grows(10 * first_radius, first, scale)
-  square_grows(10 * last_radius, last, scale)
   line_is_outside_zone(place, path.length, scale, first, last)
   span_cancels(
     gap_um,
@@ -252,16 +230,4 @@ proof fn span_cancels(gap: Int, span: Int, percent: Int, line: Int, scale: Int, 
   require span > 0, percent >= 0, line >= 0, scale >= 0
   require gap * span >= percent * line, line * line * scale >= zone * span * span
   claim gap >= 0 and gap * gap * scale >= percent * percent * zone
-
-  square_grows(percent * line, gap * span, scale)
-  mul_monotonic(zone * span * span, line * line * scale, percent * percent)
-  scaling_keeps_order(gap * gap * scale, percent * percent * zone, span * span)
-}
-
-proof fn square_grows(small: Int, large: Int, scale: Int) {
-  require 0 <= small <= large, scale >= 0
-  claim small * small * scale <= large * large * scale
-
-  product_grows(small, small, large, large)
-  mul_monotonic(small * small, large * large, scale)
 }

@@ -57,8 +57,6 @@ proof fn each_share_is_covered(problem: Problem, ranges: [Range], bound: Bound, 
   }
 
   prove bound.cost + bound.unpaid_on(rival.levels) <= problem.total(rival.levels)
-
-  sums_keep_gaps(ranges.size, _ => 0, site => bound.unpaid_at(rival.levels, site))
 }
 
 proof fn sums_keep_gaps(count: Int, low: fn(Int) -> Int, high: fn(Int) -> Int) {
@@ -139,28 +137,6 @@ spec fn Bound.has_paid_toward(self, before: Bound, exit: Exit, price: Int) -> Bo
     }
 }
 
-proof fn pays_one_more(
-  start: Bound,
-  before: Bound,
-  after: Bound,
-  exits: [Exit],
-  index: Int,
-  price: Int,
-) {
-  require 0 <= index < exits.size, are_distinct(exits)
-  require before.has_paid(start, exits[..index], price),
-    after.has_paid_toward(before, exits[index], price)
-  claim after.has_paid(start, exits[..index + 1], price)
-
-  prove every site: Int {
-    every level: Int {
-      is_new = site == exits[index].site and exits[index].level <= level
-      takes(exits[..index + 1], site, level) == (is_new or takes(exits[..index], site, level))
-        and not (is_new and takes(exits[..index], site, level))
-    }
-  }
-}
-
 proof fn paying_keeps_true(
   problem: Problem,
   ranges: [Range],
@@ -175,17 +151,11 @@ proof fn paying_keeps_true(
   claim after.fits(ranges)
   claim after.is_true(problem, ranges)
 
-  prove price >= 0
   prove every rival: Rival {
     if problem.admits(rival, ranges) {
       after.unpaid_on(rival.levels) + price <= before.unpaid_on(rival.levels)
     }
   } by {
-    prove takes_any(exits, rival)
-    prove any site in 0..ranges.size {
-      after.unpaid_at(rival.levels, site) + price == before.unpaid_at(rival.levels, site)
-    }
-
     sums_keep_gaps(
       ranges.size,
       site => after.unpaid_at(rival.levels, site),
@@ -279,18 +249,10 @@ proof fn route_exits(
   decreases max(rival.depths.get(site) else 0, 0)
   claim takes_any(exits, rival)
 
-  if rival.levels[site] > levels[site] {
-    prove takes(exits, site, rival.levels[site])
-    return
-  }
+  if rival.levels[site] > levels[site] { return }
 
-  prove any arc in problem.nodes[site].arcs { rival.is_fed_by(site, arc) }
   feed = problem.nodes[site].arcs.first_where(arc => rival.is_fed_by(site, arc)) else return
-  prove is_followed(feed, levels[site], ranges, needs)
-  prove feed.needs[levels[site]] <= rival.levels[feed.to]
   if needs[feed.to] == on_island {
     route_exits(problem, ranges, levels, needs, exits, rival, feed.to)
-  } else {
-    prove takes(exits, feed.to, rival.levels[feed.to])
   }
 }

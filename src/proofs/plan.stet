@@ -37,12 +37,6 @@ proof fn built_is_counted(survey: Survey, hops: [Size?], network: Network, site:
     link => works_as_built(survey, link, network.masts) and leads_nearer(link, site, network.hops)
   ) else return
   built_is_counted(survey, hops, network, if site == feed.far { feed.near } else { feed.far })
-  tallest_masts_do_best(
-    survey,
-    feed,
-    network.masts[feed.near] else 0,
-    network.masts[feed.far] else 0,
-  )
 }
 
 proof fn stays_counted(
@@ -75,13 +69,4 @@ proof fn stays_counted(
 proof fn still_works(before: Survey, after: Survey, link: Link) {
   require has_raised_limits(before, after), works_at_tallest(before, link)
   claim works_at_tallest(after, link)
-
-  (near_top, far_top) = (before.most_sections(link.near), before.most_sections(link.far))
-  prove every near in 0..=near_top {
-    every far in 0..=far_top {
-      before.is_sound(link, near, far) == after.is_sound(link, near, far)
-    }
-  }
-
-  tallest_masts_do_best(after, link, near_top, far_top)
 }

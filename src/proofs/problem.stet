@@ -82,11 +82,6 @@ spec fn has_only_gained_arcs(before: [Node], after: [Node]) -> Bool {
   }
 }
 
-proof fn arcs_stay(survey: Survey, before: [Node], after: [Node], link: Link) {
-  require has_only_gained_arcs(before, after), has_arcs(survey, before, link)
-  claim has_arcs(survey, after, link)
-}
-
 proof fn link_feeds(survey: Survey, nodes: [Node], network: Network, link: Link, site: Int) {
   require network.is_sound(survey), has_arcs(survey, nodes, link), 0 <= site < nodes.size
   require plan.works_as_built(survey, link, network.masts),
@@ -94,7 +89,6 @@ proof fn link_feeds(survey: Survey, nodes: [Node], network: Network, link: Link,
   claim any arc in nodes[site].arcs { as_rival(network).is_fed_by(site, arc) }
 
   (some(near), some(far)) = (network.masts[link.near], network.masts[link.far]) else return
-  tallest_masts_do_best(survey, link, near, far)
   prove near <= survey.most_sections(link.near) and far <= survey.most_sections(link.far)
   prove plan.works_at_tallest(survey, link)
   rival = as_rival(network)
@@ -114,7 +108,6 @@ proof fn network_is_rival(survey: Survey, problem: Problem, network: Network) {
     if mast is some(sections) { sections <= survey.most_sections(site) }
   }
 
-  prove are_within(rival.levels, problem.ranges)
   prove every site, node in problem.nodes {
     every link in survey.links {
       if plan.works_as_built(survey, link, network.masts)
@@ -126,7 +119,6 @@ proof fn network_is_rival(survey: Survey, problem: Problem, network: Network) {
     link_feeds(survey, problem.nodes, network, link, site)
   }
 
-  prove problem.routes(rival)
   sum_same(
     range_list(0, network.masts.size),
     site => problem.cost_at(rival.levels, site),
@@ -138,15 +130,4 @@ pub spec fn is_trimmed(levels: [Int], before: [Int], ranges: [Range]) -> Bool {
   levels.size == before.size and every site, level in levels {
     level == before[site] or (site < ranges.size and ranges[site].low <= level < before[site])
   }
-}
-
-pub proof fn trimming_saves(problem: Problem, levels: [Int], before: [Int]) {
-  require is_trimmed(levels, before, problem.ranges), are_within(before, problem.ranges)
-  claim are_within(levels, problem.ranges) and problem.total(levels) <= problem.total(before)
-
-  sum_le(
-    range_list(0, levels.size),
-    site => problem.cost_at(levels, site),
-    site => problem.cost_at(before, site),
-  )
 }

@@ -55,18 +55,10 @@ spec fn is_stretch_covered(
     and every at in start.at..end.at { is_covered(obstacles, start, end, at, length, frequency) }
 }
 
-proof fn last_is_checked(obstacles: [Obstacle], top_um: Int) {
-  require obstacles.size > 0, 1000 * (obstacles[obstacles.size - 1].top - 1) >= top_um
-  claim is_checked(obstacles, obstacles[obstacles.size - 1].at, top_um)
-}
-
 proof fn point_is_surveyed(points: [Point], index: Int, obstacle: Obstacle) {
   require runs_forward(points), 0 <= index < points.size
   require obstacle.at == points[index].at, obstacle.top <= points[index].top + 2
   claim is_surveyed(obstacle, points)
-
-  next = max(index, 1)
-  prove is_on_surface(obstacle, points[next - 1], points[next])
 }
 
 proof fn rounds_up_surface(start: Point, end: Point, at: Int, top: Int) {
@@ -95,26 +87,6 @@ proof fn more_obstacles_cover(
       is_covered(more, start, end, at, length, frequency)
     }
   }
-}
-
-proof fn step_covers(
-  fewer: [Obstacle],
-  more: [Obstacle],
-  start: Point,
-  end: Point,
-  from: Int,
-  to: Int,
-  length: Distance,
-  frequency: Kilohertz,
-) {
-  require every obstacle in fewer { more.has(obstacle) }
-  require start.at <= from < to <= end.at, is_safe_step(from, to, length, frequency)
-  require is_stop(fewer, start, end, from), is_stop(more, start, end, to)
-  require every at in start.at..from { is_covered(fewer, start, end, at, length, frequency) }
-  claim every at in start.at..to { is_covered(more, start, end, at, length, frequency) }
-
-  more_obstacles_cover(fewer, more, start, end, length, frequency)
-  prove is_stop(more, start, end, from)
 }
 
 proof fn nothing_is_missed(points: [Point], path: RadioPath, antennas: Antennas) {
@@ -155,7 +127,6 @@ proof fn nothing_is_made_up(points: [Point], path: RadioPath, antennas: Antennas
   )
 
   beam.Clearance { obstacle, spare } = path.clearance(antennas)
-  prove is_surveyed(obstacle, points)
   prove every index in 1..points.size {
     top_um = surface_um(points[index - 1], points[index], obstacle.at)
     if is_on_surface(obstacle, points[index - 1], points[index]) {
@@ -228,11 +199,6 @@ proof fn surface_is_straight(start: Point, end: Point, first: Obstacle, last: Ob
   mul_monotonic(weighted_ends(start, end, last.at), (last.top - 1) * gap, at - first.at)
   mul_monotonic((top_um - 1) * gap, 1000 * weighted_ends(start, end, at), last.at - first.at)
   line_is_straight(start, end, first.at, at, last.at)
-  scaling_keeps_order(
-    (top_um + 999) * (last.at - first.at),
-    1000 * (first.top * (last.at - at) + last.top * (at - first.at)),
-    gap,
-  )
 }
 
 proof fn line_is_straight(start: Point, end: Point, from: Int, at: Int, to: Int) {
@@ -243,8 +209,4 @@ proof fn line_is_straight(start: Point, end: Point, from: Int, at: Int, to: Int)
 proof fn is_above_line(start: Point, end: Point, at: Int, top: Int) {
   require start.at <= at <= end.at, 1000 * top >= surface_um(start, end, at)
   claim weighted_ends(start, end, at) <= top * (end.at - start.at)
-
-  mul_monotonic(surface_um(start, end, at), 1000 * top, end.at - start.at)
-  mul_monotonic(start.ground, start.top, end.at - start.at)
-  mul_monotonic(end.ground, end.top, end.at - start.at)
 }

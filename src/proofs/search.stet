@@ -42,14 +42,3 @@ spec fn are_too_dear(bound: Bound, site: Int, above: Int, high: Int, cost: Int) 
       and bound.cost + bound.unpaid[site][level] >= cost
   }
 }
-
-proof fn parts_lose_nothing(
-  before: Search,
-  after: Search,
-  rest: [Branch],
-  branch: Branch,
-  parts: [Branch],
-) {
-  require after.follows(before), after.keeps_rivals(branch, parts)
-  claim if before.has_lost_nothing(rest + [branch]) { after.has_lost_nothing(rest + parts) }
-}

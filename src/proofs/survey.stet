@@ -21,7 +21,6 @@ proof fn one_antenna_stays_on_top(survey: Survey, link: Link, near_top: Int, far
     if survey.elevations(link, near, far) is some(low)
         and survey.elevations(link, near + lift, far + lift) is some(lifted) {
       beam.raising_never_blocks(link.path, low, lifted)
-      beam.raising_never_blocks(link.path, low, tops)
     }
   }
 }
