@@ -11,7 +11,7 @@
 2. No link is kept unless, with the masts as they'll be built, its beam has the clear space that it needs over every ridge and tree, allowing for the earth's curve.
 3. No link is kept unless it has the signal margin that I asked for, in both directions.
 4. Every school either has a chain of kept links to the source, or is named as unreachable.
-5. No school is called unreachable if any masts within the limits could connect it.
+5. No school is called unreachable if any masts within the limits could connect it. So raising a limit never loses a school.
 6. If a plan is called the cheapest, no other heights connect the same schools for less.
 
 ## Other rules
@@ -20,10 +20,10 @@
 - There's exactly one source, and it's always built.
 - Every antenna is at the top of its site's one mast, or on the roof if that has no sections. If a link is too weak there but works lower down, one of its antennas comes down by as few whole sections as it can, and the plan lists it. A link that doesn't work is shown with both at the top.
 - No mast has more sections than the price list, even if its site's limit would allow it.
-- A beam needs its clear space all along its path, right up to each antenna. So an antenna on the bare ground, or level with a canopy, is blocked, and a site with no roof needs a mast.
+- A beam needs its clear space all along its path, right up to each antenna. So an antenna on the bare ground, or level with a canopy, is blocked, and a site with no roof normally needs a mast.
 - Surveyed lengths are taken to the nearest millimetre. A section's height and a mast's limit may have at most three decimal places, and the required margin one.
 - A margin is the free-space one, in the weaker direction, over the sloping beam between its two antennas. For a blocked link, it's what the link would have if it were clear.
-- Margins are rounded down to 0.1 dB before they're judged. Clearances are shown rounded down to a centimetre.
+- Margins are rounded down to 0.1 dB before they're judged. Clearances are judged up to 6 mm low, and shown rounded down to a centimetre.
 - What governs a link is called trees, a ridge (a bare surveyed point above the line between its neighbours) or ground.
 - Each site is fed by the kept link with the fewest hops to the source, the first listed if there's a tie. Other kept links are listed as spare.
 - Links are numbered from 1 in the plan. A complaint about the survey gives a JSON path, which counts from 0.

@@ -33,15 +33,21 @@ The ground runs straight from each point to the next. So does the canopy if both
 ## How sure it is
 
 **Proved,** for the survey once it's been read:
-- A beam that's called clear passes over every checked point with room for the earth's bulge and the clear space, and rounding never works in its favour. The obstacle that's said to govern it is the one with the least height to spare.
-- If the tallest masts allowed don't make a link work, no others do.
+- A beam that's called clear has room for the earth's bulge and its clear space at every millimetre of its path, including between surveyed points. Its clearance is never too high, and is at most 6 mm too low at the place that's said to govern it.
+- A link's margin is taken over the sloping beam between its antennas. Its powers, gains, cables and sensitivities are added up for the weaker direction. The loss over that distance is only tested.
+- A link is taken to work on two masts exactly when it has both clearance and margin with each antenna on the roof or on top of one of the sections.
+- No masts within the limits connect the same schools for less than the search's lower bound, even if the search was stopped. A plan is called the cheapest when its total equals that bound, and the total is the sum of its masts and setup costs.
+- Raising sites' limits never makes a school unreachable.
 
 **Checked on every run,** by a check that's proved to pass only such plans. If it failed, the program would stop and print no plan.
-- Every mast is whole sections, within its site's limit.
-- A link is kept exactly when it has both clearance and margin with those masts.
-- Every site that's built has a chain of kept links to the source, and a school is left out only if the tallest masts wouldn't connect it.
+- The source is built, and every mast is whole sections, within its site's limit.
+- A link is kept exactly when it works on those masts. The margin, clearance and governing obstacle that are passed on for printing are those of the antennas as they'll be fixed.
+- Every site that's built has a chain of kept links to the source, and a school is left out only if no masts within the limits would connect it.
+
+"Cheapest" and "unreachable" go by the program's own clearance and margin. So they leave out a beam that would be clear by less than 6 mm, or would have its margin by less than 0.0001 dB, if rounding goes against it.
 
 **Only tested:**
-- That the plan is the cheapest, and that the lower bound is true. Both are compared with trying every choice of masts on small surveys.
-- The signal margin's formula, and that rounding costs a beam only a few millimetres.
-- Reading the survey, filling in the ground between its points, and printing the plan. test/check_plans.py checks the printed plans against textbook formulas, for up to 500 sites. Nothing has been compared with measurements of real links.
+- That the program finishes without a crash, that the search's masts pass the check, and that a search with enough time meets its bound. The search is compared with trying every choice at 5 sites, and with another exact method at 10 sites of different elevations.
+- The free-space loss and a margin's rounding, against Friis's equation on generated radios.
+- Whether an obstacle is called trees, a ridge or ground, the reason given for an unreachable school, and that an antenna comes down no further than it has to.
+- Reading the survey, passing the search's answer to the check and the report, and printing the plan. test/check_plans.py checks printed plans against textbook formulas, with mixed radios, sections and allowances at 12 sites, and with one set of them at up to 500. Nothing has been compared with measurements of real links.
