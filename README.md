@@ -34,7 +34,7 @@ The ground runs straight from each point to the next. So does the canopy if both
 
 **Proved,** for the survey once it's been read:
 - A beam that's called clear has room for the earth's bulge and its clear space at every millimetre of its path, including between surveyed points. Its clearance is never too high, and is at most 6 mm too low at the place that's said to govern it.
-- A link's margin is taken over the sloping beam between its antennas. Its powers, gains, cables and sensitivities are added up for the weaker direction. The loss over that distance is only tested.
+- A link's margin is taken over the sloping beam between its antennas. Its budget of powers, gains, cables and sensitivities is that of the weaker direction. Taking the loss over that distance from the budget is only tested.
 - A link is taken to work on two masts exactly when it has both clearance and margin with each antenna on the roof or on top of one of the sections.
 - No masts within the limits connect the same schools for less than the search's lower bound, even if the search was stopped. A plan is called the cheapest when its total equals that bound, and the total is the sum of its masts and setup costs.
 - Raising sites' limits never makes a school unreachable.
