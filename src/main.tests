@@ -40,6 +40,15 @@ test "a mast that's tall for one school carries another's antenna lower down" wi
   })
 }
 
+test "no antenna is to be fixed for a relay that isn't built" with scenarios {
+  with_tool(() => {
+    with_relay = next_door.replace(`"name": "Next door"`, `"name": "Next door", "role": "relay"`)
+    run = run_command("-", input: with_relay.replace(`"ground_m": 133`, `"ground_m": 100`))
+    expect run.stdout.starts_with("Schools connected: 1 of 1\nTotal cost: Rs 0,")
+    expect not run.stdout.contains("Antennas to fix")
+  })
+}
+
 test "Malayalam names are printed, and control characters aren't" with scenarios {
   with_tool(() => {
     name = "സ്കൂള്\u{200d}"
