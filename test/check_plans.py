@@ -119,6 +119,14 @@ def check_link(survey, row, built, tallest, lowered):
         assert not can_work(survey, link, masts, ROUNDING_M), row
 
 
+def check_fixings(rows, link_rows, mast_rows):
+    """An antenna that's to be fixed lower down serves a kept link, on a mast that's in the plan."""
+    kept_ends = {(row[0], name) for row in link_rows if row[6] == "kept" for name in row[1:3]}
+    mast_m = {row[0]: number(row[3]) for row in mast_rows}
+    for index, name, height in rows:
+        assert (index, name) in kept_ends and number(height) < mast_m[name], (index, name, height)
+
+
 def check_plan(survey, *options):
     """Returns the line that gives the plan's cost, and its tables by title."""
     run = subprocess.run([os.environ["PROGRAM"], "-", *options], input=json.dumps(survey),
@@ -137,6 +145,7 @@ def check_plan(survey, *options):
     assert sorted(int(row[0]) for row in link_rows) == list(range(1, len(links) + 1))
     for row in link_rows:
         check_link(survey, row, built, tallest, lowered)
+    check_fixings(tables.get(LOWERED, []), link_rows, tables["Masts"])
 
     to_build = tables.get("Links to build", [])
     assert len(to_build) == len(built) - 1 and all(row[6] == "kept" for row in to_build)
