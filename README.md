@@ -6,7 +6,7 @@
     tmp/masts examples/valley.json
     tmp/masts --time-limit 10s - < examples/valley.json
 
-Both runs print [examples/valley.txt](examples/valley.txt): the total cost, any unreachable schools and why, each mast, and each link's signal margin, clearance and governing ridge or tree. *Clearance* is the height to spare beyond the space that the beam needs, and is negative if the link is blocked. Antennas go at the top of their masts, apart from any that the plan lists at its end.
+Both runs print [examples/valley.txt](examples/valley.txt): the total cost, any unreachable schools and why, each mast, and each link's signal margin, clearance and governing ridge or tree. *Clearance* is the height to spare beyond the space that the beam needs, and is negative if the link is blocked. Antennas go at the top of their masts, apart from any that the plan lists under "Antennas to fix below the top".
 
 The exit code is 0 if every school is connected, 1 if some are unreachable, 2 for a wrong survey or command line, and 3 if the plan couldn't be written.
 

@@ -14,6 +14,11 @@ table LinkGroup | title: Str {
   unbuilt       | "Links to sites that aren't built, tried with the tallest masts at both ends"
 }
 
+const tried_lower_title = "Antennas that were only tried lower down, where a site isn't built"
+
+const fix_lower_title =
+  "Antennas to fix below the top of the mast, where the signal would be too weak"
+
 // `least_cost` is a cost that the search has shown no plan can beat.
 pub fn report(survey: Survey, plan: Plan, least_cost: Int) -> Text {
   var sections: List<Text> = [
@@ -24,7 +29,8 @@ pub fn report(survey: Survey, plan: Plan, least_cost: Int) -> Text {
   ]
 
   for group in LinkGroup.all { sections.push(link_section(survey, plan, group)) }
-  sections.push(lowered_section(survey, plan))
+  sections.push(lowered_section(survey, plan, :unbuilt, tried_lower_title))
+  sections.push(lowered_section(survey, plan, :kept, fix_lower_title))
 
   sections.filter(text => not text.is_empty()).join("\n")
 }
@@ -156,9 +162,11 @@ fn link_row(survey: Survey, index: Size, checked: CheckedLink) -> List<Text> {
   ]
 }
 
-fn lowered_section(survey: Survey, plan: Plan) -> Text {
+// The antennas that are below the top of their masts, on the links that have this verdict.
+fn lowered_section(survey: Survey, plan: Plan, verdict: Verdict, title: Str) -> Text {
   var rows = List<List<Text>>()
   for index, link in survey.links {
+    if plan.links[index].verdict != verdict { continue }
     CheckedLink { tops, mounts, .. } = plan.links[index]
     for (site, mount, top) in [
       (link.near, mounts.near, tops.near),
@@ -170,7 +178,6 @@ fn lowered_section(survey: Survey, plan: Plan) -> Text {
     }
   }
 
-  title = "Antennas to fix below the top of the mast, where the signal would be too weak"
   section(title, ["Link", "Site", "Up the mast"], rows, [:right, :left, :right])
 }
 

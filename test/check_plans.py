@@ -7,11 +7,12 @@ import os
 import re
 import subprocess
 
-from hills import make_survey, make_varied_survey
+from hills import make_next_door_survey, make_survey, make_varied_survey
 
 DEFAULTS = {"required_margin_db": 15, "k_factor": 1.333, "fresnel_percent": 60}
 ROUNDING_M = 0.006
 LOWERED = "Antennas to fix below the top of the mast, where the signal would be too weak"
+TRIED_LOWER = "Antennas that were only tried lower down, where a site isn't built"
 
 
 def radios(survey, link):
@@ -140,7 +141,7 @@ def check_plan(survey, *options):
     built = {row[0]: joints(survey, sites[row[0]], number(row[3])) for row in tables["Masts"]}
     tallest = {name: joints(survey, site, site["max_mast_m"]) for name, site in sites.items()}
     lowered = {(index, name): joints(survey, sites[name], number(height))[-1]
-               for index, name, height in tables.get(LOWERED, [])}
+               for index, name, height in tables.get(LOWERED, []) + tables.get(TRIED_LOWER, [])}
     link_rows = [row for title, rows in tables.items() if "links" in title.lower() for row in rows]
     assert sorted(int(row[0]) for row in link_rows) == list(range(1, len(links) + 1))
     for row in link_rows:
@@ -163,7 +164,9 @@ for seed in (1, 2, 3):
     assert check_plan(make_survey(30, seed))[0].endswith("the cheapest possible")
 
 varied = [check_plan(make_varied_survey(12, seed)) for seed in range(45)]
+varied += [check_plan(make_next_door_survey(seed)) for seed in range(10)]
 assert all(cost.endswith("the cheapest possible") for cost, _ in varied)
 assert any(LOWERED in tables for _, tables in varied)
+assert any(TRIED_LOWER in tables for _, tables in varied)
 
 assert "within the time limit" in check_plan(make_survey(500, 1), "--time-limit", "2s")[0]

@@ -68,3 +68,20 @@ def make_varied_survey(site_count, seed):
     for link in survey["links"]:
         link.update(radio=rng.choice("abc"), to_radio=rng.choice("abc"))
     return survey
+
+
+def make_next_door_survey(seed):
+    """A ridge needs a tall mast at the source, from whose top a faint link next door may be too steep."""
+    rng = random.Random(seed)
+
+    def link(to, radio, *ground):
+        return {"from": "S0", "to": to, "radio": radio,
+                "profile": [{"at_m": at, "ground_m": height, "trees_m": 0} for at, height in ground]}
+
+    sites = [{"name": f"S{number}", "role": role, "ground_m": 100, "roof_m": 8, "max_mast_m": limit, "setup_cost": 0}
+             for number, (role, limit) in enumerate([("source", 60), ("school", 3), ("school", 3)])]
+    links = [link("S1", "faint", (0, 100), (rng.randint(195, 205), 100)),
+             link("S2", "dish", (0, 100), (1000, rng.randint(120, 133)), (2000, 100))]
+    faint = DISH | {"power_dbm": 12, "antenna_gain_dbi": 8}
+    return {"section_m": 6, "mast_prices": PRICES, "radios": {"dish": DISH, "faint": faint},
+            "sites": sites, "links": links}
