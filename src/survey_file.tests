@@ -1,4 +1,5 @@
 const sample: Str = embed "../test/one-link.json"
+const two_peaks: Str = embed "../test/two-peaks.json"
 
 test "a survey is read into millimetres, with the usual allowances" {
   hills = parse(sample)
@@ -56,4 +57,9 @@ test refusal {
 test "a byte-order mark is skipped, but UTF-16 is refused" {
   expect parse("\u{feff}{sample}").sites.size == 2
   expect parse([0xff, 0xfe, '{', 0]) fails Invalid { message: "the survey isn't UTF-8 text" }
+}
+
+test "with a k factor of two thirds, a 40 km beam that's 14 mm too low doesn't work" {
+  hills = parse(two_peaks)
+  expect not hills.link_can_work(hills.links[0])
 }
