@@ -63,3 +63,22 @@ test "with a k factor of two thirds, a 40 km beam that's 14 mm too low doesn't w
   hills = parse(two_peaks)
   expect not hills.link_can_work(hills.links[0])
 }
+
+test "a clearance is at most 1 cm below the textbook's for the figures as written, and never above it" (
+  k_factor: KFactor,
+  frequency: beam.Kilohertz,
+  fresnel_percent: FresnelPercent,
+) {
+  megahertz = F64(frequency) / 1000.0
+  text = two_peaks
+    .replace("0.6666666666666666", "{k_factor}, \"fresnel_percent\": {fresnel_percent}")
+    .replace("5800", "{megahertz}")
+    .replace("843.285", "950")
+  path = parse(text).links[0].path
+  spare_m = F64(path.clearance(beam.Antennas { near: 904_000, far: 904_000 }).spare) / 1000.0
+
+  bulge_m = 20_000.0 * 20_000.0 / (2.0 * k_factor * 6_371_000.0)
+  radius_m = (299.792458 / megahertz * 10_000.0).sqrt()
+  textbook_m = 904.0 - 950.0 - bulge_m - radius_m * F64(fresnel_percent) / 100.0
+  expect textbook_m - 0.01 <= spare_m <= textbook_m
+}
