@@ -21,7 +21,7 @@
 - Every antenna is at the top of its site's one mast, or on the roof if that has no sections. If a link is too weak there but works lower down, one of its antennas comes down by as few whole sections as it can, and the plan lists it. A link that doesn't work is shown with both at the top. An antenna that was only tried lower down, on a link to a site that isn't built, is listed apart from those to fix.
 - No mast has more sections than the price list, even if its site's limit would allow it.
 - A beam needs its clear space all along its path, right up to each antenna. So an antenna on the bare ground, or level with a canopy, is blocked, and a site with no roof normally needs a mast.
-- Surveyed lengths are taken to the nearest millimetre. A section's height and a mast's limit may have at most three decimal places, and the required margin one.
+- Surveyed lengths are taken to the nearest millimetre, and frequencies to the nearest kilohertz. The k factor is rounded down to six decimal places. A section's height and a mast's limit may have at most three decimal places, and the required margin one.
 - A margin is the free-space one, in the weaker direction, over the sloping beam between its two antennas. For a blocked link, it's what the link would have if it were clear.
 - Margins are rounded down to 0.1 dB before they're judged. Clearances are judged up to 6 mm low, and shown rounded down to a centimetre.
 - What governs a link is called trees, a ridge (a bare surveyed point above the line between its neighbours) or ground.

@@ -4,7 +4,7 @@
 // makes a blocked beam look clear.
 part proofs/beam
 
-const earth_radius_m = 6_371_000
+const earth_radius_km = 6371
 const light_speed_m_per_s = 299_792_458
 
 // These ranges are far wider than anything on earth needs, and keep the arithmetic within an Int.
@@ -14,10 +14,10 @@ pub type Kilohertz = Int where 30_000 <= it <= 300_000_000
 
 pub data Allowances {
   // The air bends a beam as if the earth's radius were k times what it is.
-  k_thousandths: Int,
+  k_millionths: Int,
   // How much of the first Fresnel zone's radius has to be clear.
   fresnel_percent: Int,
-} where 100 <= k_thousandths <= 100_000, 60 <= fresnel_percent <= 100
+} where 100_000 <= k_millionths <= 100_000_000, 60 <= fresnel_percent <= 100
 
 pub type Feature = ground | ridge | trees
 
@@ -45,7 +45,7 @@ pub spec fn RadioPath.has_room(self, antennas: Antennas, at: Int, top_um: Int) -
 
   after = @length - at
   beam_um = (1000 * (antennas.near * after + antennas.far * at)).floor_div(@length)
-  bulge_um = (1000 * at * after).ceil_div(2 * @allowances.k_thousandths * 6_371_000)
+  bulge_um = (1000 * at * after).ceil_div(2 * @allowances.k_millionths * 6371)
   @holds_clear_space(at, beam_um - bulge_um - top_um)
 }
 
@@ -60,10 +60,10 @@ pub spec fn RadioPath.holds_clear_space(self, at: Int, gap_um: Int) -> Bool {
 // How far the earth rises above the chord between a path's ends: d1 d2 / 2kR.
 fn earth_bulge(before: Distance, after: Distance, allowances: Allowances) -> Int {
   claim result >= 0
-  claim result * 2 * allowances.k_thousandths * 6_371_000 >= before * after
-  claim (result - 1) * 2 * allowances.k_thousandths * 6_371_000 < before * after
+  claim result * 2 * allowances.k_millionths * 6371 >= before * after
+  claim (result - 1) * 2 * allowances.k_millionths * 6371 < before * after
 
-  (before * after).ceil_div(2 * allowances.k_thousandths * earth_radius_m)
+  (before * after).ceil_div(2 * allowances.k_millionths * earth_radius_km)
 }
 
 // The radius of the first Fresnel zone: the square root of wavelength × d1 d2 / (d1 + d2).

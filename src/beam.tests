@@ -1,5 +1,5 @@
 const km = 1_000_000
-const usual = Allowances { k_thousandths: 1333, fresnel_percent: 60 }
+const usual = Allowances { k_millionths: 1_333_000, fresnel_percent: 60 }
 
 fn ten_km_path(take obstacles: List<Obstacle>) -> RadioPath {
   RadioPath { length: 10 * km, frequency: 5_800_000, allowances: usual, obstacles }
@@ -40,7 +40,7 @@ test "the spare height is never above the textbook's, and is within a few millim
   (d1, d2) = (F64(before_m), F64(after_m) + 1.0)
   wavelength = 299_792.458 / F64(frequency)
   radius = (wavelength * d1 * d2 / (d1 + d2)).sqrt()
-  bulge = d1 * d2 / (2.0 * 6371.0 * F64(allowances.k_thousandths))
+  bulge = d1 * d2 / (2.0 * 6.371 * F64(allowances.k_millionths))
   centre = F64(antennas.near) + F64(antennas.far - antennas.near) * d1 / (d1 + d2)
   textbook = centre - F64(top) - 1000.0 * (bulge + radius * F64(allowances.fresnel_percent) / 100.0)
 

@@ -1,6 +1,6 @@
 import ./beam { Antennas }
 
-const usual = Allowances { k_thousandths: 1333, fresnel_percent: 60 }
+const usual = Allowances { k_millionths: 1_333_000, fresnel_percent: 60 }
 
 fn surveyed(at_m: Int, ground_m: Int, trees_m: Int = 0) -> Point {
   Point { at: at_m * 1000, ground: ground_m * 1000, top: (ground_m + trees_m) * 1000 }
@@ -60,7 +60,7 @@ test "the clearance is within 6 mm of the textbook's at the worst millimetre, an
   for at in 0..=length {
     (d1, d2) = (F64(at), F64(length - at))
     height = (F64(near - start) * d2 + F64(far - end) * d1) / (d1 + d2)
-    bulge = d1 * d2 / (2.0 * 6_371_000.0 * F64(allowances.k_thousandths))
+    bulge = d1 * d2 / (2.0 * 6371.0 * F64(allowances.k_millionths))
     radius = (wavelength * d1 * d2 / (d1 + d2)).sqrt()
     least = min(least, height - bulge - radius * F64(allowances.fresnel_percent) / 100.0)
   }

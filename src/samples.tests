@@ -21,7 +21,7 @@ pub fn sample_link(
   path = RadioPath {
     length: 10_000_000,
     frequency: 5_800_000,
-    allowances: Allowances { k_thousandths: 1333, fresnel_percent: 60 },
+    allowances: Allowances { k_millionths: 1_333_000, fresnel_percent: 60 },
     obstacles: [
       Obstacle { at: ridge_km * 1_000_000, top: 91_700 + needs_m * 1000, feature: :ridge },
     ],

@@ -24,6 +24,7 @@ type LimitMetres = Metres where 0 <= it <= 10_000
 type Megahertz = F64 where 30.0 <= it <= 300_000.0
 type Margin = Decibels where 0 <= it <= 200
 type KFactor = F64 where 0.1 <= it <= 100.0
+type Millionths = Decimal(6)
 
 // With less than 60% of the zone clear, the signal would be weaker than free space makes it.
 type FresnelPercent = Int where 60 <= it <= 100
@@ -105,6 +106,12 @@ fn thousandths(number: F64) -> Int {
   (number * 1000.0).round().to_int() else panic("a number's range is checked as it's read")
 }
 
+// A smaller factor makes the earth bulge more, so this rounds against the link.
+fn millionths_down(k_factor: KFactor) -> Int {
+  rounded = Millionths.from_float(k_factor, :floor) else panic("a k factor is at most 100")
+  rounded.units
+}
+
 fn to_site(site: SiteEntry) -> Site {
   Site {
     name: site.name,
@@ -150,7 +157,7 @@ fn SurveyEntry.to_link(self, link: LinkEntry, positions: Map<Text, Size>, place:
 
   points = to_points(link.profile, @sites[near], @sites[far], "{place}.profile")
   allowances = Allowances {
-    k_thousandths: thousandths(@k_factor),
+    k_millionths: millionths_down(@k_factor),
     fresnel_percent: @fresnel_percent,
   }
 

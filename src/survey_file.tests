@@ -11,7 +11,7 @@ test "a survey is read into millimetres, with the usual allowances" {
 
   link = hills.links[0]
   expect (link.near, link.far, link.path.length, link.path.frequency) == (1, 0, 20_000, 5_800_000)
-  expect link.path.allowances == Allowances { k_thousandths: 1333, fresnel_percent: 60 }
+  expect link.path.allowances == Allowances { k_millionths: 1_333_000, fresnel_percent: 60 }
   expect link.near_radio
     == Radio { power_dbm: 20.0, antenna_gain_dbi: 23.0, cable_loss_db: 1.0, sensitivity_dbm: -80.0 }
   expect link.far_radio
@@ -24,7 +24,8 @@ test "the allowances can be set" {
   settings = `"k_factor": 0.67, "fresnel_percent": 100, "required_margin_db": 9.5, "radios"`
   hills = parse(sample.replace(`"radios"`, settings))
   expect hills.required_margin == 9.5
-  expect hills.links[0].path.allowances == Allowances { k_thousandths: 670, fresnel_percent: 100 }
+  expect hills.links[0].path.allowances
+    == Allowances { k_millionths: 670_000, fresnel_percent: 100 }
 }
 
 fn refusal(right: Str, wrong: Str) -> Text {

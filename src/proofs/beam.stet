@@ -15,7 +15,7 @@ proof fn spare_is_true(path: RadioPath, antennas: Antennas, obstacle: Obstacle, 
   beam_um = (1000 * (antennas.near * after + antennas.far * at)).floor_div(path.length)
   prove 1000 * beam <= beam_um < 1000 * (beam + 1)
   bulge = earth_bulge(at, after, path.allowances)
-  bulge_um = (1000 * at * after).ceil_div(2 * path.allowances.k_thousandths * 6_371_000)
+  bulge_um = (1000 * at * after).ceil_div(2 * path.allowances.k_millionths * 6371)
   prove 1000 * (bulge - 1) < bulge_um <= 1000 * bulge
   radius = fresnel_radius(at, after, path.frequency)
   gap_um = beam_um - bulge_um - 1000 * (obstacle.top + growth)
@@ -62,7 +62,7 @@ pub proof fn lower_leaves_room(
 
   after = path.length - at
   beam_um = (1000 * (antennas.near * after + antennas.far * at)).floor_div(path.length)
-  bulge_um = (1000 * at * after).ceil_div(2 * path.allowances.k_thousandths * 6_371_000)
+  bulge_um = (1000 * at * after).ceil_div(2 * path.allowances.k_millionths * 6371)
   (narrow, wide) = (beam_um - bulge_um - high_um, beam_um - bulge_um - low_um)
   if 0 <= narrow <= wide { product_grows(narrow, narrow, wide, wide) }
 }
@@ -95,7 +95,7 @@ pub proof fn has_room_between(
   first_radius = fresnel_radius(from, length - from, path.frequency)
   last_radius = fresnel_radius(to, length - to, path.frequency)
   percent = path.allowances.fresnel_percent
-  diameter = 2 * path.allowances.k_thousandths * 6_371_000
+  diameter = 2 * path.allowances.k_millionths * 6371
   beam_um = (1000 * (antennas.near * (length - at) + antennas.far * at)).floor_div(length)
   bulge_um = (1000 * at * (length - at)).ceil_div(diameter)
   gap_um = beam_um - bulge_um - top_um - 1000 * spare
