@@ -49,6 +49,15 @@ test "no antenna is to be fixed for a relay that isn't built" with scenarios {
   })
 }
 
+test "a plan says so if the price list, and not a limit, may have cost a school" with scenarios {
+  with_tool(() => {
+    run = run_command("-", input: next_door.replace(", 9000, 10000]", "]"))
+    expect run.exit_code == 1
+    expect run.stdout.lines()[2]
+      == "No mast over 48 m was tried: some sites allow more, but the price list stops there."
+  })
+}
+
 test "Malayalam names are printed, and control characters aren't" with scenarios {
   with_tool(() => {
     name = "സ്കൂള്\u{200d}"
