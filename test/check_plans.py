@@ -128,6 +128,19 @@ def check_fixings(rows, link_rows, mast_rows):
         assert (index, name) in kept_ends and number(height) < mast_m[name], (index, name, height)
 
 
+def check_unpriced(survey, sites, unreachable, summary):
+    """The plan blames the price list if masts within the sites' own limits would connect another school."""
+    all_priced = survey | {"mast_prices": [0] * math.ceil(max(site["max_mast_m"] for site in sites.values())
+                                                          / survey["section_m"])}
+    allowed = {name: joints(all_priced, site, site["max_mast_m"]) for name, site in sites.items()}
+    priced_m = round(len(survey["mast_prices"]) * survey["section_m"], 3)
+    warning = f"No mast over {priced_m:g} m was tried: some sites allow more, but the price list stops there."
+    if not unreachable or all(len(mast) <= len(survey["mast_prices"]) + 1 for mast in allowed.values()):
+        assert summary[2:] == [], summary
+    elif unreachable & connected_by([link for link in survey["links"] if can_work(survey, link, allowed)]):
+        assert summary[2:] == [warning], summary
+
+
 def check_plan(survey, *options):
     """Returns the line that gives the plan's cost, and its tables by title."""
     run = subprocess.run([os.environ["PROGRAM"], "-", *options], input=json.dumps(survey),
@@ -156,6 +169,7 @@ def check_plan(survey, *options):
     schools = {name for name, site in sites.items() if site["role"] == "school"}
     unreachable = {row[0] for row in tables.get("Unreachable schools", [])}
     assert unreachable == schools - set(built) == schools - connected_by(possible)
+    check_unpriced(survey, sites, unreachable, summary)
     assert run.returncode == (1 if unreachable else 0) and run.stderr == ""
     return summary[1], tables
 
