@@ -19,7 +19,7 @@
 - The cost is the masts and the sites' setup costs. Radios aren't priced, and neither hops nor bandwidth are limited.
 - There's exactly one source, and it's always built.
 - Every antenna is at the top of its site's one mast, or on the roof if that has no sections. If a link is too weak there but works lower down, one of its antennas comes down by as few whole sections as it can, and the plan lists it. A link that doesn't work is shown with both at the top. An antenna that was only tried lower down, on a link to a site that isn't built, is listed apart from those to fix.
-- No mast has more sections than the price list, even if its site's limit would allow it.
+- No mast has more sections than the price list, even if its site's limit would allow it. If some site's would, and a school is unreachable, the plan says so under its total.
 - A beam needs its clear space all along its path, right up to each antenna. So an antenna on the bare ground, or level with a canopy, is blocked, and a site with no roof normally needs a mast.
 - Surveyed lengths are taken to the nearest millimetre, and frequencies to the nearest kilohertz. The k factor is rounded down to six decimal places. A section's height and a mast's limit may have at most three decimal places, and the required margin one.
 - A margin is the free-space one, in the weaker direction, over the sloping beam between its two antennas. For a blocked link, it's what the link would have if it were clear.

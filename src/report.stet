@@ -70,7 +70,15 @@ fn summary(survey: Survey, plan: Plan, least_cost: Int) -> Text {
     "the cheapest found within the time limit (none can cost less than {rupees(least_cost)})"
   }
 
-  "Schools connected: {connected} of {schools}\nTotal cost: {rupees(total)}, {standing}\n"
+  warning = if connected < schools { price_list_warning(survey) } else { "" }
+  "Schools connected: {connected} of {schools}\nTotal cost: {rupees(total)}, {standing}\n{warning}"
+}
+
+// This is empty if every mast that a site allows has a price.
+fn price_list_warning(survey: Survey) -> Text {
+  tallest = survey.mast_prices.size * survey.section_height
+  if survey.sites.all(site => site.mast_limit < tallest + survey.section_height) { return "" }
+  "No mast over {metres(tallest)} was tried: some sites allow more, but the price list stops there.\n"
 }
 
 fn unbuilt_section(survey: Survey, plan: Plan, role: Role, title: Str) -> Text {
