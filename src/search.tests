@@ -203,3 +203,20 @@ test "on ten uneven sites, each stage of the search brackets the true least cost
     expect asked > patience or outcome.least_cost == cost
   }
 }
+
+// Whether the masts are shown to be the cheapest within a few steps for each site.
+fn is_settled_quickly(hills: Survey) -> Bool {
+  var asked = 0
+  outcome = cheapest_masts(hills, () => {
+    asked += 1
+    asked > 10 * hills.sites.size
+  })
+
+  hills.total_cost(plan.recheck(hills, outcome.masts).masts) == outcome.least_cost
+}
+
+test "forty schools in a line along a valley are planned quickly, at the least cost" {
+  schools = List.filled_by(40, index => sample_site("School {index}", :school))
+  links = List.filled_by(40, index => sample_link(index, index + 1, 3 + index % 7, 3 + index % 5))
+  expect is_settled_quickly(sample_survey([sample_site("Town", :source)] + schools, links))
+}
