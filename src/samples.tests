@@ -65,8 +65,31 @@ pub fn random_survey(seed: u64, site_count: Size) -> Survey {
   Survey { ..sample_survey(sites, links), mast_prices: mast_prices.sorted() }
 }
 
-// The same with each site at its own elevation. Some links are so short and so faint that a steep
-// beam loses its margin.
+// The same, but each site after the first three hangs from an earlier one, by one link or two, so
+// that there are long lines and some forks. The source is one of the three, which form a loop.
+pub fn branching_survey(seed: u64, site_count: Size) -> Survey {
+  hills = random_survey(seed, 3)
+  var rng = random.new(~seed)
+  var sites = copy hills.sites, links = List<Link>()
+  for site in 0..3 {
+    links.push(sample_link(site, (site + 1) % 3, rng.between(1, 6)))
+  }
+
+  for site in 3..site_count {
+    role: Role = if rng.chance(0.25) { :relay } else { :school }
+    sites.push(sample_site("Site {site}", role, rng.between(8, 14), 100 * rng.below(3)))
+    feeder = if rng.chance(0.8) { site - 1 } else { rng.below(site) }
+    for _ in 0..rng.between(1, 2) {
+      (near, far) = if rng.chance(0.5) { (feeder, site) } else { (site, feeder) }
+      links.push(sample_link(near, far, rng.between(1, 7), rng.between(1, 9)))
+    }
+  }
+
+  Survey { ..hills, sites, links }
+}
+
+// A random survey with each site at its own elevation. Some links are so short and so faint that a
+// steep beam loses its margin.
 pub fn uneven_survey(seed: u64, site_count: Size) -> Survey {
   hills = random_survey(seed, site_count)
   var rng = random.new(~seed)

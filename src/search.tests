@@ -1,5 +1,7 @@
 import ./plan
-import ./samples { random_survey, sample_link, sample_site, sample_survey, uneven_survey }
+import ./samples {
+  branching_survey, random_survey, sample_link, sample_site, sample_survey, uneven_survey,
+}
 
 fn full_search(hills: Survey) -> List<Size?> { cheapest_masts(hills, () => false).masts }
 
@@ -162,7 +164,7 @@ fn branch_costs(hills: Survey, works: [List<List<Bool>>], tree: [[Int; 5]]) -> L
 }
 
 test "no masts connect more schools, or as many for less" (seed: u64) {
-  hills = each(random_survey(seed, 5), uneven_survey(seed, 5))
+  hills = each(random_survey(seed, 5), uneven_survey(seed, 5), branching_survey(seed, 5))
   works = working_pairs(hills)
   best = best_score(hills, works, [])
   expect best_score_by_sets(hills, works) == best
@@ -219,4 +221,8 @@ test "forty schools in a line along a valley are planned quickly, at the least c
   schools = List.filled_by(40, index => sample_site("School {index}", :school))
   links = List.filled_by(40, index => sample_link(index, index + 1, 3 + index % 7, 3 + index % 5))
   expect is_settled_quickly(sample_survey([sample_site("Town", :source)] + schools, links))
+}
+
+test "sites that have no choice of route are planned quickly, at the least cost" (seed: u64) {
+  expect is_settled_quickly(branching_survey(seed, 100))
 }
