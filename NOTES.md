@@ -4,7 +4,7 @@
 - May an antenna go below the top of its mast? Taken as yes, but only where a beam from the top would be too steep, and so too long, to have its margin. Otherwise rules 3 and 5 can't both hold: one school may need a tall mast at a site, and the school next door a low antenna there.
 - Does every candidate link have to be built? Taken as no: the program chooses the links and the heights together, and pays only for what connects each school once. It buys no second route.
 - Is every site a school? Taken as no: a site may be a relay, such as a hilltop, which is built only where it connects a school or saves money.
-- How long may a large network take? Showing that a plan is the cheapest can take far too long beyond about 60 sites, so by default the search stops after a minute, and the plan says so.
+- How long may a large network take? Showing that a plan is the cheapest can take far too long beyond about 60 sites that have a choice of routes, or 30 in a long line with a few loops. So by default the search stops after a minute, and the plan says that it may not be the cheapest.
 
 ## Rules that must always hold
 1. Every mast is a whole number of sections, and none is taller than its site's limit.

@@ -10,7 +10,7 @@ Both runs print [examples/valley.txt](examples/valley.txt): the total cost, any 
 
 The exit code is 0 if every school is connected, 1 if some are unreachable, 2 for a wrong survey or command line, and 3 if the plan couldn't be written.
 
-On made-up hills, the search finishes in about a second for 40 sites, and usually in a few for 60. If it reaches `--time-limit` (a minute by default), as it does at 100 sites, it gives the best plan so far, says so, and gives a cost that no plan can beat.
+On made-up hills, the search finishes in about a second for 40 sites, and usually in a few for 60. Lines and trees of sites that have no choice of route add almost nothing to that, even with thousands of sites. But a long line that has loops in it is slow from about 30 sites. If the search reaches `--time-limit` (a minute by default), as it does on those hills at 100 sites, it gives the best plan so far, says so, and gives a cost that no plan can beat.
 
 ## The survey
 

@@ -1,6 +1,6 @@
 // The survey as the search sees it: a level to choose at each site, and which pairs of levels make
 // each link work. Level 0 leaves a site unbuilt, and level n builds it with n - 1 sections.
-part proofs/problem
+part spurs, proofs/problem, proofs/spurs
 
 import ./plan { Network }
 import ./survey { Link, Survey }
@@ -24,6 +24,15 @@ pub type Problem {
 }
   claim @source < @nodes.size == @ranges.size and @ranges[@source].low > 0
   claim every site, range in @ranges { 0 <= range.low <= range.high < @nodes[site].costs.size }
+  claim are_two_way(@nodes)
+
+spec fn are_two_way(nodes: [Node]) -> Bool {
+  every site, node in nodes {
+    every arc in node.arcs {
+      arc.to < nodes.size and any back in nodes[arc.to].arcs { back.to == site }
+    }
+  }
+}
 
 pub spec fn never_rises(needs: [Int]) -> Bool {
   every low in 0..needs.size {
@@ -75,6 +84,12 @@ pub spec fn Problem.total(self, levels: [Int]) -> Int {
   range_list(0, levels.size).sum(site => @cost_at(levels, site))
 }
 
+pub spec fn Problem.costs_at_least(self, cost: Int) -> Bool {
+  every rival: Rival {
+    if @admits(rival, @ranges) { cost <= @total(rival.levels) }
+  }
+}
+
 pub fn Problem.contains(self, ranges: [Range]) -> Bool {
   ranges.size == @ranges.size and every site, range in ranges {
     @ranges[site].low <= range.low <= range.high <= @ranges[site].high
@@ -118,12 +133,13 @@ fn level_ranges(survey: Survey) -> List<Range> {
 }
 
 fn linked_nodes(survey: Survey) -> List<Node> {
-  claim are_priced(survey, result)
+  claim are_priced(survey, result) and are_two_way(result)
   claim every link in survey.links { has_arcs(survey, result, link) }
 
   var nodes =
     List.filled_by(survey.sites.size, site => Node { costs: level_costs(survey, site), arcs: [] })
   for index, link in survey.links {
+    invariant are_two_way(nodes)
     invariant every done in 0..index { has_arcs(survey, nodes, survey.links[done]) }
 
     add_arcs(edit nodes, survey, link)
@@ -136,6 +152,7 @@ fn add_arcs(edit nodes: List<Node>, survey: Survey, link: Link) {
   proved require are_priced(survey, nodes), link.near < nodes.size, link.far < nodes.size
   claim has_only_gained_arcs(old nodes, nodes)
   claim has_arcs(survey, nodes, link)
+  claim if are_two_way(old nodes) { are_two_way(nodes) }
 
   if not survey.link_can_work(link) { return }
   outward = far_levels_needed(survey, link)

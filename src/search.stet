@@ -41,7 +41,18 @@ pub fn cheapest_masts(survey: Survey, should_stop: fn() -> Bool) -> Outcome {
     }
   }
 
-  problem = Problem(survey)
+  whole = Problem(survey)
+  var folded = whole
+  folds = folded.fold_spurs()
+  (levels, least_cost) = cheapest_levels(folded, should_stop)
+  Outcome { masts: whole.unfold(folds, levels).map(sections_at), least_cost }
+}
+
+// Returns the best levels that it finds, and a cost that no levels can beat.
+fn cheapest_levels(take problem: Problem, should_stop: fn() -> Bool) -> (List<Int>, Int) {
+  claim (old problem).costs_at_least(result.1)
+
+  site_count = problem.ranges.count(range => range.high > 0)
   spec whole = problem
   bound = lower_bound(problem, problem.ranges) else panic("only reachable schools are required")
   var branches: List<Branch> = [Branch { ranges: problem.ranges, least_cost: bound.cost }]
@@ -49,13 +60,13 @@ pub fn cheapest_masts(survey: Survey, should_stop: fn() -> Bool) -> Outcome {
   search.adopt(bound.levels)
 
   var size = neighbourhood_growth
-  while size < survey.sites.size and not branches.is_empty() and not should_stop() {
+  while size < site_count and not branches.is_empty() and not should_stop() {
     invariant search.is_for(whole) and search.has_lost_nothing(branches)
 
     steps = search.replan_neighbourhoods(size, should_stop)
 
     // A step over the whole network is slower in proportion, so this shares the time about evenly.
-    _ = search.run(edit branches, steps * size / survey.sites.size, should_stop)
+    _ = search.run(edit branches, steps * size / site_count, should_stop)
     size += neighbourhood_growth
   }
 
@@ -69,7 +80,7 @@ pub fn cheapest_masts(survey: Survey, should_stop: fn() -> Bool) -> Outcome {
     least_cost = min(least_cost, branch.least_cost)
   }
 
-  Outcome { masts: search.best.map(sections_at), least_cost }
+  (search.best, least_cost)
 }
 
 // Explores branches, the last one first, and returns how many it explored.
@@ -100,6 +111,7 @@ fn Search.replan_neighbourhoods(edit self, size: Int, should_stop: fn() -> Bool)
 
   var steps = 0
   for centre in 0..@best.size {
+    if not @problem.is_open(centre) { continue }
     var ranges = @best.map(level => Range { low: level, high: level })
     for site in neighbourhood(@problem, centre, size) { ranges[site] = @problem.ranges[site] }
     var branches: List<Branch> = [Branch { ranges, least_cost: 0 }]
@@ -115,7 +127,7 @@ fn neighbourhood(problem: Problem, centre: Size, size: Int) -> List<Size> {
   while visited < sites.size {
     for arc in problem.nodes[sites[visited]].arcs {
       if sites.size == size { return sites }
-      sites.push_unique(arc.to)
+      if problem.is_open(arc.to) { sites.push_unique(arc.to) }
     }
 
     visited += 1

@@ -1,0 +1,128 @@
+// Takes the sites that have no choice of route out of a problem, before it's searched.
+//
+// A spur is a site with only one neighbour, its feeder. Its best mast follows from the feeder's, so
+// its cost can be folded into the feeder's costs. That may leave the feeder a spur, so a whole line
+// or tree of sites folds away, where the search would take exponential time.
+part of problem
+
+// Levels for a feeder and its spur that connect the spur if it's built, and what both then cost.
+data Pairing { feeder_level: Int, spur_level: Int, cost: Int }
+
+// `best[n]` is the cheapest pairing whose feeder is at level n or higher.
+pub type Fold { spur: Size, feeder: Size, best: List<Pairing> }
+
+// A site that's been folded away, or that nothing can reach, has no level but 0.
+pub fn Problem.is_open(self, site: Size) -> Bool { @ranges[site].high > 0 }
+
+// Returns the folds in the order that they were made.
+pub fn Problem.fold_spurs(edit self) -> List<Fold> {
+  claim @is_no_dearer_than(old self)
+
+  var folds = List<Fold>()
+  for start in 0..@nodes.size {
+    invariant @is_no_dearer_than(old self) and @nodes.size == (old @nodes).size
+
+    var spur = start
+    while @only_neighbour(spur) is some(feeder) {
+      invariant @is_no_dearer_than(old self) and @nodes.size == (old @nodes).size
+
+      folds.push(@fold(spur, feeder))
+      spur = feeder
+    }
+  }
+
+  folds
+}
+
+// Turns levels for the folded problem into levels for this one, which cost no more.
+pub fn Problem.unfold(self, folds: [Fold], take levels: List<Int>) -> List<Int> {
+  claim are_within(result, @ranges)
+
+  for fold in reverse folds {
+    pairing = fold.best[levels[fold.feeder]]
+    levels[fold.feeder] = pairing.feeder_level
+    levels[fold.spur] = pairing.spur_level
+  }
+
+  if not @contains(levels.map(level => Range { low: level, high: level })) {
+    panic("a pairing's levels are within their sites' ranges")
+  }
+
+  // A feeder that went up for its spur may let another mast come down.
+  @trim(edit levels)
+  levels
+}
+
+// Returns none unless the site is a spur.
+fn Problem.only_neighbour(self, site: Size) -> Size? {
+  claim if result is some(feeder) { @is_spur(site, feeder) }
+
+  if site == @source or not @is_open(site) { return none }
+  arcs = @nodes[site].arcs
+  feeder = (try arcs.first_where(arc => @is_open(arc.to))).to
+  if feeder == site or arcs.any(arc => arc.to != feeder and @is_open(arc.to)) { return none }
+  feeder
+}
+
+fn Problem.fold(edit self, spur: Size, feeder: Size) -> Fold {
+  proved require @is_spur(spur, feeder)
+  claim @is_no_dearer_than(old self) and @nodes.size == (old @nodes).size
+
+  spec before = self
+  best = cheapest_from_each_level(@pairings(spur, feeder), @nodes[feeder].costs.size)
+  @nodes[feeder].costs = best.map(pairing => pairing.cost)
+  @nodes[spur].costs = List.filled(@nodes[spur].costs.size, 0)
+  if @ranges[spur].low > 0 { @ranges[feeder].low = max(@ranges[feeder].low, 1) }
+  @ranges[spur] = Range { low: 0, high: 0 }
+  proof folding_loses_nothing(before, self, spur, feeder)
+  Fold { spur, feeder, best }
+}
+
+// Pairs each level of the feeder with the lowest that the spur can then have, if there's one.
+fn Problem.pairings(self, spur: Size, feeder: Size) -> List<Pairing> {
+  proved require @is_spur(spur, feeder)
+  claim every level in 0..@nodes[feeder].costs.size { @is_paired(result, spur, feeder, level) }
+
+  var found = List<Pairing>()
+  for feeder_level, feeder_cost in @nodes[feeder].costs {
+    invariant every done in 0..feeder_level { @is_paired(found, spur, feeder, done) }
+
+    spur_level = @lowest_level(spur, feeder, feeder_level) else continue
+    found.push(Pairing {
+      feeder_level,
+      spur_level,
+      cost: feeder_cost + @nodes[spur].costs[spur_level],
+    })
+  }
+
+  found
+}
+
+fn Problem.lowest_level(self, spur: Size, feeder: Size, feeder_level: Int) -> Int? {
+  proved require @is_spur(spur, feeder)
+  claim if result is some(lowest) { 0 <= lowest <= @ranges[spur].high }
+  claim every level in @ranges[spur].low..=@ranges[spur].high {
+    if @can_pair(spur, level, feeder, feeder_level) { result is some(lowest) and lowest <= level }
+  }
+
+  Range { low, high } = @ranges[spur]
+  if low == 0 { return 0 }
+  for level in low..high + 1 {
+    if @nodes[spur].arcs.any(arc => arc.to == feeder and feeder_level >= max(arc.needs[level], 1)) {
+      return level
+    }
+  }
+
+  none
+}
+
+// A feeder can always stand in for a lower one, which keeps its costs in order.
+fn cheapest_from_each_level(pairings: [Pairing], level_count: Size) -> List<Pairing> {
+  claim result.size == level_count
+  claim every level, best in result { is_cheapest_from(best, pairings, level) }
+
+  List.filled_by(level_count, level => {
+    pairings.filter(pairing => pairing.feeder_level >= level).min_by(pairing => pairing.cost)
+      else panic("the tallest mast feeds a spur that can be reached")
+  })
+}
