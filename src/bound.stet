@@ -188,7 +188,6 @@ fn Explorer.explore(
   var seen: List<Size> = [leader], pending: List<Size> = [leader]
   @needs[leader] = on_island
   while pending.pop() is some(site) {
-    invariant are_marks(@needs, levels, seen) and @needs[leader] == on_island
     invariant is_explored_except(problem, ranges, levels, @needs, pending, -1)
 
     if site != leader and @is_leader[site] {

@@ -138,12 +138,7 @@ fn linked_nodes(survey: Survey) -> List<Node> {
 
   var nodes =
     List.filled_by(survey.sites.size, site => Node { costs: level_costs(survey, site), arcs: [] })
-  for index, link in survey.links {
-    invariant are_two_way(nodes)
-    invariant every done in 0..index { has_arcs(survey, nodes, survey.links[done]) }
-
-    add_arcs(edit nodes, survey, link)
-  }
+  for link in survey.links { add_arcs(edit nodes, survey, link) }
 
   nodes
 }

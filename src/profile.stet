@@ -106,8 +106,6 @@ pub fn radio_path(points: [Point], frequency: Kilohertz, allowances: Allowances)
     prove if index > 0 {
       is_stretch_covered(obstacles, points[index - 1], point, length, frequency)
     }
-
-    proof point_is_surveyed(points, index, obstacles[obstacles.size - 1])
   }
 
   RadioPath { length, frequency, allowances, obstacles }

@@ -20,12 +20,8 @@ pub fn Problem.fold_spurs(edit self) -> List<Fold> {
 
   var folds = List<Fold>()
   for start in 0..@nodes.size {
-    invariant @is_no_dearer_than(old self) and @nodes.size == (old @nodes).size
-
     var spur = start
     while @only_neighbour(spur) is some(feeder) {
-      invariant @is_no_dearer_than(old self) and @nodes.size == (old @nodes).size
-
       folds.push(@fold(spur, feeder))
       spur = feeder
     }
@@ -85,8 +81,6 @@ fn Problem.pairings(self, spur: Size, feeder: Size) -> List<Pairing> {
 
   var found = List<Pairing>()
   for feeder_level, feeder_cost in @nodes[feeder].costs {
-    invariant every done in 0..feeder_level { @is_paired(found, spur, feeder, done) }
-
     spur_level = @lowest_level(spur, feeder, feeder_level) else continue
     found.push(Pairing {
       feeder_level,

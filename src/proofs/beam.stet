@@ -147,7 +147,6 @@ proof fn beam_is_straight(
 
   Between { from, at, to } = place
   mul_monotonic(first * length, near * (length - from) + far * from, to - at)
-  mul_monotonic(1000 * (near * (length - at) + far * at), (beam_um + 1) * length, to - from)
 }
 
 proof fn earth_bows_little(

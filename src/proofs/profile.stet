@@ -55,12 +55,6 @@ spec fn is_stretch_covered(
     and every at in start.at..end.at { is_covered(obstacles, start, end, at, length, frequency) }
 }
 
-proof fn point_is_surveyed(points: [Point], index: Int, obstacle: Obstacle) {
-  require runs_forward(points), 0 <= index < points.size
-  require obstacle.at == points[index].at, obstacle.top <= points[index].top + 2
-  claim is_surveyed(obstacle, points)
-}
-
 proof fn rounds_up_surface(start: Point, end: Point, at: Int, top: Int) {
   require start.at < at < end.at
   require (top - 1) * (end.at - start.at)

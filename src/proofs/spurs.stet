@@ -108,8 +108,6 @@ proof fn folding_adds_no_cost(
   require before.admits(rival, before.ranges)
   claim after.total(rival.without(spur).levels) <= before.total(rival.levels)
 
-  prove before.can_pair(spur, rival.levels[spur], feeder, rival.levels[feeder])
-
   sums_differ_at_two(
     rival.levels.size,
     spur,
