@@ -3,7 +3,10 @@
 ## Open questions
 - May an antenna go below the top of its mast? Taken as yes, but only where a beam from the top would be too steep, and so too long, to have its margin. Otherwise rules 3 and 5 can't both hold: one school may need a tall mast at a site, and the school next door a low antenna there.
 - Does every candidate link have to be built? Taken as no: the program chooses the links and the heights together, and pays only for what connects each school once. It buys no second route.
-- Is every site a school? Taken as no: a site may be a relay, such as a hilltop, which is built only where it connects a school or saves money.
+- Is every site a school? Taken as no: a site may be a relay, such as a hilltop, which is built only where the plan routes a school through it.
+- Should a steep beam get more clear space? Taken as no: the space is measured vertically, for the distance on the map, as textbooks do. That asks for too little on a steep path, so a link that's kept at 60% of its zone may have 59.6% on a slope of 1 in 10, and 54% on one of 2 in 5. Raising `fresnel_percent` to 68 covers the second.
+- What governs a link whose tightest place is no ridge or tree? Taken as that place, even if it's the ground beside an antenna, as it is for about 1 kept link in 25 on made-up hills. The plan then doesn't name the nearest ridge or tree. Nor does it name a wood or ridge if the place is between two surveyed points.
+- If a plan with a relay costs exactly as much as one without, which is better? Taken as either, so the order of the sites can decide. The relay would need two more radios, which aren't priced, so include them in its `setup_cost`.
 - How long may a large network take? Showing that a plan is the cheapest can take far too long beyond about 60 sites that have a choice of routes, or 30 in a long line with a few loops. So by default the search stops after a minute, and the plan says that it may not be the cheapest.
 
 ## Rules that must always hold

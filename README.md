@@ -6,7 +6,7 @@
     tmp/masts examples/valley.json
     tmp/masts --time-limit 10s - < examples/valley.json
 
-Both runs print [examples/valley.txt](examples/valley.txt): the total cost, any unreachable schools and why, each mast, and each link's signal margin, clearance and governing ridge or tree. *Clearance* is the height to spare beyond the space that the beam needs, and is negative if the link is blocked. Antennas go at the top of their masts, apart from any that the plan lists under "Antennas to fix below the top".
+Both runs print [examples/valley.txt](examples/valley.txt): the total cost, any unreachable schools and why, each mast, and each link's signal margin, clearance and governing ridge or tree. *Clearance* is the height to spare beyond the space that the beam needs, and is negative if the link is blocked. What governs a link is the place with the least to spare, which may be the ground beside an antenna. Antennas go at the top of their masts, apart from any that the plan lists under "Antennas to fix below the top".
 
 The exit code is 0 if every school is connected, 1 if some are unreachable, 2 for a wrong survey or command line, and 3 if the plan couldn't be written.
 
@@ -28,7 +28,7 @@ Start from [examples/valley.json](examples/valley.json), whose places and prices
 | `links` | Each has `from`, `to`, a `radio`, a `to_radio` for the far end (the same) and a `profile` |
 | `profile` | Points in order from `from` to `to`, both ends included. Each has its distance `at_m`, `ground_m`, the height of any trees `trees_m` (0) and a `name` (none) |
 
-The ground runs straight from each point to the next. So does the canopy if both points have trees, so give a wood a point at each edge. Include any growth that you expect in `trees_m`. A relay is built only if it connects a school or saves money.
+The ground runs straight from each point to the next. So does the canopy if both points have trees, so give a wood a point at each edge. Include any growth that you expect in `trees_m`. A relay is built only if the plan routes a school through it. That may happen where a plan without it costs just the same, so include its radios in its `setup_cost`.
 
 ## How sure it is
 
@@ -36,7 +36,7 @@ The ground runs straight from each point to the next. So does the canopy if both
 - A beam that's called clear has room for the earth's bulge and its clear space at every millimetre of its path, including between surveyed points. Its clearance is never too high, and is at most 6 mm too low at the place that's said to govern it.
 - A link's margin is taken over the sloping beam between its antennas. Its budget of powers, gains, cables and sensitivities is that of the weaker direction. Taking the loss over that distance from the budget is only tested.
 - A link is taken to work on two masts exactly when it has both clearance and margin with each antenna on the roof or on top of one of the sections.
-- No masts within the limits connect the same schools for less than the search's lower bound, even if the search was stopped. A plan is called the cheapest when its total equals that bound, and the total is the sum of its masts and setup costs.
+- No masts within the limits connect the same schools for less than the search's lower bound, even if the search was stopped. A plan's total is the sum of its masts and setup costs.
 - Raising sites' limits never makes a school unreachable.
 
 **Checked on every run,** by a check that's proved to pass only such plans. If it failed, the program would stop and print no plan.
@@ -44,10 +44,12 @@ The ground runs straight from each point to the next. So does the canopy if both
 - A link is kept exactly when it works on those masts. The margin, clearance and governing obstacle that are passed on for printing are those of the antennas as they'll be fixed.
 - Every site that's built has a chain of kept links to the source, and a school is left out only if no masts within the limits would connect it.
 
-"Cheapest" and "unreachable" go by the program's own clearance and margin. So they leave out a beam that would be clear by less than 6 mm, or would have its margin by less than 0.0001 dB, if rounding goes against it.
+Clear space is measured vertically, for the distance on the map, so a steep beam gets less than it needs: 54% of its zone in place of 60% on a slope of 2 in 5, and 59.6% on one of 1 in 10.
+
+"Within the limits" means within both the sites' limits and the price list. "Cheapest" and "unreachable" go by the program's own clearance and margin. So they leave out a beam that would be clear by less than 6 mm, or would have its margin by less than 0.0001 dB, if rounding goes against it.
 
 **Only tested:**
-- That the program finishes without a crash, that the search's masts pass the check, and that a search with enough time meets its bound. The search is compared with trying every choice at 5 sites, and with another exact method at 10 sites of different elevations.
+- That the program finishes without a crash, that the search's masts pass the check, that a search with enough time meets its bound, and that a plan is called the cheapest only when its total equals that bound. The search is compared with trying every choice at 5 sites, and with another exact method at 10 sites of different elevations. It has to meet its bound quickly on lines and trees of 100 sites.
 - The free-space loss and a margin's rounding, against Friis's equation on generated radios.
 - Whether an obstacle is called trees, a ridge or ground, the reason given for an unreachable school, and that an antenna comes down no further than it has to.
 - Reading the survey, passing the search's answer to the check and the report, and printing the plan. test/check_plans.py checks printed plans against textbook formulas, with mixed radios, sections and allowances at 12 sites, and with one set of them at up to 500. Nothing has been compared with measurements of real links.
