@@ -73,8 +73,8 @@ test "a clearance is at most 1 cm below the textbook's for the figures as writte
   megahertz = F64(frequency) / 1000.0
   text = two_peaks
     .replace("0.6666666666666666", "{k_factor}, \"fresnel_percent\": {fresnel_percent}")
-    .replace("5800", "{megahertz}")
-    .replace("843.285", "950")
+    .replace(`"frequency_mhz": 5800`, "\"frequency_mhz\": {megahertz}")
+    .replace(`"ground_m": 843.285`, `"ground_m": 950`)
   path = parse(text).links[0].path
   spare_m = F64(path.clearance(beam.Antennas { near: 904_000, far: 904_000 }).spare) / 1000.0
 
