@@ -1,13 +1,8 @@
 # Notes
 
 ## Open questions
-- May an antenna go below the top of its mast? Taken as yes, but only where a beam from the top would be too steep, and so too long, to have its margin. Otherwise rules 3 and 5 can't both hold: one school may need a tall mast at a site, and the school next door a low antenna there.
-- Does every candidate link have to be built? Taken as no: the program chooses the links and the heights together, and pays only for what connects each school once. It buys no second route.
-- Is every site a school? Taken as no: a site may be a relay, such as a hilltop, which is built only where the plan routes a school through it.
-- Should a steep beam get more clear space? Taken as no: the space is measured vertically, for the distance on the map, as textbooks do. That asks for too little on a steep path, so a link that's kept at 60% of its zone may have 59.6% on a slope of 1 in 10, and 54% on one of 2 in 5. Raising `fresnel_percent` to 68 covers the second.
 - What governs a link whose tightest place is no ridge or tree? Taken as that place, even if it's the ground beside an antenna, as it is for about 1 kept link in 25 on made-up hills. The plan then doesn't name the nearest ridge or tree. Nor does it name a wood or ridge if the place is between two surveyed points.
 - If a plan with a relay costs exactly as much as one without, which is better? Taken as either, so the order of the sites can decide. The relay would need two more radios, which aren't priced, so include them in its `setup_cost`.
-- How long may a large network take? Showing that a plan is the cheapest can take far too long beyond about 60 sites that have a choice of routes, or 30 in a long line with a few loops. So by default the search stops after a minute, and the plan says that it may not be the cheapest.
 
 ## Rules that must always hold
 1. Every mast is a whole number of sections, and none is taller than its site's limit.
@@ -19,11 +14,14 @@
 
 ## Other rules
 - Connecting a school comes before cost: every school that can be connected is, whatever it costs.
+- Candidate links are optional. The links and the heights are chosen together, and no second route is bought.
+- A site may be an optional relay, such as a hilltop, which is built only where the plan routes a school through it.
 - The cost is the masts and the sites' setup costs. Radios aren't priced, and neither hops nor bandwidth are limited.
 - There's exactly one source, and it's always built.
-- Every antenna is at the top of its site's one mast, or on the roof if that has no sections. If a link is too weak there but works lower down, one of its antennas comes down by as few whole sections as it can, and the plan lists it. A link that doesn't work is shown with both at the top. An antenna that was only tried lower down, on a link to a site that isn't built, is listed apart from those to fix.
+- Every antenna is at the top of its site's one mast, or on the roof if that has no sections. An antenna comes down only where the beam from the top is too steep, and so too long, to have its margin. Then one of the link's antennas comes down by as few whole sections as it can, and the plan lists it. A link that doesn't work is shown with both at the top. An antenna that was only tried lower down, on a link to a site that isn't built, is listed apart from those to fix.
 - No mast has more sections than the price list, even if its site's limit would allow it. If some site's would, and a school is unreachable, the plan says so under its total.
 - A beam needs its clear space all along its path, right up to each antenna. So an antenna on the bare ground, or level with a canopy, is blocked, and a site with no roof normally needs a mast.
+- Clear space is measured vertically, for the distance on the map, however steep the beam is.
 - Surveyed lengths are taken to the nearest millimetre, and frequencies to the nearest kilohertz. The k factor is rounded down to six decimal places. A section's height and a mast's limit may have at most three decimal places, and the required margin one.
 - A margin is the free-space one, in the weaker direction, over the sloping beam between its two antennas. For a blocked link, it's what the link would have if it were clear.
 - Margins are rounded down to 0.1 dB before they're judged. Clearances are judged up to 6 mm low, and shown rounded down to a centimetre.
@@ -31,4 +29,5 @@
 - Each site is fed by the kept link with the fewest hops to the source, the first listed if there's a tie. Other kept links are listed as spare.
 - Links are numbered from 1 in the plan. A complaint about the survey gives a JSON path, which counts from 0.
 - A survey is refused if it has an unknown field or name, two sites of one name, a taller mast that costs less, a link from a site to itself or between two frequencies, a profile that doesn't start at 0 and run forward, a profile's end more than 1 m from its site's ground, or a number far outside what's physical, such as a link over 1,000 km.
+- The search stops after a minute by default, and the plan says so. A long line with loops may be that slow.
 - The time limit starts once the survey has been read. A first plan is always finished, and so is the step that's under way.
