@@ -1,13 +1,13 @@
 // A cost that no plan can beat, found by dual ascent.
 //
 // A group of sites that holds a school but not the source is an island. Every plan takes one of the
-// island's exits: it raises a mast on the island, or raises one outside far enough to meet it. So
+// island's exits: it raises a mast on the island far enough to help, or one outside to meet it. So
 // the price of the cheapest exit can be added to the bound, as long as it's then counted as paid
 // toward every one of those exits, so that no rupee is counted twice. A mast goes up once it's paid
 // for, and islands merge until there are none.
 part proofs/bound
 
-import ./problem { Problem, Range, Rival, are_within }
+import ./problem { Arc, Problem, Range, Rival, are_within }
 
 pub data Bound {
   cost: Int,
@@ -163,10 +163,43 @@ fn Explorer.find_exits(
 
   seen = @explore(problem, ranges, levels, leader)
   spec needs = @needs
-  exits = take_exits(edit @needs, seen, ranges, levels)
+  raised = raised_in_vain(problem, ranges, levels, @needs, seen)
+  exits = take_exits(edit @needs, seen, ranges, raised)
   if not @is_leader[leader] { return none }
-  proof every_rival_exits(problem, ranges, levels, needs, leader, exits)
+  proof every_rival_exits(problem, ranges, raised, needs, leader, exits)
   exits
+}
+
+// Raises each mast on the island for as long as that brings no other site any nearer. Those levels
+// aren't exits, and paying toward them would use up money that another island could count.
+fn raised_in_vain(
+  problem: Problem,
+  ranges: [Range],
+  levels: [Int],
+  needs: [Int],
+  seen: [Size],
+) -> List<Int> {
+  proved require problem.contains(ranges), are_within(levels, ranges), needs.size == levels.size
+  claim is_raised_in_vain(problem, ranges, levels, needs, result)
+
+  var raised = copy levels
+  for site in seen {
+    if needs[site] != on_island { continue }
+    while raised[site] < ranges[site].high
+        and not problem.nodes[site].arcs.any(
+          arc => brings_nearer(arc, raised[site] + 1, ranges, needs)
+        ) {
+      raised[site] += 1
+    }
+  }
+
+  raised
+}
+
+// Whether, from this level, the arc asks less of the site at its other end than the island does.
+fn brings_nearer(arc: Arc, level: Int, ranges: [Range], needs: [Int]) -> Bool {
+  need = arc.needs[level]
+  need <= ranges[arc.to].high and need < needs[arc.to]
 }
 
 // Fills in `needs` around the leader's island, and returns the sites that it changed.
@@ -201,8 +234,8 @@ fn Explorer.explore(
         is_followed(problem.nodes[site].arcs[done], levels[site], ranges, @needs)
       }
 
+      if not brings_nearer(arc, levels[site], ranges, @needs) { continue }
       need = arc.needs[levels[site]]
-      if need > ranges[arc.to].high or need >= @needs[arc.to] { continue }
       if @needs[arc.to] == unseen { seen.push(arc.to) }
       if need > levels[arc.to] {
         @needs[arc.to] = need

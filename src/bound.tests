@@ -29,3 +29,15 @@ test "narrower ranges raise the bound, until there's no plan" {
   expect lower_bound(problem, [bare, Range { low: 1, high: 5 }])?.cost == 5200
   expect lower_bound(problem, [bare, Range { low: 1, high: 4 }]) is none
 }
+
+test "nothing is paid toward a mast that would lead nowhere" {
+  sites = [
+    sample_site("Town", :source),
+    sample_site("Hilltop", :relay, setup_cost: 1500),
+    sample_site("School", :school),
+  ]
+  problem =
+    Problem(sample_survey(sites, [sample_link(0, 1, needs_m: 0), sample_link(1, 2, needs_m: 0)]))
+  bound = lower_bound(problem, problem.ranges) else panic("the relay connects the school")
+  expect bound.cost == 1500 and bound.levels == [1, 1, 1]
+}

@@ -176,7 +176,7 @@ spec fn are_marks(needs: [Int], levels: [Int], seen: [Size]) -> Bool {
   }
 }
 
-spec fn is_followed(arc: problem.Arc, level: Int, ranges: [Range], needs: [Int]) -> Bool {
+spec fn is_followed(arc: Arc, level: Int, ranges: [Range], needs: [Int]) -> Bool {
   0 <= level < arc.needs.size
     and arc.to < ranges.size == needs.size
     and (arc.needs[level] > ranges[arc.to].high or needs[arc.to] <= max(arc.needs[level], 0))
@@ -196,6 +196,22 @@ spec fn is_explored_except(
         and every arc in node.arcs { is_followed(arc, levels[site], ranges, needs) }
     }
   }
+}
+
+spec fn is_raised_in_vain(
+  problem: Problem,
+  ranges: [Range],
+  levels: [Int],
+  needs: [Int],
+  raised: [Int],
+) -> Bool {
+  raised.size == levels.size == needs.size == ranges.size == problem.nodes.size
+    and every site, level in raised {
+      level == levels[site]
+        or (needs[site] == on_island
+          and levels[site] < level <= ranges[site].high
+          and every arc in problem.nodes[site].arcs { is_followed(arc, level, ranges, needs) })
+    }
 }
 
 spec fn is_listed(exits: [Exit], site: Int, level: Int, range: Range) -> Bool {
