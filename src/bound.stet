@@ -148,7 +148,7 @@ type Explorer {
   needs: List<Int>,
 }
 
-// Returns none, and retires the leader, if its island has merged with another leader's.
+// Returns none if the leader has retired, because its island has met the source or been taken over.
 fn Explorer.find_exits(
   edit self,
   problem: Problem,
@@ -161,6 +161,7 @@ fn Explorer.find_exits(
   claim @is_ready(problem)
   claim if result is some(exits) { are_ways_out(exits, problem, ranges, levels) }
 
+  if not @is_leader[leader] { return none }
   seen = @explore(problem, ranges, levels, leader)
   spec needs = @needs
   raised = raised_in_vain(problem, ranges, levels, @needs, seen)
@@ -223,10 +224,14 @@ fn Explorer.explore(
   while pending.pop() is some(site) {
     invariant is_explored_except(problem, ranges, levels, @needs, pending, -1)
 
-    if site != leader and @is_leader[site] {
+    if site == problem.source {
       @is_leader[leader] = false
       break
     }
+
+    // The island that has just grown takes over the ones that it meets, and so keeps its turn. That
+    // pays for a line from one end, and not from its middle, where one price covers two hops.
+    if site != leader { @is_leader[site] = false }
 
     for index, arc in problem.nodes[site].arcs {
       invariant is_explored_except(problem, ranges, levels, @needs, pending, site)

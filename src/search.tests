@@ -226,3 +226,23 @@ test "forty schools in a line along a valley are planned quickly, at the least c
 test "sites that have no choice of route are planned quickly, at the least cost" (seed: u64) {
   expect is_settled_quickly(branching_survey(seed, 100))
 }
+
+// Each school is reached from the one before by either of two relays.
+fn line_with_twin_relays(school_count: Size, setup_cost: Int) -> Survey {
+  var sites: List<survey.Site> = [sample_site("Town", :source)], links = List<survey.Link>()
+  for _ in 0..school_count {
+    (feeder, school) = (sites.size - 1, sites.size + 2)
+    for relay in feeder + 1..school {
+      sites.push(sample_site("Relay {relay}", :relay, setup_cost: setup_cost))
+      links.append([sample_link(feeder, relay, needs_m: 0), sample_link(relay, school, needs_m: 0)])
+    }
+
+    sites.push(sample_site("School {school}", :school))
+  }
+
+  sample_survey(sites, links)
+}
+
+test "a line of schools with a choice of two relays at each hop is planned quickly" {
+  expect is_settled_quickly(line_with_twin_relays(40, setup_cost: 500))
+}
