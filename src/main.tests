@@ -5,6 +5,10 @@ const valley_plan: Str = embed "../examples/valley.txt"
 const one_link: Str = embed "../test/one-link.json"
 const next_door: Str = embed "../test/next-door.json"
 const next_door_plan: Str = embed "../test/next-door.txt"
+const tied_relay: Str = embed "../test/tied-relay.json"
+const cheaper_relay_plan: Str = embed "../test/cheaper-relay.txt"
+const two_routes: Str = embed "../test/two-routes.json"
+const two_routes_plan: Str = embed "../test/two-routes.txt"
 
 fn with_tool(scene: fn()) {
   scenarios.run(main, autostart: false, files: [("valley.json", valley)], scene)
@@ -46,6 +50,28 @@ test "no antenna is to be fixed for a relay that isn't built" with scenarios {
     run = run_command("-", input: with_relay.replace(`"ground_m": 133`, `"ground_m": 100`))
     expect run.stdout.starts_with("Schools connected: 1 of 1\nTotal cost: Rs 0,")
     expect not run.stdout.contains("Antennas to fix")
+  })
+}
+
+test "a relay that saves nothing isn't built" with scenarios {
+  with_tool(() => {
+    run = run_command("-", input: tied_relay)
+    expect run.stdout.contains("Total cost: Rs 7,500, the cheapest possible\n")
+    expect run.stdout.contains("Hill  it isn't needed")
+  })
+}
+
+test "a relay that saves one rupee is built" with scenarios {
+  with_tool(() => {
+    expect run_command("-", input: tied_relay.replace(`"setup_cost": 7500`, `"setup_cost": 7499`))
+      == CommandResult { exit_code: 0, stdout: cheaper_relay_plan }
+  })
+}
+
+test "one relay is chosen over two that cost as much together" with scenarios {
+  with_tool(() => {
+    expect run_command("-", input: two_routes)
+      == CommandResult { exit_code: 0, stdout: two_routes_plan }
   })
 }
 
