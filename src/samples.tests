@@ -65,8 +65,32 @@ pub fn random_survey(seed: u64, site_count: Size) -> Survey {
   Survey { ..sample_survey(sites, links), mast_prices: mast_prices.sorted() }
 }
 
-// The same, but each site after the first three hangs from an earlier one, by one link or two, so
-// that there are long lines and some forks. The source is one of the three, which form a loop.
+// The same, but half of the sites are relays, and costs are so alike that many plans tie.
+pub fn tied_survey(seed: u64, site_count: Size) -> Survey {
+  hills = random_survey(seed, site_count)
+  var rng = random.new(~seed)
+  sites = hills.sites.map(site => {
+    role: Role = if site.role is :source {
+      :source
+    } else if rng.chance(0.5) {
+      :relay
+    } else {
+      :school
+    }
+
+    Site { ..site, role, mast_limit: 12_000, setup_cost: rng.below(2) }
+  })
+
+  Survey {
+    ..hills,
+    sites,
+    mast_prices: List.filled_by(4, _ => survey.Rupees(rng.below(3))).sorted(),
+  }
+}
+
+// A random survey, but each site after the first three hangs from an earlier one, by one link or
+// two, so that there are long lines and some forks. The source is one of the three, which form a
+// loop.
 pub fn branching_survey(seed: u64, site_count: Size) -> Survey {
   hills = random_survey(seed, 3)
   var rng = random.new(~seed)

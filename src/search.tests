@@ -1,6 +1,7 @@
 import ./plan
 import ./samples {
-  branching_survey, random_survey, sample_link, sample_site, sample_survey, uneven_survey,
+  branching_survey, random_survey, sample_link, sample_site, sample_survey, tied_survey,
+  uneven_survey,
 }
 
 fn full_search(hills: Survey) -> List<Size?> { cheapest_masts(hills, () => false).masts }
@@ -40,11 +41,13 @@ fn with_relay(setup_cost: Int) -> Survey {
 
 test "a relay is built only if it saves money" {
   expect full_search(with_relay(4399)) == [0, 0, 0]
+  expect full_search(with_relay(4400)) == [2, 2, none]
   expect full_search(with_relay(4401)) == [2, 2, none]
 }
 
-// The model ranks masts by the schools that they leave out, and then by their cost.
-type Score = (Int, Int)
+// The model ranks masts by the schools that they leave out, then by their cost, then by their
+// relays.
+type Score = (Int, Int, Int)
 
 // Says, for each link, whether it works with each pair of masts.
 fn working_pairs(hills: Survey) -> List<List<List<Bool>>> {
@@ -65,15 +68,16 @@ fn score(hills: Survey, works: [List<List<Bool>>], masts: [Size?]) -> Score {
     }
   }
 
-  var left_out = 0, cost = 0
+  var left_out = 0, cost = 0, relays = 0
   for index, site in hills.sites {
     if site.role is :school and not connected.has(index) { left_out += 1 }
     sections = masts[index] else continue
+    if site.role is :relay { relays += 1 }
     cost += site.setup_cost
     if sections > 0 { cost += hills.mast_prices[sections - 1] }
   }
 
-  (left_out, cost)
+  (left_out, cost, relays)
 }
 
 // Tries every mast at each site after those that are chosen.
@@ -98,8 +102,9 @@ fn best_score_by_sets(hills: Survey, works: [List<List<Bool>>]) -> Score {
   var trees = List.filled(1 << hills.sites.size, List.filled(hills.sites.size, [impossible; 5]))
   var branches = copy trees, scores = List<Score>()
   for set in 1..trees.size {
-    var left_out = 0
+    var left_out = 0, relays = 0
     for index, site in hills.sites {
+      if site.role is :relay and holds(set, index) { relays += 1 }
       if set == 1 << index {
         trees[set][index] = lone_costs(hills, site)
       } else if holds(set, index) {
@@ -111,7 +116,7 @@ fn best_score_by_sets(hills: Survey, works: [List<List<Bool>>]) -> Score {
 
     branches[set] = branch_costs(hills, works, trees[set])
     if trees[set][hills.source].min() is some(cost) and cost < impossible {
-      scores.push((left_out, cost))
+      scores.push((left_out, cost, relays))
     }
   }
 
@@ -163,8 +168,15 @@ fn branch_costs(hills: Survey, works: [List<List<Bool>>], tree: [[Int; 5]]) -> L
   costs
 }
 
-test "no masts connect more schools, or as many for less" (seed: u64) {
-  hills = each(random_survey(seed, 5), uneven_survey(seed, 5), branching_survey(seed, 5))
+test "no masts connect more schools, or as many for less, or as cheaply with fewer relays" (
+  seed: u64,
+) {
+  hills = each(
+    random_survey(seed, 5),
+    uneven_survey(seed, 5),
+    branching_survey(seed, 5),
+    tied_survey(seed, 5),
+  )
   works = working_pairs(hills)
   best = best_score(hills, works, [])
   expect best_score_by_sets(hills, works) == best
@@ -181,18 +193,18 @@ test "a search that's stopped still has a sound plan, and a true bound" (seed: u
     asked > patience
   })
 
-  (_, cost) = score(hills, working_pairs(hills), outcome.masts)
+  (_, cost, _) = score(hills, working_pairs(hills), outcome.masts)
   expect outcome.least_cost <= cheapest_masts(hills, () => false).least_cost <= cost
   expect plan.recheck(hills, outcome.masts).masts == outcome.masts
 }
 
-test "on ten uneven sites, each stage of the search brackets the true least cost, and the last meets it" (
+test "on ten sites, each stage of the search brackets the true least cost, and the last meets it" (
   seed: u64,
 ) {
   set_time_limit(120s)
-  hills = uneven_survey(seed, 10)
+  hills = each(uneven_survey(seed, 10), tied_survey(seed, 10))
   works = working_pairs(hills)
-  (fewest_left_out, least) = best_score_by_sets(hills, works)
+  (fewest_left_out, least, fewest_relays) = best_score_by_sets(hills, works)
   for patience in [0, 3, 10, 30, 100, Int.max_value()] {
     var asked = 0
     outcome = cheapest_masts(hills, () => {
@@ -200,13 +212,13 @@ test "on ten uneven sites, each stage of the search brackets the true least cost
       asked > patience
     })
 
-    (left_out, cost) = score(hills, works, plan.recheck(hills, outcome.masts).masts)
+    (left_out, cost, relays) = score(hills, works, plan.recheck(hills, outcome.masts).masts)
     expect left_out == fewest_left_out and outcome.least_cost <= least <= cost
-    expect asked > patience or outcome.least_cost == cost
+    expect asked > patience or (outcome.least_cost == cost and relays == fewest_relays)
   }
 }
 
-// Whether the masts are shown to be the cheapest within a few steps for each site.
+// Whether the search finishes within a few steps for each site, with masts that meet its bound.
 fn is_settled_quickly(hills: Survey) -> Bool {
   var asked = 0
   outcome = cheapest_masts(hills, () => {
@@ -214,7 +226,8 @@ fn is_settled_quickly(hills: Survey) -> Bool {
     asked > 10 * hills.sites.size
   })
 
-  hills.total_cost(plan.recheck(hills, outcome.masts).masts) == outcome.least_cost
+  asked <= 10 * hills.sites.size
+    and hills.total_cost(plan.recheck(hills, outcome.masts).masts) == outcome.least_cost
 }
 
 test "forty schools in a line along a valley are planned quickly, at the least cost" {
@@ -244,5 +257,5 @@ fn line_with_twin_relays(school_count: Size, setup_cost: Int) -> Survey {
 }
 
 test "a line of schools with a choice of two relays at each hop is planned quickly" {
-  expect is_settled_quickly(line_with_twin_relays(40, setup_cost: 500))
+  expect is_settled_quickly(line_with_twin_relays(40, setup_cost: each(0, 500)))
 }
