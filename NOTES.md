@@ -1,8 +1,8 @@
 # Notes
 
 ## Open questions
+- Should a large survey with dozens of free relays still finish in seconds? Its cost is often plain at once, but finding the fewest relays is as hard as finding the cheapest masts, so from about 80 sites it can use the whole minute. Taken as: the fewest relays come before speed. The plan says if the search was stopped, and `--time-limit` shortens the wait.
 - What governs a link whose tightest place is no ridge or tree? Taken as that place, even if it's the ground beside an antenna, as it is for about 1 kept link in 25 on made-up hills. The plan then doesn't name the nearest ridge or tree. Nor does it name a wood or ridge if the place is between two surveyed points.
-- If a plan with a relay costs exactly as much as one without, which is better? Taken as either, so the order of the sites can decide. The relay would need two more radios, which aren't priced, so include them in its `setup_cost`.
 
 ## Rules that must always hold
 1. Every mast is a whole number of sections, and none is taller than its site's limit.
@@ -11,9 +11,10 @@
 4. Every school either has a chain of kept links to the source, or is named as unreachable.
 5. No school is called unreachable if any masts within the limits could connect it. So raising a limit never loses a school.
 6. If a plan is called the cheapest, no other heights connect the same schools for less.
+7. When the search finishes, no plan connects the same schools for the same money with fewer relays.
 
 ## Other rules
-- Connecting a school comes before cost: every school that can be connected is, whatever it costs.
+- Connecting a school comes before cost: every school that can be connected is, whatever it costs. Cost comes before relays, so one that saves a rupee is built. Any tie that's left may go either way.
 - Candidate links are optional. The links and the heights are chosen together, and no second route is bought.
 - A site may be an optional relay, such as a hilltop, which is built only where the plan routes a school through it.
 - The cost is the masts and the sites' setup costs. Radios aren't priced, and neither hops nor bandwidth are limited.

@@ -10,7 +10,7 @@ Both runs print [examples/valley.txt](examples/valley.txt): the total cost, any 
 
 The exit code is 0 if every school is connected, 1 if some are unreachable, 2 for a wrong survey or command line, and 3 if the plan couldn't be written.
 
-On made-up hills, the search finishes in about a second for 40 sites, and usually in a few for 60. Lines and trees of sites that have no choice of route add almost nothing to that, even with thousands of sites. But a long line that has loops in it is slow from about 30 sites. If the search reaches `--time-limit` (a minute by default), as it does on those hills at 100 sites, it gives the best plan so far, says so, and gives a cost that no plan can beat.
+On made-up hills, the search finishes in about a second for 40 sites, and usually in a few for 60. Lines and trees of sites that have no choice of route add almost nothing to that, even with thousands of sites. But a long line that has loops in it can be slow from about 30 sites, and a survey with dozens of free relays to choose among from about 80. If the search reaches `--time-limit` (a minute by default), as it does on those hills at 100 sites, it gives the best plan so far, says so, and gives a cost that no plan can beat. That plan may not have the fewest relays, even if it's known to be the cheapest.
 
 ## The survey
 
@@ -28,7 +28,7 @@ Start from [examples/valley.json](examples/valley.json), whose places and prices
 | `links` | Each has `from`, `to`, a `radio`, a `to_radio` for the far end (the same) and a `profile` |
 | `profile` | Points in order from `from` to `to`, both ends included. Each has its distance `at_m`, `ground_m`, the height of any trees `trees_m` (0) and a `name` (none) |
 
-The ground runs straight from each point to the next. So does the canopy if both points have trees, so give a wood a point at each edge. Include any growth that you expect in `trees_m`. A relay is built only if the plan routes a school through it. That may happen where a plan without it costs just the same, so include its radios in its `setup_cost`.
+The ground runs straight from each point to the next. So does the canopy if both points have trees, so give a wood a point at each edge. Include any growth that you expect in `trees_m`. A relay is built only if a school can't do without it or it saves money, and of the cheapest plans, one with the fewest relays is chosen. Radios aren't priced, so include a relay's in its `setup_cost`.
 
 ## How sure it is
 
@@ -36,7 +36,7 @@ The ground runs straight from each point to the next. So does the canopy if both
 - A beam that's called clear has room for the earth's bulge and its clear space at every millimetre of its path, including between surveyed points. Its clearance is never too high, and is at most 6 mm too low at the place that's said to govern it.
 - A link's margin is taken over the sloping beam between its antennas. Its budget of powers, gains, cables and sensitivities is that of the weaker direction. Taking the loss over that distance from the budget is only tested.
 - A link is taken to work on two masts exactly when it has both clearance and margin with each antenna on the roof or on top of one of the sections.
-- No masts within the limits connect the same schools for less than the search's lower bound, even if the search was stopped. A plan's total is the sum of its masts and setup costs.
+- No masts within the limits connect the same schools for less than the search's lower bound on cost, or for just that much with fewer relays than its lower bound on relays, even if the search was stopped. A plan's total is the sum of its masts and setup costs.
 - Raising sites' limits never makes a school unreachable.
 
 **Checked on every run,** by a check that's proved to pass only such plans. If it failed, the program would stop and print no plan.
@@ -49,7 +49,7 @@ Clear space is measured vertically, for the distance on the map, so a steep beam
 "Within the limits" means within both the sites' limits and the price list. "Cheapest" and "unreachable" go by the program's own clearance and margin. So they leave out a beam that would be clear by less than 6 mm, or would have its margin by less than 0.0001 dB, if rounding goes against it.
 
 **Only tested:**
-- That the program finishes without a crash, that the search's masts pass the check, that a search with enough time meets its bound, and that a plan is called the cheapest only when its total equals that bound. The search is compared with trying every choice at 5 sites, and with another exact method at 10 sites of different elevations. It has to meet its bound quickly on lines and trees of 100 sites.
+- That the program finishes without a crash, that the search's masts pass the check, that a search with enough time meets both bounds, that a plan is called the cheapest only when its total equals the first, and that it says so if its relays haven't met the second. The search is compared with trying every choice at 5 sites, and with another exact method at 10 sites that are at different elevations or have many ties. It has to finish quickly on lines and trees of 100 sites.
 - The free-space loss and a margin's rounding, against Friis's equation on generated radios.
 - Whether an obstacle is called trees, a ridge or ground, the reason given for an unreachable school, and that an antenna comes down no further than it has to.
 - Reading the survey, passing the search's answer to the check and the report, and printing the plan. test/check_plans.py checks printed plans against textbook formulas, with mixed radios, sections and allowances at 12 sites, and with one set of them at up to 500. Nothing has been compared with measurements of real links.

@@ -7,14 +7,14 @@
 // for, and islands merge until there are none.
 part proofs/bound
 
-import ./problem { Arc, Problem, Range, Rival, are_within }
+import ./problem { Arc, Cost, Problem, Range, Rival, are_within }
 
 pub data Bound {
-  cost: Int,
+  cost: Cost,
   // The masts that were paid for. They connect every school, though seldom at the least cost.
   levels: List<Int>,
   // A plan with a site at some level costs at least `cost + unpaid[site][level]`.
-  unpaid: List<List<Int>>,
+  unpaid: List<List<Cost>>,
 }
 
 // A plan takes this exit if the site is at this level or higher.
@@ -101,19 +101,19 @@ fn nothing_paid(problem: Problem, ranges: [Range]) -> Bound {
   Bound { cost: problem.cost(levels), levels, unpaid }
 }
 
-fn Bound.least_price(self, exits: [Exit]) -> Int? {
+fn Bound.least_price(self, exits: [Exit]) -> Cost? {
   claim if result is some(price) { @is_least_price(exits, price) } else { exits.size == 0 }
 
   exits.map(exit => @price_of(exit)).min()
 }
 
-fn Bound.price_of(self, exit: Exit) -> Int {
+fn Bound.price_of(self, exit: Exit) -> Cost {
   claim @is_owed(exit, result) and @is_some_price(exit, result)
 
   @unpaid[exit.site][exit.level..].min() else panic("an exit is within its site's range")
 }
 
-fn Bound.pay(edit self, exits: [Exit], price: Int) {
+fn Bound.pay(edit self, exits: [Exit], price: Cost) {
   proved require are_distinct(exits), @levels.size == @unpaid.size
   claim @has_paid(old self, exits, price)
 
@@ -121,7 +121,7 @@ fn Bound.pay(edit self, exits: [Exit], price: Int) {
   for exit in exits { @pay_toward(exit, price) }
 }
 
-fn Bound.pay_toward(edit self, exit: Exit, price: Int) {
+fn Bound.pay_toward(edit self, exit: Exit, price: Cost) {
   proved require @levels.size == @unpaid.size
   claim @has_paid_toward(old self, exit, price)
 

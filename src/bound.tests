@@ -1,3 +1,4 @@
+import ./problem { rupee_weight }
 import ./samples { random_survey, sample_link, sample_site, sample_survey }
 
 fn all_choices(ranges: [Range]) -> List<List<Int>> {
@@ -24,9 +25,10 @@ test "no plan costs less than the bound and what's unpaid on its masts" (seed: u
 
 test "narrower ranges raise the bound, until there's no plan" {
   sites = [sample_site("Town", :source), sample_site("School", :school)]
-  problem = Problem(sample_survey(sites, [sample_link(0, 1, needs_m: 6)]))
+  hills = sample_survey(sites, [sample_link(0, 1, needs_m: 6)])
+  problem = Problem(hills)
   bare = Range { low: 1, high: 1 }
-  expect lower_bound(problem, [bare, Range { low: 1, high: 5 }])?.cost == 5200
+  expect lower_bound(problem, [bare, Range { low: 1, high: 5 }])?.cost == 5200 * rupee_weight(hills)
   expect lower_bound(problem, [bare, Range { low: 1, high: 4 }]) is none
 }
 
@@ -36,8 +38,8 @@ test "nothing is paid toward a mast that would lead nowhere" {
     sample_site("Hilltop", :relay, setup_cost: 1500),
     sample_site("School", :school),
   ]
-  problem =
-    Problem(sample_survey(sites, [sample_link(0, 1, needs_m: 0), sample_link(1, 2, needs_m: 0)]))
+  hills = sample_survey(sites, [sample_link(0, 1, needs_m: 0), sample_link(1, 2, needs_m: 0)])
+  problem = Problem(hills)
   bound = lower_bound(problem, problem.ranges) else panic("the relay connects the school")
-  expect bound.cost == 1500 and bound.levels == [1, 1, 1]
+  expect bound.cost == 1500 * rupee_weight(hills) + 1 and bound.levels == [1, 1, 1]
 }

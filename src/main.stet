@@ -38,7 +38,7 @@ fn main() -> u8 {
     panic("the search's masts failed their recheck: {flaw.message}")
   }
 
-  io.write_stdout(report(survey, checked, outcome.least_cost)) catch e {
+  io.write_stdout(report(survey, checked, outcome.least)) catch e {
     return complain(output_lost, "the plan wasn't all written: {e}")
   }
 

@@ -5,12 +5,18 @@ part spurs, proofs/problem, proofs/spurs
 import ./plan { Network }
 import ./survey { Link, Survey }
 
+// The search counts money and relays in one number. A relay adds 1, and a rupee adds more than all
+// of the relays could, so they only break ties. On a large survey that may not fit in an Int.
+pub type Cost = i128
+
+pub fn rupee_weight(survey: Survey) -> Int { survey.sites.size + 1 }
+
 // One direction of a link. With this site at level n, the site `to` needs at least level needs[n],
 // which is above its highest if no mast there would do.
 pub type Arc { pub readonly to: Size, pub readonly needs: List<Int> }
   claim never_rises(@needs)
 
-pub type Node { pub readonly costs: List<Int>, pub readonly arcs: List<Arc> }
+pub type Node { pub readonly costs: List<Cost>, pub readonly arcs: List<Arc> }
   claim @costs.is_sorted()
   claim every arc in @arcs { arc.needs.size == @costs.size }
 
@@ -107,7 +113,7 @@ pub fn Problem.new(survey: Survey) -> Problem {
     if network.is_sound(survey) and builds_required_sites(network, result.ranges) {
       rival = as_rival(network)
       result.admits(rival, result.ranges)
-        and result.total(rival.levels) == survey.bill(network.masts)
+        and result.total(rival.levels) == weighted_bill(survey, network.masts)
     }
   } by {
     network_is_rival(survey, result, network)
@@ -157,12 +163,17 @@ fn add_arcs(edit nodes: List<Node>, survey: Survey, link: Link) {
   nodes[link.far].arcs.push(Arc { to: link.near, needs: back })
 }
 
-fn level_costs(survey: Survey, site: Size) -> List<Int> {
+fn level_costs(survey: Survey, site: Size) -> List<Cost> {
   require site < survey.sites.size
   claim are_costs_of(survey, site, result) and result.is_sorted()
 
+  relays = if survey.sites[site].role is :relay { 1 } else { 0 }
   List.filled_by(survey.most_sections(site) + 2, level => {
-    if level == 0 { 0 } else { survey.site_cost(site, level - 1) }
+    if level == 0 {
+      0
+    } else {
+      i128(survey.site_cost(site, level - 1)) * rupee_weight(survey) + relays
+    }
   })
 }
 
@@ -213,10 +224,10 @@ pub fn sections_at(level: Int) -> Size? {
   if level == 0 { none } else { level - 1 }
 }
 
-pub fn Problem.cost(self, levels: [Int]) -> Int {
+pub fn Problem.cost(self, levels: [Int]) -> Cost {
   claim result == @total(levels)
 
-  var total = 0
+  var total: Cost = 0
   for site, level in levels { total += @nodes[site].costs[level] }
 
   total

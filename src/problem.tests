@@ -5,8 +5,10 @@ test "a link becomes the levels that each end needs of the other" {
   problem = Problem(sample_survey(sites, [sample_link(0, 1, needs_m: 6)]))
   expect problem.ranges == [Range { low: 1, high: 5 }, Range { low: 0, high: 3 }]
   expect problem.nodes[0].arcs == [Arc { to: 1, needs: [4, 4, 4, 3, 2, 1] }]
+
+  // With two sites, a rupee adds 3 and the relay adds 1.
   expect problem.nodes[1]
-    == Node { costs: [0, 50, 1050, 2250], arcs: [Arc { to: 0, needs: [6, 5, 4, 3] }] }
+    == Node { costs: [0, 151, 3151, 6751], arcs: [Arc { to: 0, needs: [6, 5, 4, 3] }] }
 }
 
 fn passes_recheck(hills: Survey, levels: [Int]) -> Bool {

@@ -2,6 +2,7 @@
 import unicode
 import ./beam { Obstacle }
 import ./plan { CheckedLink, Plan, Verdict, hops_with_tallest_masts }
+import ./search { Least }
 import ./survey { Link, Role, Survey }
 
 type Thousandths = Decimal(3)
@@ -19,10 +20,10 @@ const tried_lower_title = "Antennas that were only tried lower down, where a sit
 const fix_lower_title =
   "Antennas to fix below the top of the mast, where the signal would be too weak"
 
-// `least_cost` is a cost that the search has shown no plan can beat.
-pub fn report(survey: Survey, plan: Plan, least_cost: Int) -> Text {
+// `least` is what the search has shown no plan can beat.
+pub fn report(survey: Survey, plan: Plan, least: Least) -> Text {
   var sections: List<Text> = [
-    summary(survey, plan, least_cost),
+    summary(survey, plan, least),
     unbuilt_section(survey, plan, :school, "Unreachable schools"),
     mast_section(survey, plan),
     unbuilt_section(survey, plan, :relay, "Relays that aren't built"),
@@ -60,14 +61,16 @@ fn section(
   "{title}\n{"-".repeat(title.size)}\n{unicode.format_table([headings] + rows, alignments)}"
 }
 
-fn summary(survey: Survey, plan: Plan, least_cost: Int) -> Text {
+fn summary(survey: Survey, plan: Plan, least: Least) -> Text {
   schools = survey.sites.count(site => site.role is :school)
   connected = schools - unbuilt_sites(survey, plan, :school).size
   total = survey.total_cost(plan.masts)
-  standing = if total == least_cost {
-    "the cheapest possible"
+  standing = if total != least.rupees {
+    "the cheapest found within the time limit (none can cost less than {rupees(least.rupees)})"
+  } else if survey.relay_count(plan.masts) != least.relays {
+    "the cheapest possible (the time limit stopped the search for fewer relays)"
   } else {
-    "the cheapest found within the time limit (none can cost less than {rupees(least_cost)})"
+    "the cheapest possible"
   }
 
   warning = if connected < schools { price_list_warning(survey) } else { "" }

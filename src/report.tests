@@ -35,12 +35,26 @@ test "every site and every link is accounted for once" {
   )
 
   checked = plan.recheck(hills, [0, 2, 0, none, none, none, none, none, none])
-  expect report(hills, checked, least_cost: 2250) == every_section
+  expect report(hills, checked, Least { rupees: 2250, relays: 0 }) == every_section
 }
 
 test "a plan isn't called the cheapest unless the search has shown that" {
   sites = [sample_site("Town", :source), sample_site("School", :school)]
   hills = sample_survey(sites, [sample_link(0, 1, needs_m: 6)])
-  expect report(hills, plan.recheck(hills, [4, 0]), least_cost: 4400).lines()[1]
+  expect report(hills, plan.recheck(hills, [4, 0]), Least { rupees: 4400, relays: 0 }).lines()[1]
     == "Total cost: Rs 5,200, the cheapest found within the time limit (none can cost less than Rs 4,400)"
+}
+
+test "a plan says so if the search was stopped before it had settled the relays" {
+  sites = [
+    sample_site("Town", :source),
+    sample_site("Hilltop", :relay),
+    sample_site("School", :school),
+  ]
+  hills = sample_survey(sites, [sample_link(0, 1, needs_m: 0), sample_link(1, 2, needs_m: 0)])
+  checked = plan.recheck(hills, [0, 0, 0])
+  expect report(hills, checked, Least { rupees: 0, relays: 0 }).lines()[1]
+    == "Total cost: Rs 0, the cheapest possible (the time limit stopped the search for fewer relays)"
+  expect report(hills, checked, Least { rupees: 0, relays: 1 }).lines()[1]
+    == "Total cost: Rs 0, the cheapest possible"
 }

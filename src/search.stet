@@ -7,21 +7,31 @@ part proofs/search
 
 import ./bound { Bound, lower_bound }
 import ./plan { Network }
-import ./problem { Problem, Range, Rival, are_within, sections_at }
+import ./problem {
+  Cost, Problem, Range, Rival, are_within, rupee_weight, sections_at, weighted_bill,
+}
 import ./survey { Survey }
 
 const neighbourhood_growth = 6
 
 // The plans whose levels are in these ranges. None of them costs less than `least_cost`.
-data Branch { ranges: List<Range>, least_cost: Int }
+data Branch { ranges: List<Range>, least_cost: Cost }
 
-type Search { problem: Problem, best: List<Int>, best_cost: Int }
+type Search { problem: Problem, best: List<Int>, best_cost: Cost }
+
+// No plan costs less than `rupees`, and none that costs just that has fewer than `relays`.
+pub data Least { rupees: Int, relays: Int }
 
 pub data Outcome {
   // The sections in each site's mast, or none if the site isn't built.
   masts: List<Size?>,
-  // No plan costs less than this. It's the masts' own cost unless the search was stopped.
-  least_cost: Int,
+  // These are the masts' own figures unless the search was stopped.
+  least: Least,
+}
+
+pub spec fn Least.is_beaten_by(self, survey: Survey, masts: [Size?]) -> Bool {
+  survey.bill(masts) < @rupees
+    or (survey.bill(masts) == @rupees and survey.relays_built(masts) < @relays)
 }
 
 pub spec fn builds_same_schools(survey: Survey, network: Network, masts: [Size?]) -> Bool {
@@ -34,10 +44,10 @@ pub spec fn builds_same_schools(survey: Survey, network: Network, masts: [Size?]
 
 // However soon it's stopped, the masts connect every school that can be connected.
 pub fn cheapest_masts(survey: Survey, should_stop: fn() -> Bool) -> Outcome {
-  // No masts connect the same schools for less than the least cost.
+  // No masts connect the same schools for less money, or for the same with fewer relays.
   claim every network: Network {
     if network.is_sound(survey) and builds_same_schools(survey, network, result.masts) {
-      result.least_cost <= survey.bill(network.masts)
+      not result.least.is_beaten_by(survey, network.masts)
     }
   }
 
@@ -45,11 +55,27 @@ pub fn cheapest_masts(survey: Survey, should_stop: fn() -> Bool) -> Outcome {
   var folded = whole
   folds = folded.fold_spurs()
   (levels, least_cost) = cheapest_levels(folded, should_stop)
-  Outcome { masts: whole.unfold(folds, levels).map(sections_at), least_cost }
+  Outcome {
+    masts: whole.unfold(folds, levels).map(sections_at),
+    least: unweighted(survey, least_cost),
+  }
+}
+
+fn unweighted(survey: Survey, cost: Cost) -> Least {
+  claim every network: Network {
+    if network.is_sound(survey) and cost <= weighted_bill(survey, network.masts) {
+      not result.is_beaten_by(survey, network.masts)
+    }
+  } by {
+    money_comes_first(survey, network.masts, result)
+  }
+
+  weight = rupee_weight(survey)
+  Least { rupees: Int(cost.floor_div(weight)), relays: Int(cost.floor_mod(weight)) }
 }
 
 // Returns the best levels that it finds, and a cost that no levels can beat.
-fn cheapest_levels(take problem: Problem, should_stop: fn() -> Bool) -> (List<Int>, Int) {
+fn cheapest_levels(take problem: Problem, should_stop: fn() -> Bool) -> (List<Int>, Cost) {
   claim (old problem).costs_at_least(result.1)
 
   site_count = problem.ranges.count(range => range.high > 0)
@@ -170,7 +196,7 @@ fn Search.explore(edit self, take branch: Branch) -> List<Branch> {
 }
 
 // The highest level, up to `high`, at which a site could be in a plan that costs less than `cost`.
-fn highest_under(bound: Bound, site: Size, high: Int, cost: Int) -> Int {
+fn highest_under(bound: Bound, site: Size, high: Int, cost: Cost) -> Int {
   claim are_too_dear(bound, site, result, high, cost)
 
   var level = high

@@ -25,7 +25,7 @@ test "replanning raises a shared mast once enough of its neighbours can come dow
   _ = search.replan_neighbourhoods(2, () => false)
   expect search.best == even
   _ = search.replan_neighbourhoods(3, () => false)
-  expect search.best == [5, 1, 1, 1] and search.best_cost == 5200
+  expect search.best == [5, 1, 1, 1] and search.best_cost == 5200 * rupee_weight(star(3))
 }
 
 fn with_relay(setup_cost: Int) -> Survey {
@@ -181,7 +181,8 @@ test "no masts connect more schools, or as many for less, or as cheaply with few
   best = best_score(hills, works, [])
   expect best_score_by_sets(hills, works) == best
   outcome = cheapest_masts(hills, () => false)
-  expect score(hills, works, outcome.masts) == best and outcome.least_cost == best.1
+  expect score(hills, works, outcome.masts) == best
+    and outcome.least == Least { rupees: best.1, relays: best.2 }
   expect plan.recheck(hills, outcome.masts).masts == outcome.masts
 }
 
@@ -194,7 +195,7 @@ test "a search that's stopped still has a sound plan, and a true bound" (seed: u
   })
 
   (_, cost, _) = score(hills, working_pairs(hills), outcome.masts)
-  expect outcome.least_cost <= cheapest_masts(hills, () => false).least_cost <= cost
+  expect outcome.least.rupees <= cheapest_masts(hills, () => false).least.rupees <= cost
   expect plan.recheck(hills, outcome.masts).masts == outcome.masts
 }
 
@@ -213,8 +214,10 @@ test "on ten sites, each stage of the search brackets the true least cost, and t
     })
 
     (left_out, cost, relays) = score(hills, works, plan.recheck(hills, outcome.masts).masts)
-    expect left_out == fewest_left_out and outcome.least_cost <= least <= cost
-    expect asked > patience or (outcome.least_cost == cost and relays == fewest_relays)
+    expect left_out == fewest_left_out and outcome.least.rupees <= least <= cost
+    expect outcome.least.rupees < least or outcome.least.relays <= fewest_relays
+    expect asked > patience
+      or (outcome.least == Least { rupees: cost, relays } and relays == fewest_relays)
   }
 }
 
@@ -227,7 +230,7 @@ fn is_settled_quickly(hills: Survey) -> Bool {
   })
 
   asked <= 10 * hills.sites.size
-    and hills.total_cost(plan.recheck(hills, outcome.masts).masts) == outcome.least_cost
+    and hills.total_cost(plan.recheck(hills, outcome.masts).masts) == outcome.least.rupees
 }
 
 test "forty schools in a line along a valley are planned quickly, at the least cost" {
@@ -258,4 +261,17 @@ fn line_with_twin_relays(school_count: Size, setup_cost: Int) -> Survey {
 
 test "a line of schools with a choice of two relays at each hop is planned quickly" {
   expect is_settled_quickly(line_with_twin_relays(40, setup_cost: each(0, 500)))
+}
+
+test "thousands of relays at the highest cost that a survey may give don't overflow" {
+  var sites = List.filled_by(
+    3200,
+    index => sample_site("Site {index}", :relay, 0, setup_cost: 1_000_000_000_000),
+  )
+  sites[0].role = :source
+  sites[3199].role = :school
+  hills =
+    sample_survey(sites, List.filled_by(3199, index => sample_link(index, index + 1, needs_m: 0)))
+  expect cheapest_masts(hills, () => false).least
+    == Least { rupees: 3_200_000_000_000_000, relays: 3198 }
 }

@@ -6,7 +6,7 @@
 part of problem
 
 // Levels for a feeder and its spur that connect the spur if it's built, and what both then cost.
-data Pairing { feeder_level: Int, spur_level: Int, cost: Int }
+data Pairing { feeder_level: Int, spur_level: Int, cost: Cost }
 
 // `best[n]` is the cheapest pairing whose feeder is at level n or higher.
 pub type Fold { spur: Size, feeder: Size, best: List<Pairing> }

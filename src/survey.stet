@@ -57,6 +57,14 @@ pub spec fn Survey.bill(self, masts: [Size?]) -> Int {
   range_list(0, masts.size).sum(site => @bill_at(site, masts.get(site) else none))
 }
 
+pub spec fn Survey.relays_at(self, site: Int, mast: Size?) -> Int {
+  if mast is not none and @sites.get(site) is some(built) and built.role is :relay { 1 } else { 0 }
+}
+
+pub spec fn Survey.relays_built(self, masts: [Size?]) -> Int {
+  range_list(0, masts.size).sum(site => @relays_at(site, masts.get(site) else none))
+}
+
 // This is none if the elevations are out of range.
 pub spec fn Survey.elevations(self, link: Link, near_mount: Int, far_mount: Int) -> Antennas? {
   near = (try @sites.get(link.near)).mast_base + near_mount * @section_height
@@ -112,6 +120,17 @@ pub fn Survey.total_cost(self, masts: [Size?]) -> Int {
   }
 
   total
+}
+
+pub fn Survey.relay_count(self, masts: [Size?]) -> Int {
+  claim result == @relays_built(masts)
+
+  var count = 0
+  for site, mast in masts {
+    if mast is not none and @sites[site].role is :relay { count += 1 }
+  }
+
+  count
 }
 
 pub fn Survey.antennas(self, link: Link, near_sections: Size, far_sections: Size) -> Antennas {

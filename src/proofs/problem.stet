@@ -11,6 +11,14 @@ pub spec fn builds_required_sites(network: Network, ranges: [Range]) -> Bool {
   every site, range in ranges { range.low == 0 or network.masts.get(site) is some(some(_)) }
 }
 
+pub spec fn weighted_bill(survey: Survey, masts: [Size?]) -> Int {
+  survey.bill(masts) * rupee_weight(survey) + survey.relays_built(masts)
+}
+
+spec fn weighted_bill_at(survey: Survey, site: Int, mast: Size?) -> Int {
+  survey.bill_at(site, mast) * rupee_weight(survey) + survey.relays_at(site, mast)
+}
+
 spec fn is_range_of(survey: Survey, site: Int, range: Range) -> Bool {
   0 <= site < survey.sites.size
     and 0 <= range.low <= range.high <= survey.most_sections(site) + 1
@@ -20,12 +28,12 @@ spec fn is_range_of(survey: Survey, site: Int, range: Range) -> Bool {
     })
 }
 
-spec fn are_costs_of(survey: Survey, site: Int, costs: [Int]) -> Bool {
+spec fn are_costs_of(survey: Survey, site: Int, costs: [Cost]) -> Bool {
   0 <= site < survey.sites.size
     and costs.size == survey.most_sections(site) + 2
     and costs[0] == 0
     and every sections in 0..=survey.most_sections(site) {
-      costs[sections + 1] == survey.bill_at(site, sections)
+      costs[sections + 1] == weighted_bill_at(survey, site, sections)
     }
 }
 
@@ -101,7 +109,7 @@ proof fn network_is_rival(survey: Survey, problem: Problem, network: Network) {
   require every site, range in problem.ranges { is_range_of(survey, site, range) }
   require network.is_sound(survey), builds_required_sites(network, problem.ranges)
   claim problem.admits(as_rival(network), problem.ranges)
-  claim problem.total(as_rival(network).levels) == survey.bill(network.masts)
+  claim problem.total(as_rival(network).levels) == weighted_bill(survey, network.masts)
 
   rival = as_rival(network)
   prove every site, mast in network.masts {
@@ -119,11 +127,28 @@ proof fn network_is_rival(survey: Survey, problem: Problem, network: Network) {
     link_feeds(survey, problem.nodes, network, link, site)
   }
 
-  sum_same(
-    range_list(0, network.masts.size),
+  weighted_sums_add(
+    network.masts.size,
+    rupee_weight(survey),
     site => problem.cost_at(rival.levels, site),
     site => survey.bill_at(site, network.masts.get(site) else none),
+    site => survey.relays_at(site, network.masts.get(site) else none),
   )
+}
+
+proof fn weighted_sums_add(
+  count: Int,
+  weight: Int,
+  whole: fn(Int) -> Int,
+  heavy: fn(Int) -> Int,
+  light: fn(Int) -> Int,
+) {
+  require count >= 0,
+    every index in 0..count { whole(index) == heavy(index) * weight + light(index) }
+  claim range_list(0, count).sum(whole)
+    == range_list(0, count).sum(heavy) * weight + range_list(0, count).sum(light)
+
+  if count > 0 { weighted_sums_add(count - 1, weight, whole, heavy, light) }
 }
 
 pub spec fn is_trimmed(levels: [Int], before: [Int], ranges: [Range]) -> Bool {

@@ -2,7 +2,7 @@ part of problem
 
 // Any cost that no plan for this problem can beat, none for the other can beat either.
 pub spec fn Problem.is_no_dearer_than(self, other: Problem) -> Bool {
-  every cost: Int {
+  every cost: Cost {
     if @costs_at_least(cost) { other.costs_at_least(cost) }
   }
 }
