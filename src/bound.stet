@@ -163,10 +163,14 @@ fn Explorer.find_exits(
 
   if not @is_leader[leader] { return none }
   seen = @explore(problem, ranges, levels, leader)
+  if not @is_leader[leader] {
+    _ = take_exits(edit @needs, seen, ranges, levels)
+    return none
+  }
+
   spec needs = @needs
   raised = raised_in_vain(problem, ranges, levels, @needs, seen)
   exits = take_exits(edit @needs, seen, ranges, raised)
-  if not @is_leader[leader] { return none }
   proof every_rival_exits(problem, ranges, raised, needs, leader, exits)
   exits
 }
