@@ -9,6 +9,8 @@ const tied_relay: Str = embed "../test/tied-relay.json"
 const cheaper_relay_plan: Str = embed "../test/cheaper-relay.txt"
 const two_routes: Str = embed "../test/two-routes.json"
 const two_routes_plan: Str = embed "../test/two-routes.txt"
+const woods: Str = embed "../test/woods.json"
+const woods_plan: Str = embed "../test/woods.txt"
 
 fn with_tool(scene: fn()) {
   scenarios.run(main, autostart: false, files: [("valley.json", valley)], scene)
@@ -72,6 +74,12 @@ test "one relay is chosen over two that cost as much together" with scenarios {
   with_tool(() => {
     expect run_command("-", input: two_routes)
       == CommandResult { exit_code: 0, stdout: two_routes_plan }
+  })
+}
+
+test "a wood keeps its name between its surveyed points" with scenarios {
+  with_tool(() => {
+    expect run_command("-", input: woods) == CommandResult { exit_code: 0, stdout: woods_plan }
   })
 }
 
