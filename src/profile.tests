@@ -1,3 +1,4 @@
+import random
 import ./beam { Antennas }
 
 const usual = Allowances { k_millionths: 1_333_000, fresnel_percent: 60 }
@@ -25,6 +26,44 @@ test "a canopy joins two points that have trees, but not a lone tree to its neig
     } else {
       expect found.feature is :ground and found.top == 100_001
     }
+  }
+}
+
+// Points with and without trees and names. Some are so close that a place is just halfway.
+fn random_points(seed: u64) -> List<Point> {
+  var rng = random.new(seed)
+  var points = List<Point>(), at = 0
+  for index in 0..rng.between(2, 7) {
+    ground = rng.below(3000)
+    top = ground + if rng.chance(0.6) { rng.between(1, 3000) } else { 0 }
+    points.push(Point {
+      at,
+      ground,
+      top,
+      name: if rng.chance(0.6) { "Point {index}" } else { none },
+    })
+
+    at += rng.between(1, if rng.chance(0.5) { 6 } else { 5000 })
+  }
+
+  points
+}
+
+// The points that give a place its name: the one that's there, or the two that a canopy joins.
+fn naming_points(points: [Point], at: Int) -> List<Point> {
+  next = points.partition_point(point => point.at < at)
+  if points[next].at == at { return [points[next]] }
+  around = copy points[next - 1..=next]
+  if around.all(point => point.top > point.ground) { around } else { [] }
+}
+
+test "a place has its point's name, or in a canopy the nearer name, or the earlier in a tie" (
+  seed: u64,
+) {
+  points = random_points(seed)
+  for found in radio_path(points, 5_800_000, usual).obstacles {
+    named = naming_points(points, found.at).filter(point => point.name is not none)
+    expect found.name == named.min_by(point => ((point.at - found.at).abs(), point.at))?.name
   }
 }
 
