@@ -2,7 +2,7 @@
 
 ## Open questions
 - Should a large survey with dozens of free relays still finish in seconds? Its cost is often plain at once, but finding the fewest relays is as hard as finding the cheapest masts, so from about 80 sites it can use the whole minute. Taken as: the fewest relays come before speed. The plan says if the search was stopped, and `--time-limit` shortens the wait.
-- What governs a link whose tightest place is no ridge or tree? Taken as that place, even if it's the ground beside an antenna, as it is for about 1 kept link in 25 on made-up hills. The plan then doesn't name the nearest ridge or tree. Nor does it name a wood or ridge if the place is between two surveyed points.
+- What governs a link whose tightest place is no ridge or tree? Taken as that place, even if it's the ground beside an antenna, as it is for about 1 kept link in 25 on made-up hills. The plan then doesn't name the nearest ridge or tree.
 
 ## Rules that must always hold
 1. Every mast is a whole number of sections, and none is taller than its site's limit.
@@ -27,6 +27,7 @@
 - A margin is the free-space one, in the weaker direction, over the sloping beam between its two antennas. For a blocked link, it's what the link would have if it were clear.
 - Margins are rounded down to 0.1 dB before they're judged. Clearances are judged up to 6 mm low, and shown rounded down to a centimetre.
 - What governs a link is called trees, a ridge (a bare surveyed point above the line between its neighbours) or ground.
+- A place in the canopy between two neighbouring points takes the name of the nearer, or of the earlier if they're equally near. If only one has a name, it takes that. A surveyed point has only its own name, and bare ground between points has none.
 - Each site is fed by the kept link with the fewest hops to the source, the first listed if there's a tie. Other kept links are listed as spare.
 - Links are numbered from 1 in the plan. A complaint about the survey gives a JSON path, which counts from 0.
 - A survey is refused if it has an unknown field or name, two sites of one name, a taller mast that costs less, a link from a site to itself or between two frequencies, a profile that doesn't start at 0 and run forward, a profile's end more than 1 m from its site's ground, or a number far outside what's physical, such as a link over 1,000 km.

@@ -150,9 +150,15 @@ fn obstacles_between(
     if at == end.at { return found }
 
     top = on_slope(first, last, at - start.at, end.at - start.at)
-    found.push(Obstacle { at, top: top + padding, feature })
+    name = if feature is :trees { canopy_name(start, end, at) } else { none }
+    found.push(Obstacle { at, top: top + padding, feature, name })
     proof rounds_up_surface(start, end, at, top)
   }
+}
+
+// The nearer point's name, or the earlier's in a tie. If that has none, it's the other's.
+fn canopy_name(start: Point, end: Point, at: Distance) -> Text? {
+  if at - start.at <= end.at - at { start.name else end.name } else { end.name else start.name }
 }
 
 // How far it is to the next place that has to be checked.
