@@ -6,11 +6,16 @@ const one_link: Str = embed "../test/one-link.json"
 const next_door: Str = embed "../test/next-door.json"
 const next_door_plan: Str = embed "../test/next-door.txt"
 const tied_relay: Str = embed "../test/tied-relay.json"
+const tied_relay_plan: Str = embed "../test/tied-relay.txt"
 const cheaper_relay_plan: Str = embed "../test/cheaper-relay.txt"
 const two_routes: Str = embed "../test/two-routes.json"
 const two_routes_plan: Str = embed "../test/two-routes.txt"
 const woods: Str = embed "../test/woods.json"
 const woods_plan: Str = embed "../test/woods.txt"
+const deep_valleys: Str = embed "../test/deep-valleys.json"
+const deep_valleys_plan: Str = embed "../test/deep-valleys.txt"
+const canal_bank: Str = embed "../test/canal-bank.json"
+const canal_bank_plan: Str = embed "../test/canal-bank.txt"
 
 fn with_tool(scene: fn()) {
   scenarios.run(main, autostart: false, files: [("valley.json", valley)], scene)
@@ -57,9 +62,8 @@ test "no antenna is to be fixed for a relay that isn't built" with scenarios {
 
 test "a relay that saves nothing isn't built" with scenarios {
   with_tool(() => {
-    run = run_command("-", input: tied_relay)
-    expect run.stdout.contains("Total cost: Rs 7,500, the cheapest possible\n")
-    expect run.stdout.contains("Hill  it isn't needed")
+    expect run_command("-", input: tied_relay)
+      == CommandResult { exit_code: 0, stdout: tied_relay_plan }
   })
 }
 
@@ -80,6 +84,15 @@ test "one relay is chosen over two that cost as much together" with scenarios {
 test "a wood keeps its name between its surveyed points" with scenarios {
   with_tool(() => {
     expect run_command("-", input: woods) == CommandResult { exit_code: 0, stdout: woods_plan }
+  })
+}
+
+test "a link that's governed by ground goes on to its tightest ridge or tree" with scenarios {
+  with_tool(() => {
+    expect run_command("-", input: deep_valleys)
+      == CommandResult { exit_code: 0, stdout: deep_valleys_plan }
+    expect run_command("-", input: canal_bank)
+      == CommandResult { exit_code: 1, stdout: canal_bank_plan }
   })
 }
 
