@@ -1,5 +1,6 @@
 #!/usr/bin/env python3
 """Runs the built program on made-up hills, and checks what it prints against textbook formulas."""
+import collections
 import itertools
 import json
 import math
@@ -13,6 +14,9 @@ DEFAULTS = {"required_margin_db": 15, "k_factor": 1.333, "fresnel_percent": 60}
 ROUNDING_M = 0.006
 LOWERED = "Antennas to fix below the top of the mast, where the signal would be too weak"
 TRIED_LOWER = "Antennas that were only tried lower down, where a site isn't built"
+PLACE = r"(ground|ridge|trees) at ([\d.]+) km(?: \((\w+)\))?"
+
+Part = collections.namedtuple("Part", "feature names spare")
 
 
 def radios(survey, link):
@@ -30,8 +34,18 @@ def least_of_convex(function, low, high):
     return min(map(function, range(low, high + 1)), default=math.inf)
 
 
-def clearance(survey, link, near, far, window=(0, math.inf)):
-    """The least spare height at any millimetre in the window, between antennas at these elevations."""
+def point_feature(profile, index):
+    if profile[index]["trees_m"] > 0:
+        return "trees"
+    if not 0 < index < len(profile) - 1:
+        return "ground"
+    (x0, y0), (x, y), (x1, y1) = ((round(1000 * point["at_m"]), round(1000 * point["ground_m"]))
+                                  for point in profile[index - 1:index + 2])
+    return "ridge" if (y - 1 - y0) * (x1 - x0) >= (y1 - y0) * (x - x0) else "ground"
+
+
+def parts(survey, link, near, far, window=(0, math.inf)):
+    """Each point and each stretch between two, with its least spare height at any millimetre in the window."""
     profile = link["profile"]
     length = profile[-1]["at_m"]
     earth_radius = survey["k_factor"] * 6_371_000
@@ -42,17 +56,24 @@ def clearance(survey, link, near, far, window=(0, math.inf)):
                 - at * (length - at) / (2 * earth_radius)
                 - share * math.sqrt(wave * at * (length - at) / length))
 
-    def least_between(start, end):
+    def stretch(start, end):
         is_canopy = start["trees_m"] > 0 and end["trees_m"] > 0
         first, last = (point["ground_m"] + is_canopy * point["trees_m"] for point in (start, end))
         slope = (last - first) / (end["at_m"] - start["at_m"])
-        return least_of_convex(lambda mm: spare(mm / 1000, first + slope * (mm / 1000 - start["at_m"])),
-                               round(1000 * max(start["at_m"], window[0])),
-                               round(1000 * min(end["at_m"], window[1])))
+        least = least_of_convex(lambda mm: spare(mm / 1000, first + slope * (mm / 1000 - start["at_m"])),
+                                round(1000 * max(start["at_m"], window[0])),
+                                round(1000 * min(end["at_m"], window[1])))
+        names = {point.get("name") for point in (start, end) if is_canopy} - {None}
+        return Part("trees" if is_canopy else "ground", names or {None}, least)
 
-    at_points = [spare(point["at_m"], point["ground_m"] + point["trees_m"])
-                 for point in profile if window[0] <= point["at_m"] <= window[1]]
-    return min(at_points + list(map(least_between, profile, profile[1:])))
+    points = [Part(point_feature(profile, index), {point.get("name")},
+                   spare(point["at_m"], point["ground_m"] + point["trees_m"]))
+              for index, point in enumerate(profile) if window[0] <= point["at_m"] <= window[1]]
+    return points + list(map(stretch, profile, profile[1:]))
+
+
+def clearance(survey, link, near, far, window=(0, math.inf)):
+    return min(part.spare for part in parts(survey, link, near, far, window))
 
 
 def margin(survey, link, near, far):
@@ -97,6 +118,23 @@ def check_masts(survey, sites, rows, total):
     assert total == sum(number(row[5]) for row in rows)
 
 
+def check_ridge_or_tree(survey, link, ends, shown_clearance, governed_by):
+    """A link that has a ridge or tree shows one, and no other has less to spare."""
+    match = re.fullmatch(rf"{PLACE}(?:, then {PLACE} with (-?\d+\.\d\d) m)?", governed_by)
+    first, second, shown_spare = match.group(1, 2, 3), match.group(4, 5, 6), match[7]
+    least = min((part.spare for part in parts(survey, link, *ends) if part.feature != "ground"), default=None)
+    assert (shown_spare is not None) == (first[0] == "ground" and least is not None), governed_by
+    if least is None:
+        assert first[0] == "ground", governed_by
+        return
+
+    feature, km, name = second if shown_spare else first
+    assert 0 <= least - number(shown_spare or shown_clearance) + 1e-9 < 0.01 + ROUNDING_M, (governed_by, least)
+    nearby = parts(survey, link, *ends, (1000 * float(km) - 5.001, 1000 * float(km) + 5.001))
+    assert any(part.feature == feature != "ground" and name in part.names and part.spare - least < ROUNDING_M
+               for part in nearby), governed_by
+
+
 def check_link(survey, row, built, tallest, lowered):
     index, near, far, _, shown_margin, shown_clearance, result, obstacle = row
     link = survey["links"][int(index) - 1]
@@ -113,6 +151,7 @@ def check_link(survey, row, built, tallest, lowered):
 
     at = 1000 * number(obstacle)
     assert clearance(survey, link, *ends, (at - 5.001, at + 5.001)) - least < 0.005, row
+    check_ridge_or_tree(survey, link, ends, shown_clearance, obstacle)
     is_blocked, is_weak = number(shown_clearance) < 0, number(shown_margin) < survey["required_margin_db"]
     assert ("blocked" in result, "weak" in result) == (is_blocked, is_weak), row
     assert (result == "kept") == (is_built and not is_blocked and not is_weak), row
@@ -182,5 +221,6 @@ varied += [check_plan(make_next_door_survey(seed)) for seed in range(10)]
 assert all(cost.endswith("the cheapest possible") for cost, _ in varied)
 assert any(LOWERED in tables for _, tables in varied)
 assert any(TRIED_LOWER in tables for _, tables in varied)
+assert all(f", then {feature}" in str(varied) for feature in ("ridge", "trees"))
 
 assert "within the time limit" in check_plan(make_survey(500, 1), "--time-limit", "2s")[0]

@@ -24,7 +24,8 @@ def make_survey(site_count, seed, spacing_m=1500):
         steps = math.ceil(length / 100)
         return [{"at_m": round(length * step / steps, 1),
                  "ground_m": ground([a + (b - a) * step / steps for a, b in zip(start, end)]),
-                 "trees_m": rng.randint(6, 20) if 0 < step < steps and rng.random() < 0.5 else 0}
+                 "trees_m": rng.randint(6, 20) if 0 < step < steps and rng.random() < 0.5 else 0,
+                 "name": f"P{step}" if step % 4 < 2 else None}
                 for step in range(steps + 1)]
 
     side = spacing_m * math.sqrt(site_count)
