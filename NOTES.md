@@ -2,7 +2,6 @@
 
 ## Open questions
 - Should a large survey with dozens of free relays still finish in seconds? Its cost is often plain at once, but finding the fewest relays is as hard as finding the cheapest masts, so from about 80 sites it can use the whole minute. Taken as: the fewest relays come before speed. The plan says if the search was stopped, and `--time-limit` shortens the wait.
-- What governs a link whose tightest place is no ridge or tree? Taken as that place, even if it's the ground beside an antenna, as it is for about 1 kept link in 25 on made-up hills. The plan then doesn't name the nearest ridge or tree.
 
 ## Rules that must always hold
 1. Every mast is a whole number of sections, and none is taller than its site's limit.
@@ -12,6 +11,7 @@
 5. No school is called unreachable if any masts within the limits could connect it. So raising a limit never loses a school.
 6. If a plan is called the cheapest, no other heights connect the same schools for less.
 7. When the search finishes, no plan connects the same schools for the same money with fewer relays.
+8. Every link that has a ridge or tree shows one in its row, and no other ridge or tree on that link has less to spare, beyond the rounding that a clearance is allowed.
 
 ## Other rules
 - Connecting a school comes before cost: every school that can be connected is, whatever it costs. Cost comes before relays, so one that saves a rupee is built. Any tie that's left may go either way.
@@ -27,6 +27,7 @@
 - A margin is the free-space one, in the weaker direction, over the sloping beam between its two antennas. For a blocked link, it's what the link would have if it were clear.
 - Margins are rounded down to 0.1 dB before they're judged. Clearances are judged up to 6 mm low, and shown rounded down to a centimetre.
 - What governs a link is called trees, a ridge (a bare surveyed point above the line between its neighbours) or ground.
+- A row that's governed by ground goes on to give the link's tightest ridge or tree, if it has one, and what that has to spare. That's for the same antennas, is judged and rounded as a clearance is, and may be negative. Of two with the same to spare, the earlier in the profile is given.
 - A place in the canopy between two neighbouring points takes the name of the nearer, or of the earlier if they're equally near. If only one has a name, it takes that. A surveyed point has only its own name, and bare ground between points has none.
 - Each site is fed by the kept link with the fewest hops to the source, the first listed if there's a tie. Other kept links are listed as spare.
 - Links are numbered from 1 in the plan. A complaint about the survey gives a JSON path, which counts from 0.

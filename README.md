@@ -6,7 +6,7 @@
     tmp/masts examples/valley.json
     tmp/masts --time-limit 10s - < examples/valley.json
 
-Both runs print [examples/valley.txt](examples/valley.txt): the total cost, any unreachable schools and why, each mast, and each link's signal margin, clearance and governing ridge or tree. *Clearance* is the height to spare beyond the space that the beam needs, and is negative if the link is blocked. What governs a link is the place with the least to spare, which may be the ground beside an antenna. Antennas go at the top of their masts, apart from any that the plan lists under "Antennas to fix below the top".
+Both runs print [examples/valley.txt](examples/valley.txt): the total cost, any unreachable schools and why, each mast, and each link's signal margin, clearance and governing ridge or tree. *Clearance* is the height to spare beyond the space that the beam needs, and is negative if the link is blocked. What governs a link is the place with the least to spare, which may be the ground beside an antenna. If it's ground, the row goes on to the ridge or tree with the least to spare, as in `ground at 2.00 km, then trees at 1.41 km (jackfruit tree) with 5.16 m`. Antennas go at the top of their masts, apart from any that the plan lists under "Antennas to fix below the top".
 
 The exit code is 0 if every school is connected, 1 if some are unreachable, 2 for a wrong survey or command line, and 3 if the plan couldn't be written.
 
@@ -41,7 +41,7 @@ The ground runs straight from each point to the next. So does the canopy if both
 
 **Checked on every run,** by a check that's proved to pass only such plans. If it failed, the program would stop and print no plan.
 - The source is built, and every mast is whole sections, within its site's limit.
-- A link is kept exactly when it works on those masts. The margin, clearance and governing obstacle that are passed on for printing are those of the antennas as they'll be fixed.
+- A link is kept exactly when it works on those masts. The margin, clearance and governing obstacle that are passed on for printing are those of the antennas as they'll be fixed. So is the ridge or tree that follows governing ground, and its figure is never too high for any ridge or tree at a place that was checked.
 - Every site that's built has a chain of kept links to the source, and a school is left out only if no masts within the limits would connect it.
 
 Clear space is measured vertically, for the distance on the map, so a steep beam gets less than it needs: 54% of its zone in place of 60% on a slope of 2 in 5, and 59.6% on one of 1 in 10.
@@ -51,5 +51,6 @@ Clear space is measured vertically, for the distance on the map, so a steep beam
 **Only tested:**
 - That the program finishes without a crash, that the search's masts pass the check, that a search with enough time meets both bounds, that a plan is called the cheapest only when its total equals the first, and that it says so if its relays haven't met the second. The search is compared with trying every choice at 5 sites, and with another exact method at 10 sites that are at different elevations or have many ties. It has to finish quickly on lines and trees of 100 sites.
 - The free-space loss and a margin's rounding, against Friis's equation on generated radios.
+- That the figure for a ridge or tree that follows governing ground holds at every millimetre of a canopy, and that a tie goes to the earlier.
 - Whether an obstacle is called trees, a ridge or ground, its name, the reason given for an unreachable school, and that an antenna comes down no further than it has to.
 - Reading the survey, passing the search's answer to the check and the report, and printing the plan. test/check_plans.py checks printed plans against textbook formulas, with mixed radios, sections and allowances at 12 sites, and with one set of them at up to 500. Nothing has been compared with measurements of real links.

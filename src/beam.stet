@@ -185,6 +185,39 @@ pub fn RadioPath.clearance(self, antennas: Antennas) -> Clearance {
   Clearance { obstacle: tightest, spare: @spare_over(tightest, antennas) }
 }
 
+// The clearance over the ridges and trees alone. If two have the same to spare, it's the earlier's.
+pub fn RadioPath.ridge_or_tree_clearance(self, antennas: Antennas) -> Clearance? {
+  claim (result is none) == every obstacle in @obstacles { obstacle.feature is :ground }
+
+  // Every ridge and tree could be taller by the spare height, but this one not by 4 mm more.
+  claim every obstacle in @obstacles {
+    if result is some(found) and obstacle.feature is not :ground {
+      @has_room(antennas, obstacle.at, 1000 * (obstacle.top + found.spare))
+    }
+  } by {
+    if result is some(tightest) { spare_is_true(self, antennas, obstacle, tightest.spare) }
+  }
+
+  claim if result is some(found) {
+    @obstacles.has(found.obstacle)
+      and found.obstacle.feature is not :ground
+      and not @has_room(antennas, found.obstacle.at, 1000 * (found.obstacle.top + found.spare + 4))
+  } by {
+    if result is some(tightest) {
+      spare_is_true(self, antennas, tightest.obstacle, tightest.spare + 4)
+    }
+  }
+
+  obstacles = @obstacles.filter(obstacle => obstacle.feature is not :ground)
+  if obstacles.is_empty() { return none }
+  RadioPath {
+    length: @length,
+    frequency: @frequency,
+    allowances: @allowances,
+    obstacles,
+  }.clearance(antennas)
+}
+
 // The search relies on this: a link that the tallest masts can't clear is one that none can.
 pub proof fn raising_never_blocks(path: RadioPath, low: Antennas, high: Antennas) {
   require low.near <= high.near, low.far <= high.far

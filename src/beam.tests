@@ -29,6 +29,15 @@ test "which obstacle governs depends on which end is higher" {
   expect path.clearance(Antennas { near: 130_000, far: 100_000 }).obstacle == ridge
 }
 
+test "of two ridges or trees with the same to spare, the earlier is given" {
+  ground = Obstacle { at: 5 * km, top: 110_000, feature: :ground }
+  tree = Obstacle { at: km, top: 100_000, feature: :trees }
+  ridge = Obstacle { at: 9 * km, top: 100_000, feature: :ridge }
+  path = ten_km_path([tree, ground, ridge])
+  expect path.ridge_or_tree_clearance(Antennas { near: 120_000, far: 120_000 })?.obstacle == tree
+  expect path.ridge_or_tree_clearance(Antennas { near: 120_000, far: 119_990 })?.obstacle == ridge
+}
+
 test "the spare height is never above the textbook's, and is within a few millimetres of it" (
   before_m: u16,
   after_m: u16,

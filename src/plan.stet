@@ -17,6 +17,8 @@ pub data CheckedLink {
   mounts: Mounts,
   margin: Decibels,
   clearance: Clearance,
+  // If the ground governs, this is the tightest of any ridges and trees.
+  ridge_or_tree: Clearance?,
 }
 
 // These lists are in the order of the survey's sites and links.
@@ -142,6 +144,12 @@ spec fn CheckedLink.is_true_of(
     and (@mounts == @tops or not survey.is_sound(link, @tops.near, @tops.far))
     and link.margin_over(antennas.far - antennas.near) == @margin
     and @clearance == link.path.clearance(antennas)
+    and @ridge_or_tree
+      == (if @clearance.obstacle.feature is :ground {
+        link.path.ridge_or_tree_clearance(antennas)
+      } else {
+        none
+      })
     and (@verdict is :blocked | :blocked_and_weak) == (@clearance.spare < 0)
     and (@verdict is :weak | :blocked_and_weak) == (@margin < survey.required_margin)
 }
@@ -162,10 +170,17 @@ fn check_link(survey: Survey, link: Link, near_mast: Size?, far_mast: Size?) -> 
 
   mounts = survey.mounts(link, tops.near, tops.far) else tops
   margin = survey.margin(link, mounts.near, mounts.far)
-  clearance = link.path.clearance(survey.antennas(link, mounts.near, mounts.far))
+  antennas = survey.antennas(link, mounts.near, mounts.far)
+  clearance = link.path.clearance(antennas)
+  ridge_or_tree = if clearance.obstacle.feature is :ground {
+    link.path.ridge_or_tree_clearance(antennas)
+  } else {
+    none
+  }
+
   is_built = near_mast is not none and far_mast is not none
   verdict = judge(clearance.spare >= 0, margin >= survey.required_margin, is_built)
-  CheckedLink { verdict, tops, mounts, margin, clearance }
+  CheckedLink { verdict, tops, mounts, margin, clearance, ridge_or_tree }
 }
 
 table judge(is_clear: Bool, has_signal: Bool, is_built: Bool) -> Verdict {
@@ -209,7 +224,7 @@ pub fn recheck(survey: Survey, masts: [Size?]) -> Plan {
     }
   }
 
-  // The margin, clearance and obstacle that will be printed are those of these masts.
+  // The margin, clearance and obstacles that will be printed are those of these masts.
   claim if succeeds {
     every index, link in survey.links {
       result.links[index].is_true_of(survey, link, masts[link.near], masts[link.far])

@@ -169,7 +169,7 @@ fn link_row(survey: Survey, index: Size, checked: CheckedLink) -> List<Text> {
     "{checked.margin} dB",
     spare_metres(checked.clearance.spare),
     verdict_text(checked.verdict),
-    obstacle_text(checked.clearance.obstacle),
+    governed_by(checked),
   ]
 }
 
@@ -198,6 +198,12 @@ table verdict_text(verdict: Verdict) -> Str {
   :weak             => "weak"
   :blocked_and_weak => "blocked, weak"
   :unbuilt          => "unused"
+}
+
+fn governed_by(checked: CheckedLink) -> Text {
+  place = obstacle_text(checked.clearance.obstacle)
+  next = checked.ridge_or_tree else return place
+  "{place}, then {obstacle_text(next.obstacle)} with {spare_metres(next.spare)}"
 }
 
 fn obstacle_text(obstacle: Obstacle) -> Text {

@@ -118,11 +118,11 @@ def check_masts(survey, sites, rows, total):
     assert total == sum(number(row[5]) for row in rows)
 
 
-def check_ridge_or_tree(survey, link, ends, shown_clearance, governed_by):
+def check_ridge_or_tree(survey, link, ends, whole, shown_clearance, governed_by):
     """A link that has a ridge or tree shows one, and no other has less to spare."""
     match = re.fullmatch(rf"{PLACE}(?:, then {PLACE} with (-?\d+\.\d\d) m)?", governed_by)
     first, second, shown_spare = match.group(1, 2, 3), match.group(4, 5, 6), match[7]
-    least = min((part.spare for part in parts(survey, link, *ends) if part.feature != "ground"), default=None)
+    least = min((part.spare for part in whole if part.feature != "ground"), default=None)
     assert (shown_spare is not None) == (first[0] == "ground" and least is not None), governed_by
     if least is None:
         assert first[0] == "ground", governed_by
@@ -143,7 +143,8 @@ def check_link(survey, row, built, tallest, lowered):
     masts = built if is_built else tallest
     ends = [lowered.get((index, name), masts[name][-1]) for name in (near, far)]
     assert ends[0] in masts[near] and ends[1] in masts[far], row
-    least = clearance(survey, link, *ends)
+    whole = parts(survey, link, *ends)
+    least = min(part.spare for part in whole)
 
     # Both figures are rounded down.
     assert 0 <= least - number(shown_clearance) + 1e-9 < 0.015, (row, least)
@@ -151,7 +152,7 @@ def check_link(survey, row, built, tallest, lowered):
 
     at = 1000 * number(obstacle)
     assert clearance(survey, link, *ends, (at - 5.001, at + 5.001)) - least < 0.005, row
-    check_ridge_or_tree(survey, link, ends, shown_clearance, obstacle)
+    check_ridge_or_tree(survey, link, ends, whole, shown_clearance, obstacle)
     is_blocked, is_weak = number(shown_clearance) < 0, number(shown_margin) < survey["required_margin_db"]
     assert ("blocked" in result, "weak" in result) == (is_blocked, is_weak), row
     assert (result == "kept") == (is_built and not is_blocked and not is_weak), row
