@@ -202,10 +202,6 @@ pub fn RadioPath.ridge_or_tree_clearance(self, antennas: Antennas) -> Clearance?
     @obstacles.has(found.obstacle)
       and found.obstacle.feature is not :ground
       and not @has_room(antennas, found.obstacle.at, 1000 * (found.obstacle.top + found.spare + 4))
-  } by {
-    if result is some(tightest) {
-      spare_is_true(self, antennas, tightest.obstacle, tightest.spare + 4)
-    }
   }
 
   obstacles = @obstacles.filter(obstacle => obstacle.feature is not :ground)

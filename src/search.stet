@@ -66,8 +66,6 @@ fn unweighted(survey: Survey, cost: Cost) -> Least {
     if network.is_sound(survey) and cost <= weighted_bill(survey, network.masts) {
       not result.is_beaten_by(survey, network.masts)
     }
-  } by {
-    money_comes_first(survey, network.masts, result)
   }
 
   weight = rupee_weight(survey)

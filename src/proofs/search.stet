@@ -42,15 +42,3 @@ spec fn are_too_dear(bound: Bound, site: Int, above: Int, high: Int, cost: Int) 
       and bound.cost + bound.unpaid[site][level] >= cost
   }
 }
-
-proof fn money_comes_first(survey: Survey, masts: [Size?], least: Least) {
-  require masts.size == survey.sites.size, least.relays >= 0
-  require least.rupees * rupee_weight(survey) + least.relays <= weighted_bill(survey, masts)
-  claim not least.is_beaten_by(survey, masts)
-
-  prove survey.relays_built(masts) <= masts.size
-
-  if survey.bill(masts) < least.rupees {
-    mul_monotonic(survey.bill(masts) + 1, least.rupees, rupee_weight(survey))
-  }
-}
