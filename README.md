@@ -28,7 +28,7 @@ Start from [examples/valley.json](examples/valley.json), whose places and prices
 | `links` | Each has `from`, `to`, a `radio`, a `to_radio` for the far end (the same) and a `profile` |
 | `profile` | Points in order from `from` to `to`, both ends included. Each has its distance `at_m`, `ground_m`, the height of any trees `trees_m` (0) and a `name` (none) |
 
-The ground runs straight from each point to the next. So does the canopy if both points have trees, so give a wood a point at each edge. Between them it takes the name of the nearer one that has a name. Include any growth that you expect in `trees_m`. A relay is built only if a school can't do without it or it saves money, and of the cheapest plans, one with the fewest relays is chosen. Radios aren't priced, so include a relay's in its `setup_cost`.
+The ground runs straight from each point to the next. So does the canopy if both points have trees, so give a wood a point at each edge. Between them it takes the name of the nearer one that has a name. Include any growth that you expect in `trees_m`. Once the search has finished, a relay is built only if a school can't do without it or it saves money, and of the cheapest plans, one with the fewest relays is chosen. Radios aren't priced, so include a relay's in its `setup_cost`.
 
 ## How sure it is
 
@@ -41,7 +41,7 @@ The ground runs straight from each point to the next. So does the canopy if both
 
 **Checked on every run,** by a check that's proved to pass only such plans. If it failed, the program would stop and print no plan.
 - The source is built, and every mast is whole sections, within its site's limit.
-- A link is kept exactly when it works on those masts. The margin, clearance and governing obstacle that are passed on for printing are those of the antennas as they'll be fixed. So is the ridge or tree that follows governing ground, and its figure is never too high for any ridge or tree at a place that was checked.
+- A link is kept exactly when it works on those masts. The margin, clearance and governing obstacle that are passed on for printing are those of the antennas as they'll be fixed. So is the ridge or tree that follows governing ground.
 - Every site that's built has a chain of kept links to the source, and a school is left out only if no masts within the limits would connect it.
 
 Clear space is measured vertically, for the distance on the map, so a steep beam gets less than it needs: 54% of its zone in place of 60% on a slope of 2 in 5, and 59.6% on one of 1 in 10.
@@ -51,6 +51,6 @@ Clear space is measured vertically, for the distance on the map, so a steep beam
 **Only tested:**
 - That the program finishes without a crash, that the search's masts pass the check, that a search with enough time meets both bounds, that a plan is called the cheapest only when its total equals the first, and that it says so if its relays haven't met the second. The search is compared with trying every choice at 5 sites, and with another exact method at 10 sites that are at different elevations or have many ties. It has to finish quickly on lines and trees of 100 sites.
 - The free-space loss and a margin's rounding, against Friis's equation on generated radios.
-- That the figure for a ridge or tree that follows governing ground holds at every millimetre of a canopy, and that a tie goes to the earlier.
+- That no ridge or tree has less to spare than the one that follows governing ground, and that a tie goes to the earlier. The first is proved at the places that the program checks, but not at every millimetre of a canopy.
 - Whether an obstacle is called trees, a ridge or ground, its name, the reason given for an unreachable school, and that an antenna comes down no further than it has to.
 - Reading the survey, passing the search's answer to the check and the report, and printing the plan. test/check_plans.py checks printed plans against textbook formulas, with mixed radios, sections and allowances at 12 sites, and with one set of them at up to 500. Nothing has been compared with measurements of real links.
