@@ -1,23 +1,31 @@
 # Notes
 
 ## Open questions
-- Should a large survey with dozens of free relays still finish in seconds? Its cost is often plain at once, but finding the fewest relays is as hard as finding the cheapest masts, so from about 80 sites it can use the whole minute. Taken as: the fewest relays come before speed. The plan says if the search was stopped, and `--time-limit` shortens the wait.
+None.
 
 ## Rules that must always hold
 1. Every mast is a whole number of sections, and none is taller than its site's limit.
 2. No link is kept unless, with the masts as they'll be built, its beam has the clear space that it needs over every ridge and tree, allowing for the earth's curve.
 3. No link is kept unless it has the signal margin that I asked for, in both directions.
 4. Every school either has a chain of kept links to the source, or is named as unreachable.
-5. No school is called unreachable if any masts within the limits could connect it. So raising a limit never loses a school.
-6. If a plan is called the cheapest, no other heights connect the same schools for less.
-7. When the search finishes, no plan connects the same schools for the same money with fewer relays.
+5. No school is called unreachable if some allowed masts could connect it within the hop limits. So raising a limit, on a mast or on hops, never loses a school.
+6. If a plan is called the cheapest, no other heights that keep the hop limits connect the same schools for less.
+7. When the search finishes, no plan that keeps the hop limits connects the same schools for less, or for the same money with fewer relays.
 8. Every link that has a ridge or tree shows one in its row, and no other ridge or tree on that link has less to spare, beyond the rounding that a clearance is allowed.
+9. No connected school is more hops from the source than its limit, even if the time limit stops the search.
 
 ## Other rules
-- Connecting a school comes before cost: every school that can be connected is, whatever it costs. Cost comes before relays, so one that saves a rupee is built. Any tie that's left may go either way.
+- Connecting a school comes before cost: every school that can be connected within the hop limits is, whatever it costs. Cost comes before relays, so one that saves a rupee is built. Any tie that's left may go either way.
+- The fewest relays come before speed, so a large survey with dozens of free relays may use the whole time limit.
 - Candidate links are optional. The links and the heights are chosen together, and no second route is bought.
 - A site may be an optional relay, such as a hilltop, which is built only where the plan routes a school through it.
-- The cost is the masts and the sites' setup costs. Radios aren't priced, and neither hops nor bandwidth are limited.
+- The cost is the masts and the sites' setup costs. Radios aren't priced, and bandwidth isn't limited.
+- A site's hops are the links in its chain to the source, including those into and out of relays. A school's limit is its own `max_hops`, or else `--max-hops`, or else the survey's `max_hops`, or else it has none. A relay never has one, and may be built just to shorten a chain.
+- A hop limit is a whole number from 1 to 10,000. Any other is refused, even a survey's that `--max-hops` replaces, and so is `max_hops` on a relay or the source.
+- A school that can't be brought within its limit is unreachable. It isn't built, costs nothing and carries no other site's connection.
+- An unreachable school's reason goes by the fewest hops that any allowed masts could give it if no school had a limit. If that's over its limit, the plan gives both numbers. If it isn't, every route that's short enough passes through an unreachable school. If it couldn't be connected even then, the reason is about its links.
+- A relay that's cut off by unreachable schools is said to have working links that lead only to other unreachable sites.
+- The Masts table gives each site's `Hops`, and under `Serves` the connected schools whose chain, following "Fed from", includes it. A school counts itself.
 - There's exactly one source, and it's always built.
 - Every antenna is at the top of its site's one mast, or on the roof if that has no sections. An antenna comes down only where the beam from the top is too steep, and so too long, to have its margin. Then one of the link's antennas comes down by as few whole sections as it can, and the plan lists it. A link that doesn't work is shown with both at the top. An antenna that was only tried lower down, on a link to a site that isn't built, is listed apart from those to fix.
 - No mast has more sections than the price list, even if its site's limit would allow it. If some site's would, and a school is unreachable, the plan says so under its total.
