@@ -6,7 +6,7 @@
     tmp/masts examples/valley.json
     tmp/masts --time-limit 10s - < examples/valley.json
 
-Both runs print [examples/valley.txt](examples/valley.txt): the total cost, any unreachable schools and why, each mast, and each link's signal margin, clearance and governing ridge or tree. *Clearance* is the height to spare beyond the space that the beam needs, and is negative if the link is blocked. What governs a link is the place with the least to spare, which may be the ground beside an antenna. If it's ground, the row goes on to the ridge or tree with the least to spare, as in `ground at 2.00 km, then trees at 1.41 km (jackfruit tree) with 5.16 m`. Antennas go at the top of their masts, apart from any that the plan lists under "Antennas to fix below the top".
+Both runs print [examples/valley.txt](examples/valley.txt): the total cost, any unreachable schools and why, each mast with its *hops* (the links between it and the source) and the number of schools that it *serves*, and each link's signal margin, clearance and governing ridge or tree. *Clearance* is the height to spare beyond the space that the beam needs, and is negative if the link is blocked. What governs a link is the place with the least to spare, which may be the ground beside an antenna. If it's ground, the row goes on to the ridge or tree with the least to spare, as in `ground at 2.00 km, then trees at 1.41 km (jackfruit tree) with 5.16 m`. Antennas go at the top of their masts, apart from any that the plan lists under "Antennas to fix below the top".
 
 The exit code is 0 if every school is connected, 1 if some are unreachable, 2 for a wrong survey or command line, and 3 if the plan couldn't be written.
 

@@ -8,13 +8,13 @@ Akkare LPS  no link with enough signal is clear, even with the tallest masts
 
 Masts
 -----
-Site            Role    Sections  Mast  Limit       Cost  Fed from
-Exchange        source         5  15 m   20 m  Rs 26,000  -
-Puzhayoram LPS  school         2   6 m   15 m   Rs 7,500  Exchange
-Thottam UPS     school         0   0 m   18 m       Rs 0  Exchange
-Kunnil HS       school         1   3 m   18 m   Rs 3,500  Exchange
-Kaadu LPS       school         2   6 m   10 m   Rs 7,500  Kurisumala
-Kurisumala      relay          1   3 m   12 m  Rs 33,500  Kunnil HS
+Site            Role    Sections  Mast  Limit       Cost  Hops  Serves  Fed from
+Exchange        source         5  15 m   20 m  Rs 26,000     0       4  -
+Puzhayoram LPS  school         2   6 m   15 m   Rs 7,500     1       1  Exchange
+Thottam UPS     school         0   0 m   18 m       Rs 0     1       1  Exchange
+Kunnil HS       school         1   3 m   18 m   Rs 3,500     1       2  Exchange
+Kaadu LPS       school         2   6 m   10 m   Rs 7,500     3       1  Kurisumala
+Kurisumala      relay          1   3 m   12 m  Rs 33,500     2       1  Kunnil HS
 
 Links to build
 --------------

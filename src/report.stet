@@ -115,9 +115,11 @@ fn why_unreachable(survey: Survey, site: Size) -> Str {
 }
 
 fn mast_section(survey: Survey, plan: Plan) -> Text {
+  served = schools_served(survey, plan)
   var rows = List<List<Text>>()
   for index, site in survey.sites {
     sections = plan.masts[index] else continue
+    hops = plan.hops[index] else panic("a site that's built is connected")
     rows.push([
       site.name,
       site.role.name,
@@ -125,17 +127,35 @@ fn mast_section(survey: Survey, plan: Plan) -> Text {
       metres(sections * survey.section_height),
       metres(site.mast_limit),
       rupees(survey.site_cost(index, sections)),
-      feeder_name(survey, plan, index) else "-",
+      "{hops}",
+      "{served[index]}",
+      if feeder_of(survey, plan, index) is some(feeder) { survey.sites[feeder].name } else { "-" },
     ])
   }
 
-  headings: List<Text> = ["Site", "Role", "Sections", "Mast", "Limit", "Cost", "Fed from"]
-  section("Masts", headings, rows, [:left, :left, :right, :right, :right, :right])
+  headings: List<Text> = [
+    "Site", "Role", "Sections", "Mast", "Limit", "Cost", "Hops", "Serves", "Fed from",
+  ]
+  section("Masts", headings, rows, [:left, :left, :right, :right, :right, :right, :right, :right])
 }
 
-fn feeder_name(survey: Survey, plan: Plan, site: Size) -> Str? {
+fn feeder_of(survey: Survey, plan: Plan, site: Size) -> Size? {
   link = survey.links[try plan.feeds[site]]
-  survey.sites[if link.far == site { link.near } else { link.far }].name
+  if link.far == site { link.near } else { link.far }
+}
+
+// For each site, the connected schools whose chain to the source includes it.
+fn schools_served(survey: Survey, plan: Plan) -> List<Int> {
+  var served = List.filled(survey.sites.size, 0)
+  nearest_first =
+    List.filled_by(served.size, site => site).sorted_by(site => plan.hops[site] else 0)
+  for site in reverse nearest_first {
+    feeder = feeder_of(survey, plan, site) else continue
+    if survey.sites[site].role is :school { served[site] += 1 }
+    served[feeder] += served[site]
+  }
+
+  served
 }
 
 fn link_section(survey: Survey, plan: Plan, group: LinkGroup) -> Text {

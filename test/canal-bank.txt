@@ -8,8 +8,8 @@ Akkare LPS  no link with enough signal is clear, even with the tallest masts
 
 Masts
 -----
-Site  Role    Sections  Mast  Limit  Cost  Fed from
-Town  source         0   0 m    0 m  Rs 0  -
+Site  Role    Sections  Mast  Limit  Cost  Hops  Serves  Fed from
+Town  source         0   0 m    0 m  Rs 0     0       0  -
 
 Links to sites that aren't built, tried with the tallest masts at both ends
 ---------------------------------------------------------------------------

@@ -3,10 +3,10 @@ Total cost: Rs 7,499, the cheapest possible
 
 Masts
 -----
-Site       Role    Sections  Mast  Limit      Cost  Fed from
-Town       source         0   0 m    0 m      Rs 0  -
-Kaadu LPS  school         0   0 m   12 m      Rs 0  Hill
-Hill       relay          0   0 m    0 m  Rs 7,499  Town
+Site       Role    Sections  Mast  Limit      Cost  Hops  Serves  Fed from
+Town       source         0   0 m    0 m      Rs 0     0       1  -
+Kaadu LPS  school         0   0 m   12 m      Rs 0     2       1  Hill
+Hill       relay          0   0 m    0 m  Rs 7,499     1       1  Town
 
 Links to build
 --------------

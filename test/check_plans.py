@@ -99,11 +99,14 @@ def can_work(survey, link, masts, spare_m=0):
                for ends in itertools.product(near[::-1], far[::-1]))
 
 
-def connected_by(links):
-    connected = {"S0"}
-    while joining := [link for link in links if (link["from"] in connected) != (link["to"] in connected)]:
-        connected.update(link[end] for link in joining for end in ("from", "to"))
-    return connected
+def hops_over(links):
+    """The fewest of these links between the source and each site that they connect."""
+    hops, ends = {"S0": 0}, [pair for link in links for pair in itertools.permutations((link["from"], link["to"]))]
+    for count in itertools.count(1):
+        reached = {far: count for near, far in ends if near in hops and far not in hops}
+        if not reached:
+            return hops
+        hops |= reached
 
 
 def number(text):
@@ -111,11 +114,24 @@ def number(text):
 
 
 def check_masts(survey, sites, rows, total):
-    for name, _, count, height, _, cost, _ in rows:
+    for name, _, count, height, _, cost, *_ in rows:
         sections = int(count)
         assert number(height) == round(survey["section_m"] * sections, 3) <= sites[name]["max_mast_m"], name
         assert number(cost) == sites[name]["setup_cost"] + ([0] + survey["mast_prices"])[sections], name
     assert total == sum(number(row[5]) for row in rows)
+
+
+def check_chains(rows, hops):
+    """Hops and Serves are what following "Fed from" gives."""
+    feeders = {row[0]: row[8] for row in rows}
+
+    def chain(name):
+        return [] if name == "-" else [name] + chain(feeders[name])
+
+    served = collections.Counter(name for row in rows if row[1] == "school" for name in chain(row[0]))
+    for name, role, *_, shown_hops, serves, _ in rows:
+        assert int(shown_hops) == len(chain(name)) - 1 == hops[name], name
+        assert int(serves) == served[name] and (served[name] > 0 or role == "source"), name
 
 
 def check_ridge_or_tree(survey, link, ends, whole, shown_clearance, governed_by):
@@ -177,7 +193,7 @@ def check_unpriced(survey, sites, unreachable, summary):
     warning = f"No mast over {priced_m:g} m was tried: some sites allow more, but the price list stops there."
     if not unreachable or all(len(mast) <= len(survey["mast_prices"]) + 1 for mast in allowed.values()):
         assert summary[2:] == [], summary
-    elif unreachable & connected_by([link for link in survey["links"] if can_work(survey, link, allowed)]):
+    elif unreachable & set(hops_over([link for link in survey["links"] if can_work(survey, link, allowed)])):
         assert summary[2:] == [warning], summary
 
 
@@ -203,12 +219,15 @@ def check_plan(survey, *options):
 
     to_build = tables.get("Links to build", [])
     assert len(to_build) == len(built) - 1 and all(row[6] == "kept" for row in to_build)
-    assert connected_by([links[int(row[0]) - 1] for row in to_build]) == set(built)
+    hops = hops_over([links[int(row[0]) - 1] for row in to_build])
+    assert set(hops) == set(built)
+    assert hops == hops_over([links[int(row[0]) - 1] for row in link_rows if row[6] == "kept"])
+    check_chains(tables["Masts"], hops)
 
     possible = [link for link in links if can_work(survey, link, tallest)]
     schools = {name for name, site in sites.items() if site["role"] == "school"}
     unreachable = {row[0] for row in tables.get("Unreachable schools", [])}
-    assert unreachable == schools - set(built) == schools - connected_by(possible)
+    assert unreachable == schools - set(built) == schools - set(hops_over(possible))
     check_unpriced(survey, sites, unreachable, summary)
     assert run.returncode == (1 if unreachable else 0) and run.stderr == ""
     return summary[1], tables

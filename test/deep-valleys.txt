@@ -3,11 +3,11 @@ Total cost: Rs 0, the cheapest possible
 
 Masts
 -----
-Site         Role    Sections  Mast  Limit  Cost  Fed from
-Town         source         0   0 m    0 m  Rs 0  -
-Kaadu LPS    school         0   0 m    0 m  Rs 0  Town
-Thottam UPS  school         0   0 m    0 m  Rs 0  Town
-Kunnil HS    school         0   0 m    0 m  Rs 0  Town
+Site         Role    Sections  Mast  Limit  Cost  Hops  Serves  Fed from
+Town         source         0   0 m    0 m  Rs 0     0       3  -
+Kaadu LPS    school         0   0 m    0 m  Rs 0     1       1  Town
+Thottam UPS  school         0   0 m    0 m  Rs 0     1       1  Town
+Kunnil HS    school         0   0 m    0 m  Rs 0     1       1  Town
 
 Links to build
 --------------

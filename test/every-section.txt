@@ -12,10 +12,10 @@ Alone   it has no candidate link
 
 Masts
 -----
-Site  Role    Sections  Mast  Limit      Cost  Fed from
-Town  source         0   0 m   13 m     Rs 50  -
-Near  school         2   6 m   12 m  Rs 2,200  Town
-Far   school         0   0 m   12 m      Rs 0  Near
+Site  Role    Sections  Mast  Limit      Cost  Hops  Serves  Fed from
+Town  source         0   0 m   13 m     Rs 50     0       2  -
+Near  school         2   6 m   12 m  Rs 2,200     1       2  Town
+Far   school         0   0 m   12 m      Rs 0     2       1  Near
 
 Relays that aren't built
 ------------------------

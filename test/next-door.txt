@@ -3,10 +3,10 @@ Total cost: Rs 10,000, the cheapest possible
 
 Masts
 -----
-Site       Role    Sections  Mast  Limit       Cost  Fed from
-Town       source        10  60 m   60 m  Rs 10,000  -
-Next door  school         0   0 m    3 m       Rs 0  Town
-Far        school         0   0 m    3 m       Rs 0  Town
+Site       Role    Sections  Mast  Limit       Cost  Hops  Serves  Fed from
+Town       source        10  60 m   60 m  Rs 10,000     0       2  -
+Next door  school         0   0 m    3 m       Rs 0     1       1  Town
+Far        school         0   0 m    3 m       Rs 0     1       1  Town
 
 Links to build
 --------------

@@ -3,9 +3,9 @@ Total cost: Rs 7,500, the cheapest possible
 
 Masts
 -----
-Site       Role    Sections  Mast  Limit      Cost  Fed from
-Town       source         0   0 m    0 m      Rs 0  -
-Kaadu LPS  school         2   6 m   12 m  Rs 7,500  Town
+Site       Role    Sections  Mast  Limit      Cost  Hops  Serves  Fed from
+Town       source         0   0 m    0 m      Rs 0     0       1  -
+Kaadu LPS  school         2   6 m   12 m  Rs 7,500     1       1  Town
 
 Relays that aren't built
 ------------------------

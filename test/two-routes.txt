@@ -3,10 +3,10 @@ Total cost: Rs 10,000, the cheapest possible
 
 Masts
 -----
-Site       Role    Sections  Mast  Limit       Cost  Fed from
-Town       source         0   0 m    0 m       Rs 0  -
-Church     relay          0   0 m    0 m  Rs 10,000  Town
-Kaadu LPS  school         0   0 m    0 m       Rs 0  Church
+Site       Role    Sections  Mast  Limit       Cost  Hops  Serves  Fed from
+Town       source         0   0 m    0 m       Rs 0     0       1  -
+Church     relay          0   0 m    0 m  Rs 10,000     1       1  Town
+Kaadu LPS  school         0   0 m    0 m       Rs 0     2       1  Church
 
 Relays that aren't built
 ------------------------
