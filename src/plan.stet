@@ -34,10 +34,12 @@ pub type Plan {
 pub table Flaw | message: Str {
   too_tall     | "a mast is over its site's limit"
   cut_off      | "a site is built but not connected"
+  too_far      | "a school is more hops from the source than its limit"
   left_out     | "a school that could be connected is left out"
 }
 
 // Masts that could be built, with a count for each site that falls along its route to the source.
+// So no site is more hops from the source than its count.
 pub data Network { masts: List<Size?>, hops: List<Size?> }
 
 pub spec fn works_as_built(survey: Survey, link: Link, masts: [Size?]) -> Bool {
@@ -54,13 +56,15 @@ pub spec fn leads_nearer(link: Link, site: Int, hops: [Size?]) -> Bool {
     and fewer < more
 }
 
-// The source is built, each mast is within its limit, and each built site is connected.
+// The source is built, each mast is within its limit, and each built site is connected within any
+// limit on its hops.
 pub spec fn Network.is_sound(self, survey: Survey) -> Bool {
   @masts.size == survey.sites.size
     and @masts[survey.source] is not none
     and every site, mast in @masts {
       if mast is some(sections) {
         survey.allows(site, sections)
+          and survey.allows_hops(site, depth(@hops, site))
           and (site == survey.source or any link in survey.links {
             works_as_built(survey, link, @masts) and leads_nearer(link, site, @hops)
           })
@@ -68,11 +72,12 @@ pub spec fn Network.is_sound(self, survey: Survey) -> Bool {
     }
 }
 
-// Each site's hops from the source if every mast were as tall as it may be.
+// Each site's hops from the source if every mast were as tall as it may be. A school that would be
+// over its limit isn't counted, and carries nobody's connection.
 pub fn hops_with_tallest_masts(survey: Survey) -> List<Size?> {
   claim result.size == survey.sites.size and result[survey.source] == 0
 
-  // No masts can make a link work between a site that's counted and one that isn't.
+  // No masts can make a link work that would bring a site nearer, or within its limit.
   claim is_closed(survey, result)
   claim is_traceable(survey, result)
 
@@ -85,11 +90,19 @@ pub fn hops_with_tallest_masts(survey: Survey) -> List<Size?> {
     built_is_counted(survey, result, network, site)
   }
 
-  joins = survey.links.map(link => {
+  limits = survey.sites.map(site => site.max_hops)
+  routes.count_hops(limits, survey.source, possible_joins(survey))
+}
+
+// The fewest hops that any masts could give each site, if no school had a limit on them.
+pub fn fewest_hops_without_limits(survey: Survey) -> List<Size?> {
+  routes.count_hops(List.filled(survey.sites.size, none), survey.source, possible_joins(survey))
+}
+
+fn possible_joins(survey: Survey) -> List<Join> {
+  survey.links.map(link => {
     Join { near: link.near, far: link.far, is_open: survey.link_can_work(link) }
   })
-
-  routes.count_hops(survey.sites.size, survey.source, joins)
 }
 
 pub proof fn raising_limits_loses_no_site(before: Survey, after: Survey, site: Size) {
@@ -117,6 +130,11 @@ pub spec fn has_raised_limits(before: Survey, after: Survey) -> Bool {
     and every index, site in before.sites {
       after.sites[index].mast_base == site.mast_base
         and after.sites[index].mast_limit >= site.mast_limit
+        and (if after.sites[index].max_hops is some(raised) {
+          site.max_hops is some(limit) and raised >= limit
+        } else {
+          true
+        })
     }
 }
 
@@ -238,6 +256,26 @@ pub fn recheck(survey: Survey, masts: [Size?]) -> Plan {
     }
   }
 
+  // No kept link would bring a site any nearer, so a site's hops are those of its chain of feeds.
+  claim if succeeds {
+    every index, link in survey.links {
+      if result.links[index].verdict is :kept {
+        result.hops[link.near] is some(near)
+          and result.hops[link.far] is some(far)
+          and (near - far).abs() <= 1
+      }
+    }
+  }
+
+  // No connected school is more hops from the source than its limit.
+  claim if succeeds {
+    result.hops[survey.source] == 0 and every index, site in survey.sites {
+      if masts[index] is not none and site.max_hops is some(limit) {
+        result.hops[index] is some(count) and count <= limit
+      }
+    }
+  }
+
   // A school is only left out if the tallest masts wouldn't connect it either.
   claim if succeeds {
     every site, mast in masts {
@@ -268,12 +306,15 @@ pub fn recheck(survey: Survey, masts: [Size?]) -> Plan {
     Join { near: link.near, far: link.far, is_open: links[index].verdict is :kept }
   })
 
-  hops = routes.count_hops(masts.size, survey.source, joins)
+  hops = routes.count_hops(List.filled(masts.size, none), survey.source, joins)
   possible_hops = hops_with_tallest_masts(survey)
   for site, mast in masts {
     is_needed = survey.sites[site].role is not :relay and possible_hops[site] is not none
     if mast is none and is_needed { fail Flaw.left_out }
     if mast is not none and hops[site] is none { fail Flaw.cut_off }
+    if hops[site] is some(count) and survey.sites[site].max_hops is some(limit) and count > limit {
+      fail Flaw.too_far
+    }
   }
 
   feeds: List<Size?> =

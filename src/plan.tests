@@ -46,3 +46,15 @@ test "the source is built even if it can reach no school" {
   expect recheck(alone, [none, none]) fails :left_out
   expect recheck(alone, [0, none]).masts == [0, none]
 }
+
+test "a school has to be within its limit on hops, and is left out only if it can't be" {
+  var hills = valley()
+  hills.sites[2].max_hops = 1
+  expect recheck(hills, [0, 2, 0, none, none]) fails :too_far
+  expect recheck(hills, [0, 2, none, none, none]) fails :left_out
+  expect recheck(hills, [2, 0, 2, none, none]).hops == [0, 1, 1, none, none]
+
+  _ = hills.links.remove(2)
+  expect recheck(hills, [4, 4, 4, none, none]) fails :too_far
+  expect recheck(hills, [0, 2, none, none, none]).hops == [0, 1, none, none, none]
+}

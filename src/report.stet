@@ -1,7 +1,7 @@
 // The plan as the technician reads it.
 import unicode
 import ./beam { Obstacle }
-import ./plan { CheckedLink, Plan, Verdict, hops_with_tallest_masts }
+import ./plan { CheckedLink, Plan, Verdict, fewest_hops_without_limits, hops_with_tallest_masts }
 import ./search { Least }
 import ./survey { Link, Role, Survey }
 
@@ -24,9 +24,9 @@ const fix_lower_title =
 pub fn report(survey: Survey, plan: Plan, least: Least) -> Text {
   var sections: List<Text> = [
     summary(survey, plan, least),
-    unbuilt_section(survey, plan, :school, "Unreachable schools"),
+    unreachable_section(survey, plan),
     mast_section(survey, plan),
-    unbuilt_section(survey, plan, :relay, "Relays that aren't built"),
+    unbuilt_relay_section(survey, plan),
   ]
 
   for group in LinkGroup.all { sections.push(link_section(survey, plan, group)) }
@@ -84,10 +84,27 @@ fn price_list_warning(survey: Survey) -> Text {
   "No mast over {metres(tallest)} was tried: some sites allow more, but the price list stops there.\n"
 }
 
-fn unbuilt_section(survey: Survey, plan: Plan, role: Role, title: Str) -> Text {
+fn unreachable_section(survey: Survey, plan: Plan) -> Text {
+  fewest_hops = fewest_hops_without_limits(survey)
+  var rows = List<List<Text>>()
+  for site in unbuilt_sites(survey, plan, :school) {
+    school = survey.sites[site]
+    reason: Text = match (fewest_hops[site], school.max_hops) {
+      (none, _) => why_unreachable(survey, site)
+      (some(hops), some(limit)) if hops > limit => "it needs {hops} hops, and its limit is {limit}"
+      else => "every route that's short enough passes through an unreachable school"
+    }
+
+    rows.push([school.name, reason])
+  }
+
+  section("Unreachable schools", ["Site", "Why"], rows, [])
+}
+
+fn unbuilt_relay_section(survey: Survey, plan: Plan) -> Text {
   possible_hops = hops_with_tallest_masts(survey)
   var rows = List<List<Text>>()
-  for site in unbuilt_sites(survey, plan, role) {
+  for site in unbuilt_sites(survey, plan, :relay) {
     reason = if possible_hops[site] is none {
       why_unreachable(survey, site)
     } else {
@@ -97,7 +114,7 @@ fn unbuilt_section(survey: Survey, plan: Plan, role: Role, title: Str) -> Text {
     rows.push([survey.sites[site].name, reason])
   }
 
-  section(title, ["Site", "Why"], rows, [])
+  section("Relays that aren't built", ["Site", "Why"], rows, [])
 }
 
 fn why_unreachable(survey: Survey, site: Size) -> Str {

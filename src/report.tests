@@ -58,3 +58,27 @@ test "a plan says so if the search was stopped before it had settled the relays"
   expect report(hills, checked, Least { rupees: 0, relays: 1 }).lines()[1]
     == "Total cost: Rs 0, the cheapest possible"
 }
+
+test "a school that's over its limit cuts off the sites behind it, whatever their own limits" {
+  sites = [
+    sample_site("Town", :source),
+    sample_site("Near", :school),
+    survey.Site { ..sample_site("Strict", :school), max_hops: 1 },
+    survey.Site { ..sample_site("Just", :school), max_hops: 3 },
+    survey.Site { ..sample_site("Short", :school), max_hops: 3 },
+    sample_site("Free", :school),
+    sample_site("Hilltop", :relay),
+    survey.Site { ..sample_site("Alone", :school), max_hops: 1 },
+  ]
+  hills = sample_survey(sites, List.filled_by(6, site => sample_link(site, site + 1, needs_m: 0)))
+  checked = plan.recheck(hills, [0, 0, none, none, none, none, none, none])
+  expect unreachable_section(hills, checked).lines()[3..] == [
+    "Strict  it needs 2 hops, and its limit is 1",
+    "Just    every route that's short enough passes through an unreachable school",
+    "Short   it needs 4 hops, and its limit is 3",
+    "Free    every route that's short enough passes through an unreachable school",
+    "Alone   it has no candidate link",
+  ]
+  expect unbuilt_relay_section(hills, checked).lines()[3..]
+    == ["Hilltop  its working links lead only to other unreachable sites"]
+}

@@ -10,7 +10,9 @@ test "hops match the library's shortest paths" (
   edges = joins.filter(join => join.is_open).map(join => (Int(join.near), Int(join.far)))
   network = graph.Network.undirected(6, edges) else panic("the sites exist")
   paths = network.shortest_paths([source], List.filled(edges.size, u32(1)))
-  for site, hops in count_hops(6, source, joins) { expect hops == paths.cost(site) }
+  for site, hops in count_hops(List.filled(6, none), source, joins) {
+    expect hops == paths.cost(site)
+  }
 }
 
 test "only an open join from a nearer site is a feed" {
@@ -21,4 +23,16 @@ test "only an open join from a nearer site is a feed" {
   expect not Join { near: 0, far: 1, is_open: false }.feeds(1, hops)
   expect not Join { near: 2, far: 1, is_open: true }.feeds(1, hops)
   expect not Join { near: 3, far: 1, is_open: true }.feeds(1, hops)
+}
+
+test "a site that's over its limit isn't counted, and the next goes the long way round" {
+  joins = [(0, 1), (1, 2), (2, 3), (1, 4), (4, 5), (5, 3)].map(((near, far)) => Join {
+    near,
+    far,
+    is_open: true,
+  })
+
+  expect count_hops([none, 1, 2, 3, none, none], 0, joins) == [0, 1, 2, 3, 2, 3]
+  expect count_hops([none, 1, 1, 4, none, none], 0, joins) == [0, 1, none, 4, 2, 3]
+  expect count_hops([none, 1, 1, 3, none, none], 0, joins) == [0, 1, none, none, 2, 3]
 }

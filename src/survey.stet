@@ -10,6 +10,8 @@ pub type BaseElevation = Int where -10_000_000 <= it <= 20_000_000
 
 pub type Rupees = Int where 0 <= it <= 1_000_000_000_000
 
+pub type HopLimit = Int where 1 <= it <= 10_000
+
 pub type Role = source | school | relay
 
 pub data Site {
@@ -20,6 +22,8 @@ pub data Site {
   mast_limit: Height,
   // This is paid if the site is used at all, even with no mast.
   setup_cost: Rupees,
+  // The most links that there may be between a school and the source.
+  max_hops: HopLimit? = none,
 }
 
 // `near` and `far` are positions in the survey's sites.
@@ -41,11 +45,20 @@ pub data Survey {
     mast_prices.is_sorted(),
     source < sites.size,
     every index, site in sites { (site.role is :source) == (index == source) },
+    every site in sites { site.max_hops is none or site.role is :school },
     every link in links { link.near < sites.size and link.far < sites.size }
 
 // The claims measure the code against these spec functions, so the code mustn't share them.
 pub spec fn Survey.allows(self, site: Int, sections: Int) -> Bool {
   0 <= sections <= @mast_prices.size and sections * @section_height <= @sites[site].mast_limit
+}
+
+pub spec fn Survey.allows_hops(self, site: Int, hops: Int) -> Bool {
+  if @sites.get(site) is some(found) and found.max_hops is some(limit) {
+    hops <= limit
+  } else {
+    true
+  }
 }
 
 pub spec fn Survey.bill_at(self, site: Int, mast: Size?) -> Int {

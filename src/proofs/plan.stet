@@ -6,18 +6,27 @@ pub spec fn works_at_tallest(survey: Survey, link: Link) -> Bool {
     and survey.can_carry(link, survey.most_sections(link.near), survey.most_sections(link.far))
 }
 
+spec fn is_passed_on(survey: Survey, hops: [Size?], from: Size, to: Size) -> Bool {
+  if hops.get(from) is some(some(before)) and survey.allows_hops(to, before + 1) {
+    hops.get(to) is some(some(after)) and after <= before + 1
+  } else {
+    true
+  }
+}
+
 spec fn is_closed(survey: Survey, hops: [Size?]) -> Bool {
-  hops.size == survey.sites.size
-    and hops[survey.source] is not none
-    and every link in survey.links {
-      if works_at_tallest(survey, link) { (hops[link.near] is none) == (hops[link.far] is none) }
+  hops.size == survey.sites.size and hops[survey.source] == 0 and every link in survey.links {
+    if works_at_tallest(survey, link) {
+      is_passed_on(survey, hops, link.near, link.far)
+        and is_passed_on(survey, hops, link.far, link.near)
     }
+  }
 }
 
 spec fn is_traceable(survey: Survey, hops: [Size?]) -> Bool {
   every site, count in hops {
     if count is not none and site != survey.source {
-      any link in survey.links {
+      survey.allows_hops(site, depth(hops, site)) and any link in survey.links {
         works_at_tallest(survey, link) and leads_nearer(link, site, hops)
       }
     }
@@ -31,7 +40,8 @@ pub spec fn depth(hops: [Size?], site: Int) -> Int {
 proof fn built_is_counted(survey: Survey, hops: [Size?], network: Network, site: Int) {
   require is_closed(survey, hops), network.is_sound(survey), 0 <= site < survey.sites.size
   decreases depth(network.hops, site)
-  claim network.masts[site] is none or hops[site] is not none
+  claim network.masts[site] is none
+    or (hops[site] is some(count) and count <= depth(network.hops, site))
 
   feed = survey.links.first_where(
     link => works_as_built(survey, link, network.masts) and leads_nearer(link, site, network.hops)
@@ -51,7 +61,7 @@ proof fn stays_counted(
     is_closed(after, new_hops)
   require 0 <= site < old_hops.size, old_hops.size == new_hops.size
   decreases depth(old_hops, site)
-  claim old_hops[site] is none or new_hops[site] is not none
+  claim if old_hops[site] is some(was) { new_hops[site] is some(count) and count <= was }
 
   feed = before.links.first_where(
     link => works_at_tallest(before, link) and leads_nearer(link, site, old_hops)
