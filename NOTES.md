@@ -21,7 +21,7 @@ None.
 - A site may be an optional relay, such as a hilltop, which is built only where the plan routes a school through it.
 - The cost is the masts and the sites' setup costs. Radios aren't priced, and bandwidth isn't limited.
 - A site's hops are the links in its chain to the source, including those into and out of relays. A school's limit is its own `max_hops`, or else `--max-hops`, or else the survey's `max_hops`, or else it has none. A relay never has one, and may be built just to shorten a chain.
-- A hop limit is a whole number from 1 to 10,000. Any other is refused, even a survey's that `--max-hops` replaces, and so is `max_hops` on a relay or the source.
+- A hop limit is a whole number from 1 to 10,000. Any other is refused, including a null or a survey's that `--max-hops` replaces, and so is `max_hops` on a relay or the source.
 - A school that can't be brought within its limit is unreachable. It isn't built, costs nothing and carries no other site's connection.
 - An unreachable school's reason goes by the fewest hops that any allowed masts could give it if no school had a limit. If that's over its limit, the plan gives both numbers. If it isn't, every route that's short enough passes through an unreachable school. If it couldn't be connected even then, the reason is about its links.
 - A relay that's cut off by unreachable schools is said to have working links that lead only to other unreachable sites.

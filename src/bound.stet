@@ -5,7 +5,7 @@
 // the price of the cheapest exit can be added to the bound, as long as it's then counted as paid
 // toward every one of those exits, so that no rupee is counted twice. A mast goes up once it's paid
 // for, and islands merge until there are none.
-part proofs/bound
+part shortcuts, proofs/bound
 
 import ./problem { Arc, Cost, Problem, Range, Rival, are_within }
 
@@ -20,8 +20,8 @@ pub data Bound {
 // A plan takes this exit if the site is at this level or higher.
 data Exit { site: Size, level: Int }
 
-data Island { exit_count: Size, leader: Size }
-Island is Ordered
+// A school with a limit on hops leads a second island, which lasts until it's within its limit.
+data Island { exit_count: Size, leader: Size, is_for_hops: Bool }
 
 pub spec fn Bound.unpaid_at(self, levels: [Int], site: Int) -> Int {
   if 0 <= site < min(levels.size, @unpaid.size) {
@@ -31,7 +31,7 @@ pub spec fn Bound.unpaid_at(self, levels: [Int], site: Int) -> Int {
   }
 }
 
-// Returns none if no levels in these ranges connect every school.
+// Returns none if no levels in these ranges connect every school within its limit.
 pub fn lower_bound(problem: Problem, ranges: [Range]) -> Bound? {
   require problem.contains(ranges)
   claim if result is some(bound) { are_within(bound.levels, ranges) }
@@ -60,8 +60,17 @@ pub fn lower_bound(problem: Problem, ranges: [Range]) -> Bound? {
   var islands = Heap<Island>()
   for site, range in ranges {
     if range.low > 0 and site != problem.source {
-      islands.push(Island { exit_count: 0, leader: site }, comes_first)
+      islands.push(Island { exit_count: 0, leader: site, is_for_hops: false }, comes_first)
+      if problem.max_hops[site] is not none {
+        islands.push(Island { exit_count: 0, leader: site, is_for_hops: true }, comes_first)
+      }
     }
+  }
+
+  from_source = if problem.max_hops.any(limit => limit is not none) {
+    problem.hops_from(problem.source, ranges.map(range => range.high))
+  } else {
+    List<Int>()
   }
 
   while islands.pop(comes_first) is some(island) {
@@ -70,7 +79,13 @@ pub fn lower_bound(problem: Problem, ranges: [Range]) -> Bound? {
     // Every plan costs at least what's been paid, plus what's still unpaid on its own masts.
     invariant explorer.is_ready(problem) and bound.fits(ranges) and bound.is_true(problem, ranges)
 
-    exits = explorer.find_exits(problem, ranges, bound.levels, island.leader) else continue
+    found = if island.is_for_hops {
+      find_shortcuts(problem, ranges, bound.levels, from_source, island.leader)
+    } else {
+      explorer.find_exits(problem, ranges, bound.levels, island.leader)
+    }
+
+    exits = found else continue
     has_lost_turn = islands.peek() is some(next) and next.exit_count < exits.size
     if not has_lost_turn {
       price = try bound.least_price(exits)
@@ -85,7 +100,10 @@ pub fn lower_bound(problem: Problem, ranges: [Range]) -> Bound? {
   bound
 }
 
-fn comes_first(first: Island, second: Island) -> Bool { first < second }
+fn comes_first(first: Island, second: Island) -> Bool {
+  first.exit_count < second.exit_count
+    or (first.exit_count == second.exit_count and first.leader < second.leader)
+}
 
 fn nothing_paid(problem: Problem, ranges: [Range]) -> Bound {
   proved require problem.contains(ranges)
@@ -224,6 +242,7 @@ fn Explorer.explore(
   }
 
   var seen: List<Size> = [leader], pending: List<Size> = [leader]
+  seen.reserve(levels.size)
   @needs[leader] = on_island
   while pending.pop() is some(site) {
     invariant is_explored_except(problem, ranges, levels, @needs, pending, -1)
@@ -269,6 +288,7 @@ fn take_exits(edit needs: List<Int>, seen: [Size], ranges: [Range], levels: [Int
   }
 
   var exits = List<Exit>()
+  exits.reserve(seen.size)
   for site in seen {
     invariant every exit in exits { needs[exit.site] == unseen }
     invariant every each, need in old needs {

@@ -1,5 +1,5 @@
 import ./problem { rupee_weight }
-import ./samples { random_survey, sample_link, sample_site, sample_survey }
+import ./samples { random_survey, sample_link, sample_site, sample_survey, with_hop_limits }
 
 fn all_choices(ranges: [Range]) -> List<List<Int>> {
   var choices: List<List<Int>> = [[]]
@@ -13,7 +13,8 @@ fn all_choices(ranges: [Range]) -> List<List<Int>> {
 }
 
 test "no plan costs less than the bound and what's unpaid on its masts" (seed: u64) {
-  problem = Problem(random_survey(seed, 5))
+  hills = random_survey(seed, 5)
+  problem = Problem(each(hills, with_hop_limits(hills, seed, 3)))
   bound = lower_bound(problem, problem.ranges) else panic("the tallest masts connect")
   expect problem.connects(bound.levels)
   for levels in all_choices(problem.ranges) {

@@ -5,12 +5,14 @@ import system
 import ./plan { recheck }
 import ./report { report, unbuilt_sites }
 import ./search { cheapest_masts }
+import ./survey { HopLimit }
 import ./survey_file
 
 // Finds the cheapest mast heights that connect a survey's schools to their source.
 data Options {
   survey: cli.FileOrDash,     // the survey, as JSON, or - for standard input
   time_limit: Duration = 1m,  // stop searching after this long, and give the best plan so far
+  max_hops: HopLimit?,        // the limit on hops for schools that don't have their own
 }
 
 Options is cli.Cli { survey as "SURVEY" }
@@ -30,7 +32,9 @@ fn main() -> u8 {
     return complain(bad_input, "{e}")
   }
 
-  survey = survey_file.parse(input) catch e { return complain(bad_input, e.message) }
+  survey = survey_file.parse(input, options.max_hops) catch e {
+    return complain(bad_input, e.message)
+  }
 
   start = Clock.monotonic()
   outcome = cheapest_masts(survey, () => Clock.monotonic() - start >= options.time_limit)

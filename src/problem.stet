@@ -3,7 +3,7 @@
 part spurs, proofs/problem, proofs/spurs
 
 import ./plan { Network }
-import ./survey { Link, Survey }
+import ./survey { Link, Site, Survey }
 
 // The search counts money and relays in one number. A relay adds 1, and a rupee adds more than all
 // of the relays could, so they only break ties. On a large survey that may not fit in an Int.
@@ -27,8 +27,11 @@ pub type Problem {
   pub readonly source: Size,
   pub readonly nodes: List<Node>,
   pub readonly ranges: List<Range>,
+  // The most hops that there may be between each site and the source.
+  pub readonly max_hops: List<Int?>,
 }
   claim @source < @nodes.size == @ranges.size and @ranges[@source].low > 0
+  claim @max_hops.size == @nodes.size
   claim every site, range in @ranges { 0 <= range.low <= range.high < @nodes[site].costs.size }
   claim are_two_way(@nodes)
 
@@ -62,12 +65,17 @@ pub spec fn Rival.is_fed_by(self, site: Int, arc: Arc) -> Bool {
     and 0 <= @depths[arc.to] < @depths[site]
 }
 
+pub spec fn Problem.allows_depth(self, site: Int, depth: Int) -> Bool {
+  if @max_hops.get(site) is some(some(limit)) { depth <= limit } else { true }
+}
+
 pub spec fn Problem.routes(self, rival: Rival) -> Bool {
   opaque
 
   rival.levels.size == @nodes.size and every site, node in @nodes {
     if rival.levels[site] > 0 and site != @source {
-      any arc in node.arcs { rival.is_fed_by(site, arc) }
+      @allows_depth(site, rival.depths.get(site) else 0)
+        and any arc in node.arcs { rival.is_fed_by(site, arc) }
     }
   }
 }
@@ -119,7 +127,18 @@ pub fn Problem.new(survey: Survey) -> Problem {
     network_is_rival(survey, result, network)
   }
 
-  Problem { source: survey.source, nodes: linked_nodes(survey), ranges: level_ranges(survey) }
+  Problem {
+    source: survey.source,
+    nodes: linked_nodes(survey),
+    ranges: level_ranges(survey),
+    max_hops: survey.sites.map(site => limit_to_keep(survey, site)),
+  }
+}
+
+// A limit that not even a chain through every site could break would only slow the search.
+fn limit_to_keep(survey: Survey, site: Site) -> Int? {
+  limit = try site.max_hops
+  if limit < survey.sites.size - 1 { limit } else { none }
 }
 
 fn level_ranges(survey: Survey) -> List<Range> {
@@ -233,22 +252,34 @@ pub fn Problem.cost(self, levels: [Int]) -> Cost {
   total
 }
 
-// Whether these levels connect every site that has to be connected.
-pub fn Problem.connects(self, levels: [Int]) -> Bool {
-  var is_reached = List.filled(@nodes.size, false)
-  var pending: List<Size> = [@source]
-  is_reached[@source] = true
-  while pending.pop() is some(site) {
+pub const unreached = 1 << 60
+
+// The fewest links that work at these levels between `start` and each site.
+pub fn Problem.hops_from(self, start: Size, levels: [Int]) -> List<Int> {
+  var hops = List.filled(@nodes.size, unreached)
+  var queue: List<Size> = [start], visited = 0
+  queue.reserve(@nodes.size)
+  hops[start] = 0
+  while visited < queue.size {
+    site = queue[visited]
+    next = hops[site] + 1
     for arc in @nodes[site].arcs {
-      if not is_reached[arc.to] and levels[arc.to] >= arc.needs[levels[site]] {
-        is_reached[arc.to] = true
-        pending.push(arc.to)
+      if hops[arc.to] > next and levels[arc.to] >= arc.needs[levels[site]] {
+        hops[arc.to] = next
+        queue.push(arc.to)
       }
     }
+
+    visited += 1
   }
 
-  for site, range in @ranges {
-    if range.low > 0 and not is_reached[site] { return false }
+  hops
+}
+
+// Whether these levels connect every site that has to be connected, within its limit on hops.
+pub fn Problem.connects(self, levels: [Int]) -> Bool {
+  for site, hops in @hops_from(@source, levels) {
+    if @ranges[site].low > 0 and hops > (@max_hops[site] else unreached - 1) { return false }
   }
 
   true

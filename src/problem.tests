@@ -1,4 +1,4 @@
-import ./samples { random_survey, sample_link, sample_site, sample_survey }
+import ./samples { random_survey, sample_link, sample_site, sample_survey, with_hop_limits }
 
 test "a link becomes the levels that each end needs of the other" {
   sites = [sample_site("Town", :source), sample_site("Hilltop", :relay, 6, setup_cost: 50)]
@@ -17,7 +17,8 @@ fn passes_recheck(hills: Survey, levels: [Int]) -> Bool {
 }
 
 test "trimmed masts pass the recheck, and wouldn't if any were lower" (seed: u64) {
-  hills = random_survey(seed, 8)
+  unlimited = random_survey(seed, 8)
+  hills = each(unlimited, with_hop_limits(unlimited, seed, 4))
   problem = Problem(hills)
   var levels = problem.ranges.map(range => range.high)
   problem.trim(edit levels)

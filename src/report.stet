@@ -85,9 +85,12 @@ fn price_list_warning(survey: Survey) -> Text {
 }
 
 fn unreachable_section(survey: Survey, plan: Plan) -> Text {
+  unreachable = unbuilt_sites(survey, plan, :school)
+  if unreachable.is_empty() { return "" }
+
   fewest_hops = fewest_hops_without_limits(survey)
   var rows = List<List<Text>>()
-  for site in unbuilt_sites(survey, plan, :school) {
+  for site in unreachable {
     school = survey.sites[site]
     reason: Text = match (fewest_hops[site], school.max_hops) {
       (none, _) => why_unreachable(survey, site)

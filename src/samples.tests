@@ -2,7 +2,7 @@
 import random
 import ./beam { Allowances, Obstacle, RadioPath }
 import ./radio { Radio }
-import ./survey { Link, Role, Site, Survey }
+import ./survey { HopLimit, Link, Role, Site, Survey }
 
 pub fn sample_site(name: Str, role: Role, limit_m: Int = 12, setup_cost: Int = 0) -> Site {
   Site { name, role, mast_base: 100_000, mast_limit: limit_m * 1000, setup_cost }
@@ -129,6 +129,22 @@ pub fn uneven_survey(seed: u64, site_count: Size) -> Survey {
   })
 
   Survey { ..hills, sites, links }
+}
+
+// The same survey with limits on hops, up to `highest`. Most schools share one, some have their own
+// and some have none.
+pub fn with_hop_limits(hills: Survey, seed: u64, highest: Int) -> Survey {
+  var rng = random.new(seed ^ 1)
+  usual = rng.between(1, highest)
+  sites = hills.sites.map(site => {
+    if site.role is not :school or rng.chance(0.2) { return site }
+    Site {
+      ..site,
+      max_hops: HopLimit(if rng.chance(0.7) { usual } else { rng.between(1, highest) }),
+    }
+  })
+
+  Survey { ..hills, sites }
 }
 
 // A 30 m link over one tree. A level beam has `spare_db` more than a 15 dB margin.

@@ -1,7 +1,7 @@
 import ./plan
 import ./samples {
   branching_survey, random_survey, sample_link, sample_site, sample_survey, tied_survey,
-  uneven_survey,
+  uneven_survey, with_hop_limits,
 }
 
 fn full_search(hills: Survey) -> List<Size?> { cheapest_masts(hills, () => false).masts }
@@ -56,14 +56,18 @@ fn working_pairs(hills: Survey) -> List<List<List<Bool>>> {
   )
 }
 
+// Connects sites one hop at a time. A school that's reached too late stays out.
 fn score(hills: Survey, works: [List<List<Bool>>], masts: [Size?]) -> Score {
-  var connected: List<Size> = [hills.source], known = 0
+  var connected: List<Size> = [hills.source], known = 0, hops = 0
   while known < connected.size {
     known = connected.size
+    hops += 1
     for index, link in hills.links {
       (some(near), some(far)) = (masts[link.near], masts[link.far]) else continue
-      if works[index][near][far] and connected.has(link.near) != connected.has(link.far) {
-        connected.push(if connected.has(link.near) { link.far } else { link.near })
+      has_near = connected[..known].has(link.near)
+      if works[index][near][far] and has_near != connected[..known].has(link.far) {
+        next = if has_near { link.far } else { link.near }
+        if hops <= (hills.sites[next].max_hops else hops) { connected.push_unique(next) }
       }
     }
   }
@@ -116,6 +120,42 @@ fn best_score_by_sets(hills: Survey, works: [List<List<Bool>>]) -> Score {
 
     branches[set] = branch_costs(hills, works, trees[set])
     if trees[set][hills.source].min() is some(cost) and cost < impossible {
+      scores.push((left_out, cost, relays))
+    }
+  }
+
+  scores.min() else panic("the source is a tree by itself")
+}
+
+// The same with limits on hops. The trees whose roots are at one depth are made of the branches at
+// the next.
+fn best_score_by_depths(hills: Survey, works: [List<List<Bool>>]) -> Score {
+  no_trees = List.filled(1 << hills.sites.size, List.filled(hills.sites.size, [impossible; 5]))
+  var trees = copy no_trees
+  for depth in reverse 0..hills.sites.size {
+    branches = trees.map(tree => branch_costs(hills, works, tree))
+    trees = copy no_trees
+    for set in 1..trees.size {
+      for root, site in hills.sites {
+        if not holds(set, root) or depth > (site.max_hops else depth) { continue }
+        trees[set][root] = if set == 1 << root {
+          lone_costs(hills, site)
+        } else {
+          joined_costs(trees, branches, set, root)
+        }
+      }
+    }
+  }
+
+  var scores = List<Score>()
+  for set, tree in trees {
+    var left_out = 0, relays = 0
+    for index, site in hills.sites {
+      if site.role is :school and not holds(set, index) { left_out += 1 }
+      if site.role is :relay and holds(set, index) { relays += 1 }
+    }
+
+    if tree[hills.source].min() is some(cost) and cost < impossible {
       scores.push((left_out, cost, relays))
     }
   }
@@ -186,6 +226,17 @@ test "no masts connect more schools, or as many for less, or as cheaply with few
   expect plan.recheck(hills, outcome.masts).masts == outcome.masts
 }
 
+test "within the limits on hops, no masts connect more schools, or do it for less" (seed: u64) {
+  unlimited = each(random_survey(seed, 5), branching_survey(seed, 5), tied_survey(seed, 5))
+  hills = with_hop_limits(unlimited, seed, 3)
+  works = working_pairs(hills)
+  best = best_score(hills, works, [])
+  expect best_score_by_depths(hills, works) == best
+  outcome = cheapest_masts(hills, () => false)
+  expect score(hills, works, plan.recheck(hills, outcome.masts).masts) == best
+    and outcome.least == Least { rupees: best.1, relays: best.2 }
+}
+
 test "a search that's stopped still has a sound plan, and a true bound" (seed: u64, patience: u8) {
   hills = random_survey(seed, 12)
   var asked = 0
@@ -199,13 +250,8 @@ test "a search that's stopped still has a sound plan, and a true bound" (seed: u
   expect plan.recheck(hills, outcome.masts).masts == outcome.masts
 }
 
-test "on ten sites, each stage of the search brackets the true least cost, and the last meets it" (
-  seed: u64,
-) {
-  set_time_limit(120s)
-  hills = each(uneven_survey(seed, 10), tied_survey(seed, 10))
-  works = working_pairs(hills)
-  (fewest_left_out, least, fewest_relays) = best_score_by_sets(hills, works)
+fn check_each_stage(hills: Survey, works: [List<List<Bool>>], best: Score) {
+  (fewest_left_out, least, fewest_relays) = best
   for patience in [0, 3, 10, 30, 100, Int.max_value()] {
     var asked = 0
     outcome = cheapest_masts(hills, () => {
@@ -219,6 +265,25 @@ test "on ten sites, each stage of the search brackets the true least cost, and t
     expect asked > patience
       or (outcome.least == Least { rupees: cost, relays } and relays == fewest_relays)
   }
+}
+
+test "on ten sites, each stage of the search brackets the true least cost, and the last meets it" (
+  seed: u64,
+) {
+  set_time_limit(120s)
+  hills = each(uneven_survey(seed, 10), tied_survey(seed, 10))
+  works = working_pairs(hills)
+  check_each_stage(hills, works, best_score_by_sets(hills, works))
+}
+
+test "on eight sites with limits on hops, each stage keeps them and brackets the least cost" (
+  seed: u64,
+) {
+  set_time_limit(120s)
+  unlimited = each(uneven_survey(seed, 8), branching_survey(seed, 8), tied_survey(seed, 8))
+  hills = with_hop_limits(unlimited, seed, 5)
+  works = working_pairs(hills)
+  check_each_stage(hills, works, best_score_by_depths(hills, works))
 }
 
 // Whether the search finishes within a few steps for each site, with masts that meet its bound.
@@ -241,6 +306,21 @@ test "forty schools in a line along a valley are planned quickly, at the least c
 
 test "sites that have no choice of route are planned quickly, at the least cost" (seed: u64) {
   expect is_settled_quickly(branching_survey(seed, 100))
+}
+
+test "limits on hops don't slow the planning of sites that have no choice of route" (seed: u64) {
+  expect is_settled_quickly(with_hop_limits(branching_survey(seed, 100), seed, 40))
+}
+
+test "a limit at the end of a spur reaches back to the loop that feeds it" {
+  var hills = with_relay(0)
+  hills.sites.push(survey.Site { ..sample_site("Beyond", :school), max_hops: 3 })
+  hills.links.push(sample_link(1, 3, needs_m: 0))
+  expect full_search(hills) == [0, 0, 0, 0]
+  hills.sites[3].max_hops = 2
+  expect full_search(hills) == [2, 2, none, 0]
+  hills.sites[3].max_hops = 1
+  expect full_search(hills) == [0, 0, 0, none]
 }
 
 // Each school is reached from the one before by either of two relays.

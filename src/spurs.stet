@@ -2,7 +2,8 @@
 //
 // A spur is a site with only one neighbour, its feeder. Its best mast follows from the feeder's, so
 // its cost can be folded into the feeder's costs. That may leave the feeder a spur, so a whole line
-// or tree of sites folds away, where the search would take exponential time.
+// or tree of sites folds away, where the search would take exponential time. A spur is one hop
+// further than its feeder, so its limit on hops is folded in too.
 part of problem
 
 // Levels for a feeder and its spur that connect the spur if it's built, and what both then cost.
@@ -68,7 +69,13 @@ fn Problem.fold(edit self, spur: Size, feeder: Size) -> Fold {
   best = cheapest_from_each_level(@pairings(spur, feeder), @nodes[feeder].costs.size)
   @nodes[feeder].costs = best.map(pairing => pairing.cost)
   @nodes[spur].costs = List.filled(@nodes[spur].costs.size, 0)
-  if @ranges[spur].low > 0 { @ranges[feeder].low = max(@ranges[feeder].low, 1) }
+  if @ranges[spur].low > 0 {
+    @ranges[feeder].low = max(@ranges[feeder].low, 1)
+    if @max_hops[spur] is some(limit) {
+      @max_hops[feeder] = min(@max_hops[feeder] else limit, limit - 1)
+    }
+  }
+
   @ranges[spur] = Range { low: 0, high: 0 }
   proof folding_loses_nothing(before, self, spur, feeder)
   Fold { spur, feeder, best }

@@ -4,7 +4,7 @@ import scan
 import ./beam { Allowances }
 import ./profile { Point }
 import ./radio { Decibels, Radio }
-import ./survey { Link, Role, Rupees, Site, Survey }
+import ./survey { HopLimit, Link, Role, Rupees, Site, Survey }
 
 pub data Invalid { message: Text }
 
@@ -29,16 +29,21 @@ type Millionths = Decimal(6)
 // With less than 60% of the zone clear, the signal would be weaker than free space makes it.
 type FresnelPercent = Int where 60 <= it <= 100
 
-data SurveyEntry is Json {
+data SurveyEntry {
   section_m: SectionMetres,
   mast_prices: List<Rupees>,
   required_margin_db: Margin = 15.0,
   k_factor: KFactor = 1.333,
   fresnel_percent: FresnelPercent = 60,
+  max_hops: HopLimit?,
   radios: Map<Text, RadioEntry>,
   sites: List<SiteEntry>,
   links: List<LinkEntry>,
 }
+
+// A null `max_hops` is refused, since it could mean either no limit or the usual one.
+SurveyEntry is Json { null_is_none = false }
+SiteEntry is Json { null_is_none = false }
 
 data RadioEntry {
   frequency_mhz: Megahertz,
@@ -55,6 +60,7 @@ data SiteEntry {
   roof_m: HeightMetres = 0.0,
   max_mast_m: LimitMetres,
   setup_cost: Rupees = 0,
+  max_hops: HopLimit?,
 }
 
 data LinkEntry { from: Text, to: Text, radio: Text, to_radio: Text?, profile: List<PointEntry> }
@@ -66,7 +72,8 @@ data PointEntry {
   name: Name?,
 }
 
-pub fn parse(bytes: [u8]) -> Survey {
+// `max_hops` replaces the survey's own figure.
+pub fn parse(bytes: [u8], max_hops: HopLimit? = none) -> Survey {
   text = bytes.utf8() else fail Invalid { message: "the survey isn't UTF-8 text" }
   entry = json.decode_strict<SurveyEntry>(text) catch e { fail json_problem(text, e) }
   if not entry.mast_prices.is_sorted() {
@@ -76,7 +83,13 @@ pub fn parse(bytes: [u8]) -> Survey {
     )
   }
 
-  sites = entry.sites.map(to_site)
+  for index, site in entry.sites {
+    if site.max_hops is not none and site.role is not :school {
+      fail invalid("sites[{index}].max_hops", "only a school can have a limit on hops")
+    }
+  }
+
+  sites = entry.sites.map(site => to_site(site, max_hops else entry.max_hops))
   source = find_source(sites)
   positions = site_positions(sites)
   var links = List<Link>()
@@ -112,13 +125,14 @@ fn millionths_down(k_factor: KFactor) -> Int {
   rounded.units
 }
 
-fn to_site(site: SiteEntry) -> Site {
+fn to_site(site: SiteEntry, usual_max_hops: HopLimit?) -> Site {
   Site {
     name: site.name,
     role: site.role,
     mast_base: thousandths(site.ground_m) + thousandths(site.roof_m),
     mast_limit: site.max_mast_m.units,
     setup_cost: site.setup_cost,
+    max_hops: if site.role is :school { site.max_hops else usual_max_hops } else { none },
   }
 }
 

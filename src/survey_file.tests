@@ -28,6 +28,25 @@ test "the allowances can be set" {
     == Allowances { k_millionths: 670_000, fresnel_percent: 100 }
 }
 
+// The limits of a school that may have its own, the source and a relay.
+fn hop_limits(own: Str, usual: Str, option: HopLimit?) -> List<HopLimit?> {
+  text = sample
+    .replace(`"name": "School"`, "{own}\"name\": \"School\"")
+    .replace(`"radios"`, "{usual}\"radios\"")
+    .replace(`70}`, `70}, {"name": "Hill", "role": "relay", "ground_m": 0, "max_mast_m": 0}`)
+  parse(text, option).sites.map(site => site.max_hops)
+}
+
+test hop_limits {
+  "", "", none                              => [none, none, none]
+  "", `"max_hops": 3,`, none                => [3, none, none]
+  "", `"max_hops": 3,`, 5                   => [5, none, none]
+  "", "", 5                                 => [5, none, none]
+  `"max_hops": 1,`, "", none                => [1, none, none]
+  `"max_hops": 1,`, `"max_hops": 3,`, 5     => [1, none, none]
+  `"max_hops": 10000,`, `"max_hops": 3,`, 5 => [10_000, none, none]
+}
+
 fn refusal(right: Str, wrong: Str) -> Text {
   _ = parse(sample.replace(right, wrong)) catch e { return e.message }
   "accepted"
@@ -40,6 +59,13 @@ test refusal {
   `-80`, `80`                                        => `"radios.*.sensitivity_dbm, line 5": must be -200.0 to 0.0`
   `"trees_m": 12`, `"trees_m": "NaN"`                => `line 15: "links[0].profile[1].trees_m": must be 0.0 to 10000.0`
   `"radios"`, `"fresnel_percent": 40, "radios"`      => `line 4: "fresnel_percent": must be 60 to 100`
+  `"radios"`, `"max_hops": 0, "radios"`              => `line 4: "max_hops": must be 1 to 10000`
+  `"radios"`, `"max_hops": 2.5, "radios"`            => `line 4: "max_hops": must be a whole number`
+  `"radios"`, `"max_hops": null, "radios"`           => `line 4: "max_hops": is null`
+  `9.144`, `9, "max_hops": 10001`                    => `line 9: "sites[0].max_hops": must be 1 to 10000`
+  `9.144`, `9, "max_hops": null`                     => `line 9: "sites[0].max_hops": is null`
+  `9.144`, `9, "max_hops": 2, "role": "relay"`       => `"sites[0].max_hops": only a school can have a limit on hops`
+  `"source"`, `"source", "max_hops": 2`              => `"sites[1].max_hops": only a school can have a limit on hops`
   `2200`, `900`                                      => `"mast_prices": each is the price of a whole mast, so a taller one can't cost less`
   `"source"`, `"relay"`                              => `"sites": one site needs the role "source"`
   `"name": "School"`, `"name": "School", "role": "source"` => `"sites": only one site can have the role "source"`

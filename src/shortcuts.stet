@@ -1,0 +1,80 @@
+// The exits that a limit on hops adds.
+//
+// A school that's too far from the source is on an island too, even if it's connected. Every plan
+// brings it within its limit, so every plan has a shortcut: a link that takes some site nearer to
+// the school than the masts that are paid for do, on a route that could be short enough.
+part of bound
+
+// A school's limit, and two counts of hops for each site.
+type Reach {
+  limit: Int,
+  // These are with the masts that are paid for.
+  from_school: List<Int>,
+  // These are with the tallest masts, so no plan has fewer.
+  from_source: List<Int>,
+}
+
+fn Reach.is_on_the_way(self, site: Size) -> Bool {
+  @from_school[site] + @from_source[site] <= @limit
+}
+
+fn Reach.is_shortcut(self, site: Size, arc: Arc) -> Bool {
+  hops = @from_school[site] + 1
+  hops < @from_school[arc.to] and hops + @from_source[arc.to] <= @limit
+}
+
+// Returns none once these levels bring the school within its limit.
+fn find_shortcuts(
+  problem: Problem,
+  ranges: [Range],
+  levels: [Int],
+  from_source: [Int],
+  school: Size,
+) -> List<Exit>? {
+  limit = try problem.max_hops[school]
+  reach = Reach { limit, from_school: problem.hops_from(school, levels), from_source }
+  if reach.from_school[problem.source] <= limit { return none }
+
+  needs = reach.far_end_needs(problem, levels)
+  var exits = List<Exit>()
+  for site, range in ranges {
+    level = reach.exit_level(problem, ranges, levels, needs, site)
+    if level <= range.high { exits.push(Exit { site, level }) }
+  }
+
+  exits
+}
+
+// The least level at which each site would be the far end of a shortcut, if no other mast went up.
+fn Reach.far_end_needs(self, problem: Problem, levels: [Int]) -> List<Int> {
+  var needs = List.filled(levels.size, unseen)
+  for site, node in problem.nodes {
+    if not @is_on_the_way(site) { continue }
+    for arc in node.arcs {
+      if @is_shortcut(site, arc) { needs[arc.to] = min(needs[arc.to], arc.needs[levels[site]]) }
+    }
+  }
+
+  needs
+}
+
+// The least level at which a site is the far end of a shortcut, or asks less of the far end of one.
+fn Reach.exit_level(
+  self,
+  problem: Problem,
+  ranges: [Range],
+  levels: [Int],
+  needs: [Int],
+  site: Size,
+) -> Int {
+  if not @is_on_the_way(site) { return needs[site] }
+  for level in levels[site] + 1..min(needs[site], ranges[site].high + 1) {
+    if problem.nodes[site].arcs.any(
+      arc => @is_shortcut(site, arc) and brings_nearer(arc, level, ranges, needs)
+    ) {
+      return level
+    }
+  }
+
+  needs[site]
+}
