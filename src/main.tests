@@ -16,6 +16,17 @@ const deep_valleys: Str = embed "../test/deep-valleys.json"
 const deep_valleys_plan: Str = embed "../test/deep-valleys.txt"
 const canal_bank: Str = embed "../test/canal-bank.json"
 const canal_bank_plan: Str = embed "../test/canal-bank.txt"
+const chain: Str = embed "../test/chain.json"
+const chain_plan: Str = embed "../test/chain.txt"
+const chain_in_two_hops_plan: Str = embed "../test/chain-in-two-hops.txt"
+const chain_in_one_hop_plan: Str = embed "../test/chain-in-one-hop.txt"
+const shortening_relay: Str = embed "../test/shortening-relay.json"
+const shortening_relay_plan: Str = embed "../test/shortening-relay.txt"
+const too_far: Str = embed "../test/too-far.json"
+const too_far_plan: Str = embed "../test/too-far.txt"
+const long_way_round: Str = embed "../test/long-way-round.json"
+const long_way_round_plan: Str = embed "../test/long-way-round.txt"
+const limited_relay: Str = embed "../test/limited-relay.json"
 
 fn with_tool(scene: fn()) {
   scenarios.run(main, autostart: false, files: [("valley.json", valley)], scene)
@@ -93,6 +104,62 @@ test "a link that's governed by ground goes on to its tightest ridge or tree" wi
       == CommandResult { exit_code: 0, stdout: deep_valleys_plan }
     expect run_command("-", input: canal_bank)
       == CommandResult { exit_code: 1, stdout: canal_bank_plan }
+  })
+}
+
+test "with no limit on hops, the cheapest plan is a long chain" with scenarios {
+  with_tool(() => {
+    expect run_command("-", input: chain) == CommandResult { exit_code: 0, stdout: chain_plan }
+  })
+}
+
+test "taller masts bring every school within the survey's limit on hops" with scenarios {
+  with_tool(() => {
+    expect run_command("-", input: chain.replace(`"radios"`, `"max_hops": 2, "radios"`))
+      == CommandResult { exit_code: 0, stdout: chain_in_two_hops_plan }
+  })
+}
+
+test "--max-hops replaces the survey's limit, but not a school's own" with scenarios {
+  with_tool(() => {
+    limited = chain
+      .replace(`"radios"`, `"max_hops": 4, "radios"`)
+      .replace(`"name": "Mala HS"`, `"name": "Mala HS", "max_hops": 2`)
+    expect run_command("--max-hops 1 -", input: limited)
+      == CommandResult { exit_code: 0, stdout: chain_in_one_hop_plan }
+  })
+}
+
+test "a relay is built just to shorten a chain" with scenarios {
+  with_tool(() => {
+    expect run_command("-", input: shortening_relay)
+      == CommandResult { exit_code: 0, stdout: shortening_relay_plan }
+  })
+}
+
+test "a school that can't be within its limit is unreachable, and carries no other" with scenarios {
+  with_tool(() => {
+    expect run_command("-", input: too_far) == CommandResult { exit_code: 1, stdout: too_far_plan }
+    expect run_command("-", input: long_way_round)
+      == CommandResult { exit_code: 1, stdout: long_way_round_plan }
+  })
+}
+
+test "a limit that's out of range or on a relay gives exit code 2, and says where" with scenarios {
+  with_tool(() => {
+    expect run_command("-", input: limited_relay) == CommandResult {
+      exit_code: 2,
+      stderr: "masts: \"sites[2].max_hops\": only a school can have a limit on hops\n",
+    }
+
+    at_zero =
+      limited_relay.replace(`, "max_hops": 2`, "").replace(`"radios"`, `"max_hops": 0, "radios"`)
+    expect run_command(each("-", "--max-hops 3 -"), input: at_zero)
+      == CommandResult { exit_code: 2, stderr: "masts: line 4: \"max_hops\": must be 1 to 10000\n" }
+    expect run_command("--max-hops {each(0, 10_001)} valley.json") == CommandResult {
+      exit_code: 2,
+      stderr: "masts: --max-hops must be 1 to 10000 (see --help)\n",
+    }
   })
 }
 
