@@ -8,12 +8,16 @@ import os
 import re
 import subprocess
 
-from hills import make_next_door_survey, make_survey, make_varied_survey
+from hills import make_district, make_next_door_survey, make_survey, make_varied_survey, with_hop_limits
 
-DEFAULTS = {"required_margin_db": 15, "k_factor": 1.333, "fresnel_percent": 60}
+DEFAULTS = {"required_margin_db": 15, "k_factor": 1.333, "fresnel_percent": 60, "max_hops": math.inf}
 ROUNDING_M = 0.006
 LOWERED = "Antennas to fix below the top of the mast, where the signal would be too weak"
 TRIED_LOWER = "Antennas that were only tried lower down, where a site isn't built"
+BEHIND_A_SCHOOL = "every route that's short enough passes through an unreachable school"
+LEADS_NOWHERE = "its working links lead only to other unreachable sites"
+NO_WORKING_LINK = ("it has no candidate link", "none of its links has enough signal",
+                   "no link with enough signal is clear, even with the tallest masts")
 PLACE = r"(ground|ridge|trees) at ([\d.]+) km(?: \((\w+)\))?"
 
 Part = collections.namedtuple("Part", "feature names spare")
@@ -99,11 +103,17 @@ def can_work(survey, link, masts, spare_m=0):
                for ends in itertools.product(near[::-1], far[::-1]))
 
 
-def hops_over(links):
-    """The fewest of these links between the source and each site that they connect."""
+def hop_limits(survey):
+    return {site["name"]: site.get("max_hops", survey["max_hops"]) if site["role"] == "school" else math.inf
+            for site in survey["sites"]}
+
+
+def hops_over(links, limits=None):
+    """The fewest of these links between the source and each site that they connect within its limit."""
     hops, ends = {"S0": 0}, [pair for link in links for pair in itertools.permutations((link["from"], link["to"]))]
     for count in itertools.count(1):
-        reached = {far: count for near, far in ends if near in hops and far not in hops}
+        reached = {far: count for near, far in ends
+                   if near in hops and far not in hops and (limits is None or count <= limits[far])}
         if not reached:
             return hops
         hops |= reached
@@ -184,6 +194,29 @@ def check_fixings(rows, link_rows, mast_rows):
         assert (index, name) in kept_ends and number(height) < mast_m[name], (index, name, height)
 
 
+def check_reasons(tables, possible, limits):
+    """Why each site isn't built, given the links that could work."""
+    fewest, within_limits = hops_over(possible), hops_over(possible, limits)
+    linked = {link[end] for link in possible for end in ("from", "to")}
+
+    def check_cut_off(name, reason):
+        assert reason == LEADS_NOWHERE if name in linked else reason in NO_WORKING_LINK, (name, reason)
+
+    for name, reason in tables.get("Unreachable schools", []):
+        if name not in fewest:
+            check_cut_off(name, reason)
+        elif fewest[name] > limits[name]:
+            assert reason == f"it needs {fewest[name]} hops, and its limit is {limits[name]}", (name, reason)
+        else:
+            assert reason == BEHIND_A_SCHOOL, (name, reason)
+
+    for name, reason in tables.get("Relays that aren't built", []):
+        if name in within_limits:
+            assert reason == "it isn't needed", (name, reason)
+        else:
+            check_cut_off(name, reason)
+
+
 def check_unpriced(survey, sites, unreachable, summary):
     """The plan blames the price list if masts within the sites' own limits would connect another school."""
     all_priced = survey | {"mast_prices": [0] * math.ceil(max(site["max_mast_m"] for site in sites.values())
@@ -193,7 +226,8 @@ def check_unpriced(survey, sites, unreachable, summary):
     warning = f"No mast over {priced_m:g} m was tried: some sites allow more, but the price list stops there."
     if not unreachable or all(len(mast) <= len(survey["mast_prices"]) + 1 for mast in allowed.values()):
         assert summary[2:] == [], summary
-    elif unreachable & set(hops_over([link for link in survey["links"] if can_work(survey, link, allowed)])):
+    elif unreachable & set(hops_over([link for link in survey["links"] if can_work(survey, link, allowed)],
+                                     hop_limits(survey))):
         assert summary[2:] == [warning], summary
 
 
@@ -223,11 +257,14 @@ def check_plan(survey, *options):
     assert set(hops) == set(built)
     assert hops == hops_over([links[int(row[0]) - 1] for row in link_rows if row[6] == "kept"])
     check_chains(tables["Masts"], hops)
+    limits = hop_limits(survey)
+    assert all(hops[name] <= limits[name] for name in built)
 
     possible = [link for link in links if can_work(survey, link, tallest)]
     schools = {name for name, site in sites.items() if site["role"] == "school"}
     unreachable = {row[0] for row in tables.get("Unreachable schools", [])}
-    assert unreachable == schools - set(built) == schools - set(hops_over(possible))
+    assert unreachable == schools - set(built) == schools - set(hops_over(possible, limits))
+    check_reasons(tables, possible, limits)
     check_unpriced(survey, sites, unreachable, summary)
     assert run.returncode == (1 if unreachable else 0) and run.stderr == ""
     return summary[1], tables
@@ -244,3 +281,15 @@ assert any(TRIED_LOWER in tables for _, tables in varied)
 assert all(f", then {feature}" in str(varied) for feature in ("ridge", "trees"))
 
 assert "within the time limit" in check_plan(make_survey(500, 1), "--time-limit", "2s")[0]
+
+limited = [check_plan(with_hop_limits(make_survey(20, seed), seed, 5)) for seed in range(8)]
+assert all(cost.endswith("the cheapest possible") for cost, _ in limited)
+assert all(reason in str(limited) for reason in ("and its limit is", BEHIND_A_SCHOOL, LEADS_NOWHERE))
+
+for seed in range(3):
+    district = make_district(seed)
+    assert len(district["links"]) == 130
+    assert check_plan(district, "--time-limit", "10s")[0].endswith("the cheapest possible")
+
+stopped = with_hop_limits(make_survey(150, 1), 1, 20) | {"max_hops": 10}
+assert "within the time limit" in check_plan(stopped, "--time-limit", "1ms")[0]

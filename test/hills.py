@@ -2,13 +2,12 @@
 import math
 import random
 
-NEIGHBOURS = 8
 PRICES = [3500, 7500, 12000, 18000, 26000, 45000, 60000, 78000, 99000, 124000]
 DISH = {"frequency_mhz": 5800, "power_dbm": 17, "antenna_gain_dbi": 19, "cable_loss_db": 1,
         "sensitivity_dbm": -83}
 
 
-def make_survey(site_count, seed, spacing_m=1500):
+def make_survey(site_count, seed, spacing_m=1500, neighbours=8):
     rng = random.Random(seed)
     waves = [(wavelength, rng.uniform(0, math.tau), rng.uniform(0, math.tau))
              for wavelength in (1500, 2500, 4000, 7000, 12000, 20000)]
@@ -41,11 +40,26 @@ def make_survey(site_count, seed, spacing_m=1500):
     pairs = set()
     for number, place in enumerate(places):
         nearest = sorted(range(site_count), key=lambda other: math.dist(place, places[other]))
-        pairs.update((min(number, other), max(number, other)) for other in nearest[1:NEIGHBOURS + 1])
+        pairs.update((min(number, other), max(number, other)) for other in nearest[1:neighbours + 1])
 
     links = [{"from": f"S{a}", "to": f"S{b}", "radio": "dish", "profile": profile(places[a], places[b])}
              for a, b in sorted(pairs)]
     return {"section_m": 3, "mast_prices": PRICES, "radios": {"dish": DISH}, "sites": sites, "links": links}
+
+
+def make_district(seed):
+    """One of 25 sites and 130 links that are close enough for most links to work, with a limit of 3 hops."""
+    survey = make_survey(25, seed, spacing_m=800, neighbours=11)
+    survey["links"] = sorted(survey["links"], key=lambda link: link["profile"][-1]["at_m"])[:130]
+    return survey | {"max_hops": 3}
+
+
+def with_hop_limits(survey, seed, highest):
+    """The same survey with limits on hops: perhaps one of its own, and some of its schools'."""
+    rng = random.Random(seed)
+    sites = [site | {"max_hops": rng.randint(1, highest)} if site["role"] == "school" and rng.random() < 0.3 else site
+             for site in survey["sites"]]
+    return survey | {"sites": sites} | ({"max_hops": rng.randint(1, highest)} if rng.random() < 0.7 else {})
 
 
 def make_varied_survey(site_count, seed):
