@@ -5,9 +5,9 @@
 // the price of the cheapest exit can be added to the bound, as long as it's then counted as paid
 // toward every one of those exits, so that no rupee is counted twice. A mast goes up once it's paid
 // for, and islands merge until there are none.
-part shortcuts, proofs/bound
+part shortcuts, proofs/bound, proofs/shortcuts
 
-import ./problem { Arc, Cost, Problem, Range, Rival, are_within }
+import ./problem { Arc, Cost, Problem, Range, Rival, are_within, is_counted }
 
 pub data Bound {
   cost: Cost,
@@ -68,7 +68,7 @@ pub fn lower_bound(problem: Problem, ranges: [Range]) -> Bound? {
   }
 
   from_source = if problem.max_hops.any(limit => limit is not none) {
-    problem.hops_from(problem.source, ranges.map(range => range.high))
+    problem.fewest_hops(ranges)
   } else {
     List<Int>()
   }

@@ -38,8 +38,19 @@ pub type Problem {
 spec fn are_two_way(nodes: [Node]) -> Bool {
   every site, node in nodes {
     every arc in node.arcs {
-      arc.to < nodes.size and any back in nodes[arc.to].arcs { back.to == site }
+      arc.to < nodes.size and any back in nodes[arc.to].arcs {
+        back.to == site and are_mirrored(arc.needs, back.needs)
+      }
     }
+  }
+}
+
+// The same pairs of levels work, from either end of the link.
+spec fn are_mirrored(outward: [Int], back: [Int]) -> Bool {
+  opaque
+
+  every near, need in outward {
+    every far, back_need in back { (need <= far) == (back_need <= near) }
   }
 }
 
@@ -178,6 +189,7 @@ fn add_arcs(edit nodes: List<Node>, survey: Survey, link: Link) {
   outward = far_levels_needed(survey, link)
   back = reversed_needs(outward, nodes[link.far].costs.size)
   prove asks_no_more_back(survey, link, back)
+  prove are_mirrored(outward, back) and are_mirrored(back, outward)
   nodes[link.near].arcs.push(Arc { to: link.far, needs: outward })
   nodes[link.far].arcs.push(Arc { to: link.near, needs: back })
 }
@@ -256,14 +268,22 @@ pub const unreached = 1 << 60
 
 // The fewest links that work at these levels between `start` and each site.
 pub fn Problem.hops_from(self, start: Size, levels: [Int]) -> List<Int> {
+  claim @are_hops_from(start, levels, result)
+
   var hops = List.filled(@nodes.size, unreached)
   var queue: List<Size> = [start], visited = 0
   queue.reserve(@nodes.size)
   hops[start] = 0
   while visited < queue.size {
+    invariant @are_hops_except(start, levels, hops, queue, visited)
+
     site = queue[visited]
     next = hops[site] + 1
-    for arc in @nodes[site].arcs {
+    for index, arc in @nodes[site].arcs {
+      invariant @are_hops_except(start, levels, hops, queue, visited)
+      invariant visited < queue.size and queue[visited] == site and next == hops[site] + 1
+      invariant every done in 0..index { is_counted(@nodes[site].arcs[done], site, levels, hops) }
+
       if hops[arc.to] > next and levels[arc.to] >= arc.needs[levels[site]] {
         hops[arc.to] = next
         queue.push(arc.to)
@@ -273,6 +293,17 @@ pub fn Problem.hops_from(self, start: Size, levels: [Int]) -> List<Int> {
     visited += 1
   }
 
+  hops
+}
+
+// The fewest hops that any levels in these ranges give each site.
+pub fn Problem.fewest_hops(self, ranges: [Range]) -> List<Int> {
+  proved require @contains(ranges)
+  claim @has_no_fewer_hops(ranges, result)
+
+  tallest = ranges.map(range => range.high)
+  hops = @hops_from(@source, tallest)
+  proof tallest_have_fewest_hops(self, ranges, tallest, hops)
   hops
 }
 

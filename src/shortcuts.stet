@@ -31,6 +31,11 @@ fn find_shortcuts(
   from_source: [Int],
   school: Size,
 ) -> List<Exit>? {
+  proved require problem.contains(ranges), are_within(levels, ranges)
+  proved require is_school(problem, ranges, school)
+  proved require problem.max_hops[school] is none or problem.has_no_fewer_hops(ranges, from_source)
+  claim if result is some(exits) { are_ways_out(exits, problem, ranges, levels) }
+
   limit = try problem.max_hops[school]
   reach = Reach { limit, from_school: problem.hops_from(school, levels), from_source }
   if reach.from_school[problem.source] <= limit { return none }
@@ -38,15 +43,28 @@ fn find_shortcuts(
   needs = reach.far_end_needs(problem, levels)
   var exits = List<Exit>()
   for site, range in ranges {
+    invariant are_distinct(exits) and are_above(exits, levels)
+    invariant every exit in exits { exit.site < site }
+    invariant every done in 0..site { reach.has_exit(problem, ranges, needs, exits, done) }
+
     level = reach.exit_level(problem, ranges, levels, needs, site)
     if level <= range.high { exits.push(Exit { site, level }) }
   }
 
+  proof every_rival_cuts_short(problem, ranges, reach, needs, exits, school)
   exits
 }
 
 // The least level at which each site would be the far end of a shortcut, if no other mast went up.
 fn Reach.far_end_needs(self, problem: Problem, levels: [Int]) -> List<Int> {
+  proved require levels.size == problem.nodes.size
+  proved require every level in levels { level < unseen }
+  proved require every site, node in problem.nodes {
+    every arc in node.arcs { is_counted(arc, site, levels, @from_school) }
+  }
+
+  claim @are_far_end_needs(problem, levels, result)
+
   var needs = List.filled(levels.size, unseen)
   for site, node in problem.nodes {
     if not @is_on_the_way(site) { continue }
@@ -67,6 +85,13 @@ fn Reach.exit_level(
   needs: [Int],
   site: Size,
 ) -> Int {
+  proved require problem.contains(ranges), are_within(levels, ranges), site < levels.size
+  proved require @are_far_end_needs(problem, levels, needs)
+  claim levels[site] < result <= needs[site]
+  claim every level in 0..min(result, ranges[site].high + 1) {
+    @is_in_vain(problem, ranges, needs, site, level)
+  }
+
   if not @is_on_the_way(site) { return needs[site] }
   for level in levels[site] + 1..min(needs[site], ranges[site].high + 1) {
     if problem.nodes[site].arcs.any(

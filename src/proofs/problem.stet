@@ -107,6 +107,10 @@ proof fn network_is_rival(survey: Survey, problem: Problem, network: Network) {
   require problem.source == survey.source, are_priced(survey, problem.nodes)
   require every link in survey.links { has_arcs(survey, problem.nodes, link) }
   require every site, range in problem.ranges { is_range_of(survey, site, range) }
+  require every index, site in survey.sites {
+    problem.max_hops.get(index) is some(limit) and (limit is none or limit == site.max_hops)
+  }
+
   require network.is_sound(survey), builds_required_sites(network, problem.ranges)
   claim problem.admits(as_rival(network), problem.ranges)
   claim problem.total(as_rival(network).levels) == weighted_bill(survey, network.masts)
@@ -155,4 +159,88 @@ pub spec fn is_trimmed(levels: [Int], before: [Int], ranges: [Range]) -> Bool {
   levels.size == before.size and every site, level in levels {
     level == before[site] or (site < ranges.size and ranges[site].low <= level < before[site])
   }
+}
+
+// If the arc works at these levels, its other end is at most one hop further.
+pub spec fn is_counted(arc: Arc, site: Int, levels: [Int], hops: [Int]) -> Bool {
+  (some(level), some(other_level)) = (levels.get(site), levels.get(arc.to)) else return true
+  need = arc.needs.get(level) else return true
+  (some(count), some(other_count)) = (hops.get(site), hops.get(arc.to)) else return false
+  other_level < need or other_count <= count + 1
+}
+
+spec fn Problem.are_hops_except(
+  self,
+  start: Int,
+  levels: [Int],
+  hops: [Int],
+  queue: [Size],
+  visited: Int,
+) -> Bool {
+  hops.size == @nodes.size
+    and hops.get(start) == 0
+    and visited >= 0
+    and every site, node in @nodes {
+      0 <= hops[site] <= unreached
+        and ((any at in visited..queue.size { queue[at] == site })
+          or every arc in node.arcs { is_counted(arc, site, levels, hops) })
+    }
+}
+
+pub spec fn Problem.are_hops_from(self, start: Int, levels: [Int], hops: [Int]) -> Bool {
+  hops.size == @nodes.size and hops.get(start) == 0 and every site, node in @nodes {
+    every arc in node.arcs { is_counted(arc, site, levels, hops) }
+  }
+}
+
+pub spec fn Rival.is_no_nearer(self, site: Int, hops: [Int]) -> Bool {
+  (some(level), some(depth)) = (@levels.get(site), @depths.get(site)) else return true
+  level <= 0 or depth < 0 or (hops.get(site) is some(fewest) and fewest <= depth)
+}
+
+pub spec fn Problem.has_no_fewer_hops(self, ranges: [Range], hops: [Int]) -> Bool {
+  opaque
+
+  every rival: Rival {
+    if @admits(rival, ranges) {
+      every site in 0..ranges.size { rival.is_no_nearer(site, hops) }
+    }
+  }
+}
+
+proof fn tallest_have_fewest_hops(problem: Problem, ranges: [Range], tallest: [Int], hops: [Int]) {
+  require problem.contains(ranges), problem.are_hops_from(problem.source, tallest, hops)
+  require tallest.size == ranges.size, every site, range in ranges { tallest[site] == range.high }
+  claim problem.has_no_fewer_hops(ranges, hops)
+
+  prove every rival: Rival {
+    every site in 0..ranges.size {
+      if problem.admits(rival, ranges) { rival.is_no_nearer(site, hops) }
+    }
+  } by {
+    route_is_no_shorter(problem, ranges, tallest, hops, rival, site)
+  }
+}
+
+proof fn route_is_no_shorter(
+  problem: Problem,
+  ranges: [Range],
+  tallest: [Int],
+  hops: [Int],
+  rival: Rival,
+  site: Int,
+) {
+  require problem.contains(ranges), problem.are_hops_from(problem.source, tallest, hops)
+  require tallest.size == ranges.size, every each, range in ranges { tallest[each] == range.high }
+  require problem.admits(rival, ranges), 0 <= site < ranges.size
+  decreases max(rival.depths.get(site) else 0, 0)
+  claim rival.is_no_nearer(site, hops)
+
+  feed = problem.nodes[site].arcs.first_where(arc => rival.is_fed_by(site, arc)) else return
+  route_is_no_shorter(problem, ranges, tallest, hops, rival, feed.to)
+  back = problem.nodes[feed.to].arcs.first_where(
+    arc => arc.to == site and are_mirrored(feed.needs, arc.needs)
+  ) else return
+  prove feed.needs[tallest[site]] <= tallest[feed.to]
+  prove back.needs[tallest[feed.to]] <= tallest[site]
 }

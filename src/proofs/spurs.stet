@@ -51,10 +51,16 @@ spec fn Problem.has_folded(self, before: Problem, spur: Int, feeder: Int) -> Boo
     and @nodes.size == before.nodes.size
     and (every site, node in before.nodes {
       @nodes[site].arcs == node.arcs
+        and (site == feeder or @max_hops[site] == before.max_hops[site])
         and (site == spur
           or site == feeder
           or (@nodes[site].costs == node.costs and @ranges[site] == before.ranges[site]))
     })
+    and (@max_hops[feeder] == before.max_hops[feeder]
+      or (before.ranges[spur].low > 0
+        and before.max_hops[spur] is some(limit)
+        and @max_hops[feeder] is some(folded)
+        and folded == limit - 1))
     and @ranges[spur].low == 0
     and @nodes[spur].costs[0] == 0
     and @ranges[feeder].high == before.ranges[feeder].high
