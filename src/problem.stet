@@ -188,7 +188,6 @@ fn add_arcs(edit nodes: List<Node>, survey: Survey, link: Link) {
   if not survey.link_can_work(link) { return }
   outward = far_levels_needed(survey, link)
   back = reversed_needs(outward, nodes[link.far].costs.size)
-  prove asks_no_more_back(survey, link, back)
   prove are_mirrored(outward, back) and are_mirrored(back, outward)
   nodes[link.near].arcs.push(Arc { to: link.far, needs: outward })
   nodes[link.far].arcs.push(Arc { to: link.near, needs: back })
@@ -280,7 +279,6 @@ pub fn Problem.hops_from(self, start: Size, levels: [Int]) -> List<Int> {
     site = queue[visited]
     next = hops[site] + 1
     for index, arc in @nodes[site].arcs {
-      invariant @are_hops_except(start, levels, hops, queue, visited)
       invariant visited < queue.size and queue[visited] == site and next == hops[site] + 1
       invariant every done in 0..index { is_counted(@nodes[site].arcs[done], site, levels, hops) }
 

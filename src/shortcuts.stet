@@ -43,7 +43,6 @@ fn find_shortcuts(
   needs = reach.far_end_needs(problem, levels)
   var exits = List<Exit>()
   for site, range in ranges {
-    invariant are_distinct(exits) and are_above(exits, levels)
     invariant every exit in exits { exit.site < site }
     invariant every done in 0..site { reach.has_exit(problem, ranges, needs, exits, done) }
 

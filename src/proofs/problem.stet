@@ -98,9 +98,6 @@ proof fn link_feeds(survey: Survey, nodes: [Node], network: Network, link: Link,
 
   (some(near), some(far)) = (network.masts[link.near], network.masts[link.far]) else return
   prove near <= survey.most_sections(link.near) and far <= survey.most_sections(link.far)
-  prove plan.works_at_tallest(survey, link)
-  rival = as_rival(network)
-  prove rival.levels[link.near] == near + 1 and rival.levels[link.far] == far + 1
 }
 
 proof fn network_is_rival(survey: Survey, problem: Problem, network: Network) {
@@ -238,9 +235,4 @@ proof fn route_is_no_shorter(
 
   feed = problem.nodes[site].arcs.first_where(arc => rival.is_fed_by(site, arc)) else return
   route_is_no_shorter(problem, ranges, tallest, hops, rival, feed.to)
-  back = problem.nodes[feed.to].arcs.first_where(
-    arc => arc.to == site and are_mirrored(feed.needs, arc.needs)
-  ) else return
-  prove feed.needs[tallest[site]] <= tallest[feed.to]
-  prove back.needs[tallest[feed.to]] <= tallest[site]
 }

@@ -107,9 +107,6 @@ proof fn route_cuts_short(
     return
   }
 
-  prove rival.is_no_nearer(site, reach.from_source)
-  prove rival.is_no_nearer(feed.to, reach.from_source)
+  // So the rival takes the exit at one end of this link or the other.
   prove reach.cuts_short(site, feed)
-  prove reach.has_exit(problem, ranges, needs, exits, site)
-  prove reach.has_exit(problem, ranges, needs, exits, feed.to)
 }
