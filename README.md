@@ -12,6 +12,16 @@ The exit code is 0 if every school is connected, 1 if some are unreachable, 2 fo
 
 On made-up hills, the search finishes in about a second for 40 sites, and usually in a few for 60. Lines and trees of sites that have no choice of route add almost nothing to that, even with thousands of sites. But a long line that has loops in it can be slow from about 30 sites, and a survey with dozens of free relays to choose among from about 80. If the search reaches `--time-limit` (a minute by default), as it does on those hills at 100 sites, it gives the best plan so far, says so, and gives a cost that no plan can beat. That plan may not have the fewest relays, even if it's known to be the cheapest.
 
+With a limit of 3 hops, a district of 25 sites and 130 candidate links is settled in under a second. A tight limit leaves fewer routes to choose from, so those hills take about a second or less at 100 sites with a limit of 6. A loose one is slower: with 10 they take seconds or reach the time limit, and a limit that hardly changes the plan takes about four times as long as none. A stopped search still keeps every limit. Its first plan is always finished, which took up to 20 seconds for 6,000 sites.
+
+## Limits on hops
+
+    tmp/masts --max-hops 3 examples/valley.json
+
+A school's limit is its own `max_hops`, or else `--max-hops`, or else the survey's `max_hops`. With none of those it has no limit, and a relay never has one. A limit is a whole number from 1 to 10,000, and links into and out of relays count toward it.
+
+Every school that can be connected within the limits is, whatever it costs, so a relay may be built just to shorten a chain. "The cheapest possible", and the cost that no plan can beat, speak of plans that keep the limits. A school that can't be brought within its limit is unreachable, and carries no other site's connection. The plan says how many hops it needs, or that every route that's short enough passes through an unreachable school.
+
 ## The survey
 
 Start from [examples/valley.json](examples/valley.json), whose places and prices are made up. A field is required unless a default is given here.
@@ -23,12 +33,13 @@ Start from [examples/valley.json](examples/valley.json), whose places and prices
 | `required_margin_db` | The least signal margin that a link may have (15) |
 | `fresnel_percent` | How much of the first Fresnel zone has to be clear, from 60 to 100 (60) |
 | `k_factor` | The factor on the earth's radius that allows for refraction (1.333) |
+| `max_hops` | The limit on hops for every school that doesn't have its own (none) |
 | `radios` | By name, each with `frequency_mhz`, `power_dbm`, `antenna_gain_dbi`, `sensitivity_dbm` and `cable_loss_db` (0) |
-| `sites` | Each has a `name`, a `role` of `source`, `relay` or `school` (school), its elevation `ground_m`, the roof's height above that `roof_m` (0), its limit above the roof `max_mast_m`, and a `setup_cost` (0) that's paid if the site is used at all |
+| `sites` | Each has a `name`, a `role` of `source`, `relay` or `school` (school), its elevation `ground_m`, the roof's height above that `roof_m` (0), its limit above the roof `max_mast_m`, and a `setup_cost` (0) that's paid if the site is used at all. A school may have its own `max_hops` (the survey's) |
 | `links` | Each has `from`, `to`, a `radio`, a `to_radio` for the far end (the same) and a `profile` |
 | `profile` | Points in order from `from` to `to`, both ends included. Each has its distance `at_m`, `ground_m`, the height of any trees `trees_m` (0) and a `name` (none) |
 
-The ground runs straight from each point to the next. So does the canopy if both points have trees, so give a wood a point at each edge. Between them it takes the name of the nearer one that has a name. Include any growth that you expect in `trees_m`. Once the search has finished, a relay is built only if a school can't do without it or it saves money, and of the cheapest plans, one with the fewest relays is chosen. Radios aren't priced, so include a relay's in its `setup_cost`.
+The ground runs straight from each point to the next. So does the canopy if both points have trees, so give a wood a point at each edge. Between them it takes the name of the nearer one that has a name. Include any growth that you expect in `trees_m`. Once the search has finished, a relay is built only if a school can't be connected within its limit without it, or it saves money, and of the cheapest plans, one with the fewest relays is chosen. Radios aren't priced, so include a relay's in its `setup_cost`.
 
 ## How sure it is
 
@@ -37,20 +48,21 @@ The ground runs straight from each point to the next. So does the canopy if both
 - A link's margin is taken over the sloping beam between its antennas. Its budget of powers, gains, cables and sensitivities is that of the weaker direction. Taking the loss over that distance from the budget is only tested.
 - A link is taken to work on two masts exactly when it has both clearance and margin with each antenna on the roof or on top of one of the sections.
 - No masts within the limits connect the same schools for less than the search's lower bound on cost, or for just that much with fewer relays than its lower bound on relays, even if the search was stopped. A plan's total is the sum of its masts and setup costs.
-- Raising sites' limits never makes a school unreachable.
+- Raising sites' limits on masts, or raising or removing schools' limits on hops, never makes a school unreachable.
 
 **Checked on every run,** by a check that's proved to pass only such plans. If it failed, the program would stop and print no plan.
 - The source is built, and every mast is whole sections, within its site's limit.
 - A link is kept exactly when it works on those masts. The margin, clearance and governing obstacle that are passed on for printing are those of the antennas as they'll be fixed. So is the ridge or tree that follows governing ground.
 - Every site that's built has a chain of kept links to the source, and a school is left out only if no masts within the limits would connect it.
+- No connected school is more hops from the source than its limit. A site's hops are the fewest over the kept links.
 
 Clear space is measured vertically, for the distance on the map, so a steep beam gets less than it needs: 54% of its zone in place of 60% on a slope of 2 in 5, and 59.6% on one of 1 in 10.
 
-"Within the limits" means within both the sites' limits and the price list. "Cheapest" and "unreachable" go by the program's own clearance and margin. So they leave out a beam that would be clear by less than 6 mm, or would have its margin by less than 0.0001 dB, if rounding goes against it.
+"Within the limits" means within the sites' limits on masts, the price list and the schools' limits on hops. "Cheapest" and "unreachable" go by the program's own clearance and margin. So they leave out a beam that would be clear by less than 6 mm, or would have its margin by less than 0.0001 dB, if rounding goes against it.
 
 **Only tested:**
-- That the program finishes without a crash, that the search's masts pass the check, that a search with enough time meets both bounds, that a plan is called the cheapest only when its total equals the first, and that it says so if its relays haven't met the second. The search is compared with trying every choice at 5 sites, and with another exact method at 10 sites that are at different elevations or have many ties. It has to finish quickly on lines and trees of 100 sites.
+- That the program finishes without a crash, that the search's masts pass the check, that a search with enough time meets both bounds, that a plan is called the cheapest only when its total equals the first, and that it says so if its relays haven't met the second. The search is compared with trying every choice at 5 sites, and with another exact method at 10 sites that are at different elevations or have many ties. With limits on hops, those comparisons are at 5 and 8 sites. It has to finish quickly on lines and trees of 100 sites, and on districts of 25 with a limit of 3 hops.
 - The free-space loss and a margin's rounding, against Friis's equation on generated radios.
 - That no ridge or tree has less to spare than the one that follows governing ground, and that a tie goes to the earlier. The first is proved at the places that the program checks, but not at every millimetre of a canopy.
-- Whether an obstacle is called trees, a ridge or ground, its name, the reason given for an unreachable school, and that an antenna comes down no further than it has to.
-- Reading the survey, passing the search's answer to the check and the report, and printing the plan. test/check_plans.py checks printed plans against textbook formulas, with mixed radios, sections and allowances at 12 sites, and with one set of them at up to 500. Nothing has been compared with measurements of real links.
+- Whether an obstacle is called trees, a ridge or ground, its name, the reason given for an unreachable school and the hops that it's said to need, how many schools a site serves, and that an antenna comes down no further than it has to.
+- Reading the survey, choosing each school's limit on hops from it and the command line, passing the search's answer to the check and the report, and printing the plan. test/check_plans.py checks printed plans against textbook formulas, with mixed radios, sections and allowances at 12 sites, and with one set of them at up to 500, or 150 with limits on hops. Nothing has been compared with measurements of real links.
