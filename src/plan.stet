@@ -33,6 +33,7 @@ pub type Plan {
 
 pub table Flaw | message: Str {
   too_tall     | "a mast is over its site's limit"
+  taken_down   | "a mast is lower than the one that stands"
   cut_off      | "a site is built but not connected"
   too_far      | "a school is more hops from the source than its limit"
   left_out     | "a school that could be connected is left out"
@@ -56,8 +57,8 @@ pub spec fn leads_nearer(link: Link, site: Int, hops: [Size?]) -> Bool {
     and fewer < more
 }
 
-// The source is built, each mast is within its limit, and each built site is connected within any
-// limit on its hops.
+// The source is built, each mast keeps its standing sections and is within its limit, and each
+// built site is connected within any limit on its hops.
 pub spec fn Network.is_sound(self, survey: Survey) -> Bool {
   @masts.size == survey.sites.size
     and @masts[survey.source] is not none
@@ -235,6 +236,13 @@ pub fn recheck(survey: Survey, masts: [Size?]) -> Plan {
     }
   }
 
+  // Nothing is taken down.
+  claim if succeeds {
+    every site, mast in masts {
+      if mast is some(sections) { sections >= survey.sites[site].standing_sections }
+    }
+  }
+
   // A link is kept exactly when it works with these masts.
   claim if succeeds {
     result.links.size == survey.links.size and every index, link in survey.links {
@@ -297,7 +305,9 @@ pub fn recheck(survey: Survey, masts: [Size?]) -> Plan {
   }
 
   for site, mast in masts {
-    if mast is some(sections) and sections > survey.most_sections(site) { fail Flaw.too_tall }
+    sections = mast else continue
+    if sections > survey.most_sections(site) { fail Flaw.too_tall }
+    if sections < survey.sites[site].standing_sections { fail Flaw.taken_down }
   }
 
   links = survey.links.map(link => check_link(survey, link, masts[link.near], masts[link.far]))

@@ -41,6 +41,14 @@ test "masts that break a rule are refused" {
   expect recheck(valley(), [0, 2, none, none, none]) fails :left_out
 }
 
+test "a site that's built keeps its standing sections, but needn't be built for them" {
+  var hills = valley()
+  hills.sites[1].standing_sections = 3
+  hills.sites[4].standing_sections = 4
+  expect recheck(hills, [0, 2, 0, none, none]) fails :taken_down
+  expect recheck(hills, [0, 3, 0, none, none]).hops == [0, 1, 2, none, none]
+}
+
 test "the source is built even if it can reach no school" {
   alone = sample_survey([sample_site("Town", :source), sample_site("School", :school)], [])
   expect recheck(alone, [none, none]) fails :left_out

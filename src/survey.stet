@@ -20,6 +20,8 @@ pub data Site {
   // The elevation of the roof, or of the ground if there's no building.
   mast_base: BaseElevation,
   mast_limit: Height,
+  // These are neither taken down nor paid for again.
+  standing_sections: Size = 0,
   // This is paid if the site is used at all, even with no mast.
   setup_cost: Rupees,
   // The most links that there may be between a school and the source.
@@ -46,11 +48,16 @@ pub data Survey {
     source < sites.size,
     every index, site in sites { (site.role is :source) == (index == source) },
     every site in sites { site.max_hops is none or site.role is :school },
+    every site in sites {
+      site.standing_sections <= mast_prices.size
+        and site.standing_sections * section_height <= site.mast_limit
+    },
     every link in links { link.near < sites.size and link.far < sites.size }
 
 // The claims measure the code against these spec functions, so the code mustn't share them.
 pub spec fn Survey.allows(self, site: Int, sections: Int) -> Bool {
-  0 <= sections <= @mast_prices.size and sections * @section_height <= @sites[site].mast_limit
+  @sites[site].standing_sections <= sections <= @mast_prices.size
+    and sections * @section_height <= @sites[site].mast_limit
 }
 
 pub spec fn Survey.allows_hops(self, site: Int, hops: Int) -> Bool {
@@ -63,7 +70,9 @@ pub spec fn Survey.allows_hops(self, site: Int, hops: Int) -> Bool {
 
 pub spec fn Survey.bill_at(self, site: Int, mast: Size?) -> Int {
   (some(built), some(sections)) = (@sites.get(site), mast) else return 0
-  built.setup_cost + (@mast_prices.get(sections - 1) else 0)
+  built.setup_cost
+    + (@mast_prices.get(sections - 1) else 0)
+    - (@mast_prices.get(built.standing_sections - 1) else 0)
 }
 
 pub spec fn Survey.bill(self, masts: [Size?]) -> Int {
@@ -113,15 +122,23 @@ pub fn Survey.most_sections(self, site: Size) -> Size {
   require site < @sites.size
   claim result * @section_height <= @sites[site].mast_limit and result <= @mast_prices.size
   claim result == @mast_prices.size or (result + 1) * @section_height > @sites[site].mast_limit
-  claim every sections: Size { @allows(site, sections) == (sections <= result) }
+  claim @sites[site].standing_sections <= result
+  claim every sections: Size {
+    @allows(site, sections) == (@sites[site].standing_sections <= sections <= result)
+  }
 
   min(@sites[site].mast_limit / @section_height, @mast_prices.size)
 }
 
+fn Survey.mast_price(self, sections: Size) -> Rupees {
+  if sections == 0 { 0 } else { @mast_prices[sections - 1] }
+}
+
+// `sections` is the whole mast, including any that stand.
 pub fn Survey.site_cost(self, site: Size, sections: Size) -> Int {
   claim result == @bill_at(site, sections)
 
-  @sites[site].setup_cost + if sections == 0 { 0 } else { @mast_prices[sections - 1] }
+  @sites[site].setup_cost + @mast_price(sections) - @mast_price(@sites[site].standing_sections)
 }
 
 pub fn Survey.total_cost(self, masts: [Size?]) -> Int {

@@ -20,6 +20,13 @@ test "a site costs its setup and the price of its whole mast" {
   expect hills.site_cost(1, 0) == 500 and hills.site_cost(1, 2) == 2700
 }
 
+test "only what's added to a standing mast is paid for, and the setup still is" {
+  hills =
+    two_sites(Site { ..sample_site("Hilltop", :relay, setup_cost: 500), standing_sections: 2 })
+  expect [2, 3, 4].map(sections => hills.site_cost(1, Size(sections))) == [500, 1900, 3500]
+  expect hills.total_cost([1, 3]) == 2900 and hills.total_cost([1, none]) == 1000
+}
+
 test "one mast's height makes up for the other's" {
   hills = two_sites(sample_site("School", :school))
   link = sample_link(0, 1, needs_m: 6)
