@@ -1,5 +1,6 @@
 // The survey as the search sees it: a level to choose at each site, and which pairs of levels make
-// each link work. Level 0 leaves a site unbuilt, and level n builds it with n - 1 sections.
+// each link work. Level 0 leaves a site unbuilt, and level n builds it with n - 1 sections on top
+// of any that stand.
 part spurs, proofs/problem, proofs/spurs
 
 import ./plan { Network }
@@ -161,7 +162,7 @@ fn level_ranges(survey: Survey) -> List<Range> {
     invariant site <= survey.source or ranges[survey.source].low > 0
 
     low = if survey.sites[site].role is :relay { 0 } else { 1 }
-    high = survey.most_sections(site) + 1
+    high = survey.most_new_sections(site) + 1
     ranges.push(if hops is none { Range { low: 0, high: 0 } } else { Range { low, high } })
   }
 
@@ -198,12 +199,9 @@ fn level_costs(survey: Survey, site: Size) -> List<Cost> {
   claim are_costs_of(survey, site, result) and result.is_sorted()
 
   relays = if survey.sites[site].role is :relay { 1 } else { 0 }
-  List.filled_by(survey.most_sections(site) + 2, level => {
-    if level == 0 {
-      0
-    } else {
-      i128(survey.site_cost(site, level - 1)) * rupee_weight(survey) + relays
-    }
+  List.filled_by(survey.most_new_sections(site) + 2, level => {
+    sections = sections_at(survey, site, level) else return 0
+    i128(survey.site_cost(site, sections)) * rupee_weight(survey) + relays
   })
 }
 
@@ -232,26 +230,32 @@ fn reversed_needs(outward: [Int], level_count: Size) -> List<Int> {
 // The far mast can only come down as the near one goes up, so one walk finds every step.
 fn far_levels_needed(survey: Survey, link: Link) -> List<Int> {
   require link.near < survey.sites.size, link.far < survey.sites.size
-  claim result.size == survey.most_sections(link.near) + 2 and never_rises(result)
+  claim result.size == survey.most_new_sections(link.near) + 2 and never_rises(result)
   claim asks_no_more(survey, link, result)
 
+  near_standing = survey.sites[link.near].standing_sections
+  far_standing = survey.sites[link.far].standing_sections
   var far_sections = survey.most_sections(link.far) + 1
-  var needs: List<Int> = [far_sections + 1]
-  for near_sections in 0..survey.most_sections(link.near) + 1 {
-    invariant needs.size == near_sections + 1
+  var needs: List<Int> = [far_sections - far_standing + 1]
+  for near_sections in near_standing..survey.most_sections(link.near) + 1 {
+    invariant needs.size == near_sections - near_standing + 1
 
-    while far_sections > 0 and survey.link_works(link, near_sections, far_sections - 1) {
+    while far_sections > far_standing and survey.link_works(link, near_sections, far_sections - 1) {
       far_sections -= 1
     }
 
-    needs.push(far_sections + 1)
+    needs.push(far_sections - far_standing + 1)
   }
 
   needs
 }
 
-pub fn sections_at(level: Int) -> Size? {
-  if level == 0 { none } else { level - 1 }
+fn sections_at(survey: Survey, site: Size, level: Int) -> Size? {
+  if level == 0 { none } else { survey.sites[site].standing_sections + level - 1 }
+}
+
+pub fn masts_at(survey: Survey, levels: [Int]) -> List<Size?> {
+  List.filled_by(levels.size, site => sections_at(survey, site, levels[site]))
 }
 
 pub fn Problem.cost(self, levels: [Int]) -> Cost {

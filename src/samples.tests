@@ -147,6 +147,17 @@ pub fn with_hop_limits(hills: Survey, seed: u64, highest: Int) -> Survey {
   Survey { ..hills, sites }
 }
 
+// The same survey with a mast standing at about half of its sites, of any height that's allowed.
+pub fn with_standing_masts(hills: Survey, seed: u64) -> Survey {
+  var rng = random.new(seed ^ 2)
+  sites = List.filled_by(hills.sites.size, site => {
+    standing_sections = if rng.chance(0.5) { rng.between(0, hills.most_sections(site)) } else { 0 }
+    Site { ..hills.sites[site], standing_sections }
+  })
+
+  Survey { ..hills, sites }
+}
+
 // A 30 m link over one tree. A level beam has `spare_db` more than a 15 dB margin.
 pub fn short_link(near: Size, far: Size, tree_mm: Int, spare_db: F64) -> Link {
   link = sample_link(near, far, 0, power_dbm: spare_db - 31.74)

@@ -7,9 +7,7 @@ part proofs/search
 
 import ./bound { Bound, lower_bound }
 import ./plan { Network }
-import ./problem {
-  Cost, Problem, Range, Rival, are_within, rupee_weight, sections_at, weighted_bill,
-}
+import ./problem { Cost, Problem, Range, Rival, are_within, masts_at, rupee_weight, weighted_bill }
 import ./survey { Survey }
 
 const neighbourhood_growth = 6
@@ -56,7 +54,7 @@ pub fn cheapest_masts(survey: Survey, should_stop: fn() -> Bool) -> Outcome {
   folds = folded.fold_spurs()
   (levels, least_cost) = cheapest_levels(folded, should_stop)
   Outcome {
-    masts: whole.unfold(folds, levels).map(sections_at),
+    masts: masts_at(survey, whole.unfold(folds, levels)),
     least: unweighted(survey, least_cost),
   }
 }

@@ -1,7 +1,7 @@
 import ./plan
 import ./samples {
   branching_survey, random_survey, sample_link, sample_site, sample_survey, tied_survey,
-  uneven_survey, with_hop_limits,
+  uneven_survey, with_hop_limits, with_standing_masts,
 }
 
 fn full_search(hills: Survey) -> List<Size?> { cheapest_masts(hills, () => false).masts }
@@ -45,6 +45,26 @@ test "a relay is built only if it saves money" {
   expect full_search(with_relay(4401)) == [2, 2, none]
 }
 
+test "a standing mast is kept even if it's not needed, and spares others if that's cheaper" {
+  var hills = star(3)
+  hills.sites[1].standing_sections = 3
+  expect full_search(hills) == [4, 3, 0, 0]
+  hills.sites[2].standing_sections = 3
+  hills.sites[3].standing_sections = 2
+  expect full_search(hills) == [2, 3, 3, 2]
+}
+
+test "a relay's standing mast doesn't get it built, unless that saves money" {
+  var hills = with_relay(4400)
+  hills.sites[2].standing_sections = 4
+  expect full_search(hills) == [2, 2, none]
+  hills.sites[2].setup_cost = 4399
+  expect full_search(hills) == [0, 0, 4]
+  hills.sites[2].setup_cost = 0
+  hills.sites[0].standing_sections = 4
+  expect full_search(hills) == [4, 0, none]
+}
+
 // The model ranks masts by the schools that they leave out, then by their cost, then by their
 // relays.
 type Score = (Int, Int, Int)
@@ -54,6 +74,15 @@ fn working_pairs(hills: Survey) -> List<List<List<Bool>>> {
   hills.links.map(
     link => List.filled_by(5, near => List.filled_by(5, far => hills.link_works(link, near, far)))
   )
+}
+
+// The setup, and each section that's added, at what it adds to the price of a mast.
+fn new_money(hills: Survey, site: survey.Site, sections: Int) -> Int {
+  prices = [0] + hills.mast_prices.map(price => Int(price))
+  var cost: Int = site.setup_cost
+  for below in site.standing_sections..sections { cost += prices[below + 1] - prices[below] }
+
+  cost
 }
 
 // Connects sites one hop at a time. A school that's reached too late stays out.
@@ -77,8 +106,7 @@ fn score(hills: Survey, works: [List<List<Bool>>], masts: [Size?]) -> Score {
     if site.role is :school and not connected.has(index) { left_out += 1 }
     sections = masts[index] else continue
     if site.role is :relay { relays += 1 }
-    cost += site.setup_cost
-    if sections > 0 { cost += hills.mast_prices[sections - 1] }
+    cost += new_money(hills, site, sections)
   }
 
   (left_out, cost, relays)
@@ -88,12 +116,12 @@ fn score(hills: Survey, works: [List<List<Bool>>], masts: [Size?]) -> Score {
 fn best_score(hills: Survey, works: [List<List<Bool>>], chosen: [Size?]) -> Score {
   site = hills.sites.get(chosen.size) else return score(hills, works, chosen)
   var options: List<Size?> = if site.role is :source { [] } else { [none] }
-  for sections in 0..=hills.mast_prices.size {
+  for sections in site.standing_sections..=hills.mast_prices.size {
     if sections * hills.section_height <= site.mast_limit { options.push(sections) }
   }
 
   options.map(mast => best_score(hills, works, chosen + [mast])).min()
-    else panic("a site can go without a mast")
+    else panic("a site can keep the mast that it has")
 }
 
 const impossible = 1_000_000_000
@@ -165,10 +193,9 @@ fn best_score_by_depths(hills: Survey, works: [List<List<Bool>>]) -> Score {
 
 fn lone_costs(hills: Survey, site: survey.Site) -> [Int; 5] {
   var costs = [impossible; 5]
-  costs[0] = site.setup_cost
-  for index, price in hills.mast_prices {
-    if (index + 1) * hills.section_height <= site.mast_limit {
-      costs[index + 1] = site.setup_cost + price
+  for sections in site.standing_sections..=hills.mast_prices.size {
+    if sections * hills.section_height <= site.mast_limit {
+      costs[sections] = new_money(hills, site, sections)
     }
   }
 
@@ -237,6 +264,25 @@ test "within the limits on hops, no masts connect more schools, or do it for les
     and outcome.least == Least { rupees: best.1, relays: best.2 }
 }
 
+test "on standing masts, no plan needs less new money, or as much with fewer relays" (seed: u64) {
+  bare = each(uneven_survey(seed, 5), branching_survey(seed, 5), tied_survey(seed, 5))
+  hills = with_standing_masts(each(bare, with_hop_limits(bare, seed, 3)), seed)
+  works = working_pairs(hills)
+  best = best_score(hills, works, [])
+  expect best_score_by_depths(hills, works) == best
+  outcome = cheapest_masts(hills, () => false)
+  expect score(hills, works, plan.recheck(hills, outcome.masts).masts) == best
+    and outcome.least == Least { rupees: best.1, relays: best.2 }
+}
+
+test "a network that's been built as planned needs nothing added to it" (seed: u64) {
+  var hills = each(uneven_survey(seed, 12), with_hop_limits(random_survey(seed, 12), seed, 4))
+  for edit site in hills.sites { site.setup_cost = 0 }
+  for site, mast in full_search(hills) { hills.sites[site].standing_sections = mast else 0 }
+
+  expect hills.total_cost(plan.recheck(hills, full_search(hills)).masts) == 0
+}
+
 test "a search that's stopped still has a sound plan, and a true bound" (seed: u64, patience: u8) {
   hills = random_survey(seed, 12)
   var asked = 0
@@ -286,6 +332,16 @@ test "on eight sites with limits on hops, each stage keeps them and brackets the
   check_each_stage(hills, works, best_score_by_depths(hills, works))
 }
 
+test "on eight sites with standing masts, each stage keeps them and brackets the least new money" (
+  seed: u64,
+) {
+  set_time_limit(120s)
+  bare = each(uneven_survey(seed, 8), with_hop_limits(tied_survey(seed, 8), seed, 5))
+  hills = with_standing_masts(bare, seed)
+  works = working_pairs(hills)
+  check_each_stage(hills, works, best_score_by_depths(hills, works))
+}
+
 // Whether the search finishes within a few steps for each site, with masts that meet its bound.
 fn is_settled_quickly(hills: Survey) -> Bool {
   var asked = 0
@@ -310,6 +366,10 @@ test "sites that have no choice of route are planned quickly, at the least cost"
 
 test "limits on hops don't slow the planning of sites that have no choice of route" (seed: u64) {
   expect is_settled_quickly(with_hop_limits(branching_survey(seed, 100), seed, 40))
+}
+
+test "standing masts don't slow the planning of sites that have no choice of route" (seed: u64) {
+  expect is_settled_quickly(with_standing_masts(branching_survey(seed, 100), seed))
 }
 
 test "a limit at the end of a spur reaches back to the loop that feeds it" {

@@ -130,6 +130,12 @@ pub fn Survey.most_sections(self, site: Size) -> Size {
   min(@sites[site].mast_limit / @section_height, @mast_prices.size)
 }
 
+pub fn Survey.most_new_sections(self, site: Size) -> Size {
+  require site < @sites.size
+
+  @most_sections(site) - @sites[site].standing_sections
+}
+
 fn Survey.mast_price(self, sections: Size) -> Rupees {
   if sections == 0 { 0 } else { @mast_prices[sections - 1] }
 }
