@@ -144,6 +144,7 @@ fn mast_section(survey: Survey, plan: Plan) -> Text {
       site.name,
       site.role.name,
       "{sections}",
+      "{sections - site.standing_sections}",
       metres(sections * survey.section_height),
       metres(site.mast_limit),
       rupees(survey.site_cost(index, sections)),
@@ -153,10 +154,18 @@ fn mast_section(survey: Survey, plan: Plan) -> Text {
     ])
   }
 
-  headings: List<Text> = [
-    "Site", "Role", "Sections", "Mast", "Limit", "Cost", "Hops", "Serves", "Fed from",
+  var headings: List<Text> = [
+    "Site", "Role", "Sections", "New", "Mast", "Limit", "Cost", "Hops", "Serves", "Fed from",
   ]
-  section("Masts", headings, rows, [:left, :left, :right, :right, :right, :right, :right, :right])
+  if survey.sites.all(site => site.standing_sections == 0) {
+    column = headings.find("New") else panic("it's one of the headings")
+    _ = headings.remove(column)
+    for edit row in rows { _ = row.remove(column) }
+  }
+
+  // The columns between the role and the feeder are figures.
+  figures = List.filled(headings.size - 3, unicode.Align.right)
+  section("Masts", headings, rows, [:left, :left] + figures)
 }
 
 fn feeder_of(survey: Survey, plan: Plan, site: Size) -> Size? {

@@ -82,3 +82,22 @@ test "a school that's over its limit cuts off the sites behind it, whatever thei
   expect unbuilt_relay_section(hills, checked).lines()[3..]
     == ["Hilltop  its working links lead only to other unreachable sites"]
 }
+
+test "the sections to add are shown if any mast stands, even at a site that isn't built" {
+  sites = [
+    sample_site("Town", :source),
+    sample_site("School", :school),
+    sample_site("Hilltop", :relay),
+  ]
+  var hills = sample_survey(sites, [sample_link(0, 1, needs_m: 6)])
+  hills.sites[2].standing_sections = 1
+  expect mast_section(hills, plan.recheck(hills, [3, 1, none])).lines()[2..] == [
+    "Site    Role    Sections  New  Mast  Limit      Cost  Hops  Serves  Fed from",
+    "Town    source         3    3   9 m   12 m  Rs 3,600     0       1  -",
+    "School  school         1    1   3 m   12 m  Rs 1,000     1       1  Town",
+  ]
+
+  hills.sites[0].standing_sections = 2
+  expect mast_section(hills, plan.recheck(hills, [3, 1, none])).lines()[3]
+    == "Town    source         3    1   9 m   12 m  Rs 1,400     0       1  -"
+}
