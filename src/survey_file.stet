@@ -21,6 +21,8 @@ type Metres = Decimal(3)
 type SectionMetres = Metres where 0 < it <= 10_000
 type LimitMetres = Metres where 0 <= it <= 10_000
 
+type SectionCount = Int where it >= 0, "can't be negative"
+
 type Megahertz = F64 where 30.0 <= it <= 300_000.0
 type Margin = Decibels where 0 <= it <= 200
 type KFactor = F64 where 0.1 <= it <= 100.0
@@ -59,6 +61,7 @@ data SiteEntry {
   ground_m: GroundMetres,
   roof_m: HeightMetres = 0.0,
   max_mast_m: LimitMetres,
+  standing_sections: SectionCount = 0,
   setup_cost: Rupees = 0,
   max_hops: HopLimit?,
 }
@@ -87,6 +90,8 @@ pub fn parse(bytes: [u8], max_hops: HopLimit? = none) -> Survey {
     if site.max_hops is not none and site.role is not :school {
       fail invalid("sites[{index}].max_hops", "only a school can have a limit on hops")
     }
+
+    entry.check_standing_mast(site, "sites[{index}].standing_sections")
   }
 
   sites = entry.sites.map(site => to_site(site, max_hops else entry.max_hops))
@@ -125,12 +130,25 @@ fn millionths_down(k_factor: KFactor) -> Int {
   rounded.units
 }
 
+fn SurveyEntry.check_standing_mast(self, site: SiteEntry, place: Str) {
+  sections = site.standing_sections
+  if sections > @mast_prices.size {
+    fail invalid(place, "is {sections}, but the price list stops at {@mast_prices.size}")
+  }
+
+  // No plan could use such a mast: it can't be taken down, and it can't be over its limit.
+  if sections * @section_m.units > site.max_mast_m.units {
+    fail invalid(place, "the mast that stands is taller than the site's max_mast_m")
+  }
+}
+
 fn to_site(site: SiteEntry, usual_max_hops: HopLimit?) -> Site {
   Site {
     name: site.name,
     role: site.role,
     mast_base: thousandths(site.ground_m) + thousandths(site.roof_m),
     mast_limit: site.max_mast_m.units,
+    standing_sections: site.standing_sections,
     setup_cost: site.setup_cost,
     max_hops: if site.role is :school { site.max_hops else usual_max_hops } else { none },
   }

@@ -47,6 +47,11 @@ test hop_limits {
   `"max_hops": 10000,`, `"max_hops": 3,`, 5 => [10_000, none, none]
 }
 
+test "a standing mast may be just as tall as its site's limit and the price list" {
+  hills = parse(sample.replace("9.144", `9.144, "standing_sections": 3`))
+  expect hills.sites.map(site => site.standing_sections) == [3, 0]
+}
+
 fn refusal(right: Str, wrong: Str) -> Text {
   _ = parse(sample.replace(right, wrong)) catch e { return e.message }
   "accepted"
@@ -66,6 +71,12 @@ test refusal {
   `9.144`, `9, "max_hops": null`                     => `line 9: "sites[0].max_hops": is null`
   `9.144`, `9, "max_hops": 2, "role": "relay"`       => `"sites[0].max_hops": only a school can have a limit on hops`
   `"source"`, `"source", "max_hops": 2`              => `"sites[1].max_hops": only a school can have a limit on hops`
+  `9.144`, `9, "standing_sections": -1`              => `line 9: "sites[0].standing_sections": can't be negative`
+  `9.144`, `9, "standing_sections": null`            => `line 9: "sites[0].standing_sections": is null`
+  `9.144`, `9, "standing_sections": 1.5`             => `line 9: "sites[0].standing_sections": must be a whole number`
+  `9.144`, `99, "standing_sections": 4`              => `"sites[0].standing_sections": is 4, but the price list stops at 3`
+  `9.144`, `9, "standing_sections": 9223372036854775807` => `"sites[0].standing_sections": is 9223372036854775807, but the price list stops at 3`
+  `9.144`, `9.143, "standing_sections": 3`           => `"sites[0].standing_sections": the mast that stands is taller than the site's max_mast_m`
   `2200`, `900`                                      => `"mast_prices": each is the price of a whole mast, so a taller one can't cost less`
   `"source"`, `"relay"`                              => `"sites": one site needs the role "source"`
   `"name": "School"`, `"name": "School", "role": "source"` => `"sites": only one site can have the role "source"`
