@@ -27,6 +27,18 @@ const too_far_plan: Str = embed "../test/too-far.txt"
 const long_way_round: Str = embed "../test/long-way-round.json"
 const long_way_round_plan: Str = embed "../test/long-way-round.txt"
 const limited_relay: Str = embed "../test/limited-relay.json"
+const standing_source: Str = embed "../test/standing-source.json"
+const standing_source_plan: Str = embed "../test/standing-source.txt"
+const raised_mast: Str = embed "../test/raised-mast.json"
+const raised_mast_plan: Str = embed "../test/raised-mast.txt"
+const standing_relays: Str = embed "../test/standing-relays.json"
+const standing_relays_plan: Str = embed "../test/standing-relays.txt"
+const standing_unreachable: Str = embed "../test/standing-unreachable.json"
+const standing_unreachable_plan: Str = embed "../test/standing-unreachable.txt"
+const nothing_standing: Str = embed "../test/nothing-standing.json"
+const nothing_standing_plan: Str = embed "../test/nothing-standing.txt"
+const standing_in_one_hop: Str = embed "../test/standing-in-one-hop.json"
+const standing_in_one_hop_plan: Str = embed "../test/standing-in-one-hop.txt"
 
 fn with_tool(scene: fn()) {
   scenarios.run(main, autostart: false, files: [("valley.json", valley)], scene)
@@ -160,6 +172,78 @@ test "a limit that's out of range or on a relay gives exit code 2, and says wher
       exit_code: 2,
       stderr: "masts: --max-hops must be 1 to 10000 (see --help)\n",
     }
+  })
+}
+
+test "a standing mast is kept whole, and only its site's setup is paid for" with scenarios {
+  with_tool(() => {
+    expect run_command("-", input: standing_source)
+      == CommandResult { exit_code: 0, stdout: standing_source_plan }
+  })
+}
+
+test "raising a standing mast costs the difference in price" with scenarios {
+  with_tool(() => {
+    expect run_command("-", input: raised_mast)
+      == CommandResult { exit_code: 0, stdout: raised_mast_plan }
+  })
+}
+
+test "a relay's standing mast is used only if it helps" with scenarios {
+  with_tool(() => {
+    expect run_command("-", input: standing_relays)
+      == CommandResult { exit_code: 0, stdout: standing_relays_plan }
+  })
+}
+
+test "an unreachable school's standing mast costs nothing" with scenarios {
+  with_tool(() => {
+    expect run_command("-", input: standing_unreachable)
+      == CommandResult { exit_code: 1, stdout: standing_unreachable_plan }
+  })
+}
+
+test "a plan has no column for new sections if none stand" with scenarios {
+  with_tool(() => {
+    expect run_command("-", input: nothing_standing)
+      == CommandResult { exit_code: 0, stdout: nothing_standing_plan }
+  })
+}
+
+test "standing masts are raised to keep a limit on hops" with scenarios {
+  with_tool(() => {
+    expect run_command("--max-hops 1 -", input: standing_in_one_hop)
+      == CommandResult { exit_code: 0, stdout: standing_in_one_hop_plan }
+  })
+}
+
+test "an antenna may come down below the top of a mast that already stands" with scenarios {
+  with_tool(() => {
+    standing = next_door.replace(`"max_mast_m": 60`, `"max_mast_m": 60, "standing_sections": 10`)
+    run = run_command("-", input: standing)
+    expect run.stdout.starts_with("Schools connected: 2 of 2\nTotal cost: Rs 0,")
+    expect run.stdout.cut_text("Links to build").1 == next_door_plan.cut_text("Links to build").1
+  })
+}
+
+test "a standing mast that can't be gives exit code 2, and says where" with scenarios {
+  with_tool(() => {
+    (site, complaint) = each(
+      (
+        `30, "standing_sections": 5`,
+        `"sites[1].standing_sections": is 5, but the price list stops at 4`,
+      ),
+      (`12, "standing_sections": -1`, `line 9: "sites[1].standing_sections": can't be negative`),
+      (
+        `8, "standing_sections": 3`,
+        `"sites[1].standing_sections": the mast that stands is taller than the site's max_mast_m`,
+      ),
+    )
+    wrong = standing_source
+      .replace(`, "standing_sections": 3, "setup_cost": 2000`, "")
+      .replace("12}\n", "{site}}\n")
+    expect run_command("-", input: wrong)
+      == CommandResult { exit_code: 2, stderr: "masts: {complaint}\n" }
   })
 }
 

@@ -1,0 +1,23 @@
+Schools connected: 1 of 2
+Total cost: Rs 3,500, the cheapest possible
+
+Unreachable schools
+-------------------
+Site     Why
+Mala HS  no link with enough signal is clear, even with the tallest masts
+
+Masts
+-----
+Site       Role    Sections  New  Mast  Limit      Cost  Hops  Serves  Fed from
+Town       source         1    1   3 m   12 m  Rs 3,500     0       1  -
+Aalur LPS  school         0    0   0 m   12 m      Rs 0     1       1  Town
+
+Links to build
+--------------
+No.  From  To          Length   Margin  Clearance  Result  Governed by
+  1  Town  Aalur LPS  1.00 km  41.2 dB     1.10 m  kept    trees at 0.30 km
+
+Links to sites that aren't built, tried with the tallest masts at both ends
+---------------------------------------------------------------------------
+No.  From  To        Length   Margin  Clearance  Result   Governed by
+  2  Town  Mala HS  1.00 km  41.2 dB    -8.18 m  blocked  trees at 0.50 km
