@@ -8,7 +8,8 @@ import os
 import re
 import subprocess
 
-from hills import make_district, make_next_door_survey, make_survey, make_varied_survey, with_hop_limits
+from hills import (make_district, make_next_door_survey, make_survey, make_varied_survey, with_hop_limits,
+                   with_standing_masts, without_last_sites)
 
 DEFAULTS = {"required_margin_db": 15, "k_factor": 1.333, "fresnel_percent": 60, "max_hops": math.inf}
 ROUNDING_M = 0.006
@@ -123,11 +124,21 @@ def number(text):
     return float(re.search(r"-?[\d.]+", text.replace(",", "")).group())
 
 
+def take_new_column(sites, rows):
+    """Checks the sections to add, which are shown only if some mast stands, and takes them out of the rows."""
+    standing = {name: site.get("standing_sections", 0) for name, site in sites.items()}
+    for row in rows:
+        if any(standing.values()):
+            assert 0 <= int(row.pop(3)) == int(row[2]) - standing[row[0]], row
+        assert len(row) == 9, row
+
+
 def check_masts(survey, sites, rows, total):
+    prices = [0] + survey["mast_prices"]
     for name, _, count, height, _, cost, *_ in rows:
-        sections = int(count)
+        sections, standing = int(count), sites[name].get("standing_sections", 0)
         assert number(height) == round(survey["section_m"] * sections, 3) <= sites[name]["max_mast_m"], name
-        assert number(cost) == sites[name]["setup_cost"] + ([0] + survey["mast_prices"])[sections], name
+        assert number(cost) == sites[name]["setup_cost"] + prices[sections] - prices[standing], name
     assert total == sum(number(row[5]) for row in rows)
 
 
@@ -239,6 +250,7 @@ def check_plan(survey, *options):
     tables = {title: [re.split(r"  +", row.strip()) for row in rows] for title, _, _, *rows in sections}
     sites, links = {site["name"]: site for site in survey["sites"]}, survey["links"]
     survey = DEFAULTS | survey
+    take_new_column(sites, tables["Masts"])
     check_masts(survey, sites, tables["Masts"], number(summary[1]))
 
     built = {row[0]: joints(survey, sites[row[0]], number(row[3])) for row in tables["Masts"]}
@@ -293,3 +305,14 @@ for seed in range(3):
 
 stopped = with_hop_limits(make_survey(150, 1), 1, 20) | {"max_hops": 10}
 assert "within the time limit" in check_plan(stopped, "--time-limit", "1ms")[0]
+
+standing = [check_plan(with_standing_masts(make_varied_survey(12, seed), seed)) for seed in range(12)]
+standing += [check_plan(with_standing_masts(with_hop_limits(make_survey(20, seed), seed, 5), seed)) for seed in range(4)]
+assert all(cost.endswith("the cheapest possible") for cost, _ in standing)
+assert "within the time limit" in check_plan(with_standing_masts(stopped, 1), "--time-limit", "1ms")[0]
+
+# A network of 30 sites is built as planned, and then five more are added.
+grown = make_survey(35, 1)
+first_masts = {row[0]: int(row[2]) for row in check_plan(without_last_sites(grown, 5))[1]["Masts"]}
+grown["sites"] = [site | {"standing_sections": first_masts.get(site["name"], 0)} for site in grown["sites"]]
+assert check_plan(grown, "--time-limit", "10s")[0].endswith("the cheapest possible")

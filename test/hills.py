@@ -62,6 +62,23 @@ def with_hop_limits(survey, seed, highest):
     return survey | {"sites": sites} | ({"max_hops": rng.randint(1, highest)} if rng.random() < 0.7 else {})
 
 
+def with_standing_masts(survey, seed):
+    """The same survey with a mast standing at about half of its sites, of any height that's allowed."""
+    rng = random.Random(seed)
+
+    def any_mast(site):
+        return rng.randint(0, min(len(survey["mast_prices"]), int(site["max_mast_m"] / survey["section_m"])))
+
+    return survey | {"sites": [site | {"standing_sections": any_mast(site)} if rng.random() < 0.5 else site
+                               for site in survey["sites"]]}
+
+
+def without_last_sites(survey, count):
+    sites = survey["sites"][:-count]
+    names = {site["name"] for site in sites}
+    return survey | {"sites": sites, "links": [link for link in survey["links"] if {link["from"], link["to"]} <= names]}
+
+
 def make_varied_survey(site_count, seed):
     """One with its own sections, allowances and radios, whose sites may be only metres apart."""
     rng = random.Random(seed)
