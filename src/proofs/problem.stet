@@ -1,8 +1,14 @@
 part of problem
 
-pub spec fn as_rival(network: Network) -> Rival {
+spec fn level_of(survey: Survey, site: Int, mast: Size?) -> Int {
+  (some(built), some(sections)) = (survey.sites.get(site), mast) else return 0
+  sections - built.standing_sections + 1
+}
+
+pub spec fn as_rival(survey: Survey, network: Network) -> Rival {
   Rival {
-    levels: network.masts.map(mast => if mast is some(sections) { sections + 1 } else { 0 }),
+    levels: range_list(0, network.masts.size)
+      .map(site => level_of(survey, site, network.masts.get(site) else none)),
     depths: range_list(0, network.masts.size).map(site => plan.depth(network.hops, site)),
   }
 }
@@ -21,19 +27,19 @@ spec fn weighted_bill_at(survey: Survey, site: Int, mast: Size?) -> Int {
 
 spec fn is_range_of(survey: Survey, site: Int, range: Range) -> Bool {
   0 <= site < survey.sites.size
-    and 0 <= range.low <= range.high <= survey.most_sections(site) + 1
+    and 0 <= range.low <= range.high <= survey.most_new_sections(site) + 1
     and (range.low == 0 or (range.low == 1 and survey.sites[site].role is not :relay))
-    and (range.high == survey.most_sections(site) + 1 or every network: Network {
+    and (range.high == survey.most_new_sections(site) + 1 or every network: Network {
       if network.is_sound(survey) { network.masts[site] is none }
     })
 }
 
 spec fn are_costs_of(survey: Survey, site: Int, costs: [Cost]) -> Bool {
   0 <= site < survey.sites.size
-    and costs.size == survey.most_sections(site) + 2
+    and costs.size == survey.most_new_sections(site) + 2
     and costs[0] == 0
-    and every sections in 0..=survey.most_sections(site) {
-      costs[sections + 1] == weighted_bill_at(survey, site, sections)
+    and every sections in survey.sites[site].standing_sections..=survey.most_sections(site) {
+      costs[level_of(survey, site, sections)] == weighted_bill_at(survey, site, sections)
     }
 }
 
@@ -47,10 +53,11 @@ spec fn asks_no_more(survey: Survey, link: Link, needs: [Int]) -> Bool {
 
   link.near < survey.sites.size
     and link.far < survey.sites.size
-    and every near in 0..=survey.most_sections(link.near) {
-      every far in 0..=survey.most_sections(link.far) {
+    and every near in survey.sites[link.near].standing_sections..=survey.most_sections(link.near) {
+      every far in survey.sites[link.far].standing_sections..=survey.most_sections(link.far) {
         if survey.can_carry(link, near, far) {
-          near + 1 < needs.size and needs[near + 1] <= far + 1
+          needs.get(level_of(survey, link.near, near)) is some(need)
+            and need <= level_of(survey, link.far, far)
         }
       }
     }
@@ -61,9 +68,12 @@ spec fn asks_no_more_back(survey: Survey, link: Link, needs: [Int]) -> Bool {
 
   link.near < survey.sites.size
     and link.far < survey.sites.size
-    and every near in 0..=survey.most_sections(link.near) {
-      every far in 0..=survey.most_sections(link.far) {
-        if survey.can_carry(link, near, far) { far + 1 < needs.size and needs[far + 1] <= near + 1 }
+    and every near in survey.sites[link.near].standing_sections..=survey.most_sections(link.near) {
+      every far in survey.sites[link.far].standing_sections..=survey.most_sections(link.far) {
+        if survey.can_carry(link, near, far) {
+          needs.get(level_of(survey, link.far, far)) is some(need)
+            and need <= level_of(survey, link.near, near)
+        }
       }
     }
 }
@@ -94,7 +104,7 @@ proof fn link_feeds(survey: Survey, nodes: [Node], network: Network, link: Link,
   require network.is_sound(survey), has_arcs(survey, nodes, link), 0 <= site < nodes.size
   require plan.works_as_built(survey, link, network.masts),
     plan.leads_nearer(link, site, network.hops)
-  claim any arc in nodes[site].arcs { as_rival(network).is_fed_by(site, arc) }
+  claim any arc in nodes[site].arcs { as_rival(survey, network).is_fed_by(site, arc) }
 
   (some(near), some(far)) = (network.masts[link.near], network.masts[link.far]) else return
   prove near <= survey.most_sections(link.near) and far <= survey.most_sections(link.far)
@@ -109,10 +119,10 @@ proof fn network_is_rival(survey: Survey, problem: Problem, network: Network) {
   }
 
   require network.is_sound(survey), builds_required_sites(network, problem.ranges)
-  claim problem.admits(as_rival(network), problem.ranges)
-  claim problem.total(as_rival(network).levels) == weighted_bill(survey, network.masts)
+  claim problem.admits(as_rival(survey, network), problem.ranges)
+  claim problem.total(as_rival(survey, network).levels) == weighted_bill(survey, network.masts)
 
-  rival = as_rival(network)
+  rival = as_rival(survey, network)
   prove every site, mast in network.masts {
     if mast is some(sections) { sections <= survey.most_sections(site) }
   }
