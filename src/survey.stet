@@ -75,6 +75,11 @@ pub spec fn Survey.bill_at(self, site: Int, mast: Size?) -> Int {
     - (@mast_prices.get(built.standing_sections - 1) else 0)
 }
 
+// What one more section adds to the price of a mast that has `below` of them.
+pub spec fn Survey.next_section_price(self, below: Int) -> Int {
+  (@mast_prices.get(below) else 0) - (@mast_prices.get(below - 1) else 0)
+}
+
 pub spec fn Survey.bill(self, masts: [Size?]) -> Int {
   range_list(0, masts.size).sum(site => @bill_at(site, masts.get(site) else none))
 }
@@ -143,6 +148,17 @@ fn Survey.mast_price(self, sections: Size) -> Rupees {
 // `sections` is the whole mast, including any that stand.
 pub fn Survey.site_cost(self, site: Size, sections: Size) -> Int {
   claim result == @bill_at(site, sections)
+
+  // No section that stands is paid for again, and none earns a refund.
+  claim if @allows(site, sections) {
+    standing = @sites[site].standing_sections
+    result
+        == @sites[site].setup_cost
+          + range_list(standing, sections).sum(below => @next_section_price(below))
+      and result >= @sites[site].setup_cost
+  } by {
+    section_prices_add_up(self, @sites[site].standing_sections, sections)
+  }
 
   @sites[site].setup_cost + @mast_price(sections) - @mast_price(@sites[site].standing_sections)
 }

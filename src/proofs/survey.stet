@@ -24,3 +24,12 @@ proof fn one_antenna_stays_on_top(survey: Survey, link: Link, near_top: Int, far
     }
   }
 }
+
+proof fn section_prices_add_up(survey: Survey, low: Int, high: Int) {
+  require low <= high
+  decreases high - low
+  claim range_list(low, high).sum(below => survey.next_section_price(below))
+    == (survey.mast_prices.get(high - 1) else 0) - (survey.mast_prices.get(low - 1) else 0)
+
+  if low < high { section_prices_add_up(survey, low, high - 1) }
+}
