@@ -22,6 +22,16 @@ A school's limit is its own `max_hops`, or else `--max-hops`, or else the survey
 
 Every school that can be connected within the limits is, whatever it costs, so a relay may be built just to shorten a chain. "The cheapest possible", and the cost that no plan can beat, speak of plans that keep the limits. A school that can't be brought within its limit is unreachable, and carries no other site's connection. The plan says how many hops it needs, or that every route that's short enough passes through an unreachable school.
 
+## Masts that already stand
+
+To grow a network, give each site that has a mast its `standing_sections`. Nothing is taken down, so a site that's built has at least those. It costs the price of its planned mast, less the price of its standing one, plus its `setup_cost`, so set that to 0 if it's been paid. The total, "the cheapest possible" and the cost that no plan can beat all speak of this new money.
+
+A standing mast doesn't oblige the plan to use its site, and a site that isn't used costs nothing. If any site has a standing section, the Masts table gives the sections to add under `New`, while `Sections` and `Mast` give the whole mast.
+
+A survey is refused if a standing mast has more sections than the price list has prices, or is taller than its site's `max_mast_m`. To keep such a mast, add its price or raise the limit.
+
+On the made-up hills, adding five sites to a network of up to 95 that already stands took under a second.
+
 ## The survey
 
 Start from [examples/valley.json](examples/valley.json), whose places and prices are made up. A field is required unless a default is given here.
@@ -35,7 +45,7 @@ Start from [examples/valley.json](examples/valley.json), whose places and prices
 | `k_factor` | The factor on the earth's radius that allows for refraction (1.333) |
 | `max_hops` | The limit on hops for every school that doesn't have its own (none) |
 | `radios` | By name, each with `frequency_mhz`, `power_dbm`, `antenna_gain_dbi`, `sensitivity_dbm` and `cable_loss_db` (0) |
-| `sites` | Each has a `name`, a `role` of `source`, `relay` or `school` (school), its elevation `ground_m`, the roof's height above that `roof_m` (0), its limit above the roof `max_mast_m`, and a `setup_cost` (0) that's paid if the site is used at all. A school may have its own `max_hops` (the survey's) |
+| `sites` | Each has a `name`, a `role` of `source`, `relay` or `school` (school), its elevation `ground_m`, the roof's height above that `roof_m` (0), its limit above the roof `max_mast_m`, the `standing_sections` of any mast that's already there (0), and a `setup_cost` (0) that's paid if the site is used at all. A school may have its own `max_hops` (the survey's) |
 | `links` | Each has `from`, `to`, a `radio`, a `to_radio` for the far end (the same) and a `profile` |
 | `profile` | Points in order from `from` to `to`, both ends included. Each has its distance `at_m`, `ground_m`, the height of any trees `trees_m` (0) and a `name` (none) |
 
@@ -47,22 +57,23 @@ The ground runs straight from each point to the next. So does the canopy if both
 - A beam that's called clear has room for the earth's bulge and its clear space at every millimetre of its path, including between surveyed points. Its clearance is never too high, and is at most 6 mm too low at the place that's said to govern it.
 - A link's margin is taken over the sloping beam between its antennas. Its budget of powers, gains, cables and sensitivities is that of the weaker direction. Taking the loss over that distance from the budget is only tested.
 - A link is taken to work on two masts exactly when it has both clearance and margin with each antenna on the roof or on top of one of the sections.
-- No masts within the limits connect the same schools for less than the search's lower bound on cost, or for just that much with fewer relays than its lower bound on relays, even if the search was stopped. A plan's total is the sum of its masts and setup costs.
+- No masts within the limits connect the same schools for less new money than the search's lower bound on cost, or for just that much with fewer relays than its lower bound on relays, even if the search was stopped.
+- A plan's total is the sum of what its built sites cost. Each costs its setup and the sections that are added, so no section that already stands is paid for again.
 - Raising sites' limits on masts, or raising or removing schools' limits on hops, never makes a school unreachable.
 
 **Checked on every run,** by a check that's proved to pass only such plans. If it failed, the program would stop and print no plan.
-- The source is built, and every mast is whole sections, within its site's limit.
+- The source is built, and every mast is whole sections, within its site's limit. No site that's built has fewer sections than already stand there.
 - A link is kept exactly when it works on those masts. The margin, clearance and governing obstacle that are passed on for printing are those of the antennas as they'll be fixed. So is the ridge or tree that follows governing ground.
 - Every site that's built has a chain of kept links to the source, and a school is left out only if no masts within the limits would connect it.
 - No connected school is more hops from the source than its limit. A site's hops are the fewest over the kept links.
 
 Clear space is measured vertically, for the distance on the map, so a steep beam gets less than it needs: 54% of its zone in place of 60% on a slope of 2 in 5, and 59.6% on one of 1 in 10.
 
-"Within the limits" means within the sites' limits on masts, the price list and the schools' limits on hops. "Cheapest" and "unreachable" go by the program's own clearance and margin. So they leave out a beam that would be clear by less than 6 mm, or would have its margin by less than 0.0001 dB, if rounding goes against it.
+"Within the limits" means within the sites' limits on masts, the price list and the schools' limits on hops, with nothing taken down. "Cheapest" and "unreachable" go by the program's own clearance and margin. So they leave out a beam that would be clear by less than 6 mm, or would have its margin by less than 0.0001 dB, if rounding goes against it.
 
 **Only tested:**
-- That the program finishes without a crash, that the search's masts pass the check, that a search with enough time meets both bounds, that a plan is called the cheapest only when its total equals the first, and that it says so if its relays haven't met the second. The search is compared with trying every choice at 5 sites, and with another exact method at 10 sites that are at different elevations or have many ties. With limits on hops, those comparisons are at 5 and 8 sites. It has to finish quickly on lines and trees of 100 sites, and on districts of 25 with a limit of 3 hops.
+- That the program finishes without a crash, that the search's masts pass the check, that a search with enough time meets both bounds, that a plan is called the cheapest only when its total equals the first, and that it says so if its relays haven't met the second. The search is compared with trying every choice at 5 sites, and with another exact method at 10 sites that are at different elevations or have many ties. With limits on hops or standing masts, those comparisons are at 5 and 8 sites. It has to finish quickly on lines and trees of 100 sites, and on districts of 25 with a limit of 3 hops.
 - The free-space loss and a margin's rounding, against Friis's equation on generated radios.
 - That no ridge or tree has less to spare than the one that follows governing ground, and that a tie goes to the earlier. The first is proved at the places that the program checks, but not at every millimetre of a canopy.
 - Whether an obstacle is called trees, a ridge or ground, its name, the reason given for an unreachable school and the hops that it's said to need, how many schools a site serves, and that an antenna comes down no further than it has to.
-- Reading the survey, choosing each school's limit on hops from it and the command line, passing the search's answer to the check and the report, and printing the plan. test/check_plans.py checks printed plans against textbook formulas, with mixed radios, sections and allowances at 12 sites, and with one set of them at up to 500, or 150 with limits on hops. Nothing has been compared with measurements of real links.
+- Reading the survey, choosing each school's limit on hops from it and the command line, passing the search's answer to the check and the report, and printing the plan, including its `New` column. test/check_plans.py checks printed plans against textbook formulas, with mixed radios, sections and allowances at 12 sites, and with one set of them at up to 500, or 150 with limits on hops and standing masts. Nothing has been compared with measurements of real links.
