@@ -53,27 +53,34 @@ The ground runs straight from each point to the next. So does the canopy if both
 
 ## How sure it is
 
-**Proved,** for the survey once it's been read:
-- A beam that's called clear has room for the earth's bulge and its clear space at every millimetre of its path, including between surveyed points. Its clearance is never too high, and is at most 6 mm too low at the place that's said to govern it.
-- A link's margin is taken over the sloping beam between its antennas. Its budget of powers, gains, cables and sensitivities is that of the weaker direction. Taking the loss over that distance from the budget is only tested.
-- A link is taken to work on two masts exactly when it has both clearance and margin with each antenna on the roof or on top of one of the sections.
-- No masts within the limits connect the same schools for less new money than the search's lower bound on cost, or for just that much with fewer relays than its lower bound on relays, even if the search was stopped.
+All that follows goes by the survey as it's been read, with straight ground between its points, and trees between two points only if both have them. "Within the limits" means within the sites' limits on masts, the price list and the schools' limits on hops, with nothing taken down.
+
+**Proved:**
+- A beam that's called clear has room for the earth's bulge and its clear space at every millimetre of its path. Its clearance is never too high. Before it's rounded for printing, it's at most 6 mm too low at the place that's said to govern it.
+- A link's margin is for the sloping beam between its antennas, and for the powers, gains, cables and sensitivities of the weaker direction. Working out the margin from those is only tested.
+- A link is taken to work on two masts exactly when it can have both clearance and margin, with each antenna on the roof or on top of one of the sections.
+- The search gives a cost that no plan can beat, even if it's stopped: no masts within the limits connect the same schools for less new money. It also gives a count of relays, and no plan at just that cost has fewer. That a finished search's own plan meets both figures is only tested.
 - A plan's total is the sum of what its built sites cost. Each costs its setup and the sections that are added, so no section that already stands is paid for again.
 - Raising sites' limits on masts, or raising or removing schools' limits on hops, never makes a school unreachable.
 
 **Checked on every run,** by a check that's proved to pass only such plans. If it failed, the program would stop and print no plan.
 - The source is built, and every mast is whole sections, within its site's limit. No site that's built has fewer sections than already stand there.
-- A link is kept exactly when it works on those masts. The margin, clearance and governing obstacle that are passed on for printing are those of the antennas as they'll be fixed. So is the ridge or tree that follows governing ground.
+- A link is kept exactly when it works on those masts. Its margin, its clearance and what governs it, including any ridge or tree that's given after ground, are for the antennas as they'll be fixed.
 - Every site that's built has a chain of kept links to the source, and a school is left out only if no masts within the limits would connect it.
 - No connected school is more hops from the source than its limit. A site's hops are the fewest over the kept links.
 
-Clear space is measured vertically, for the distance on the map, so a steep beam gets less than it needs: 54% of its zone in place of 60% on a slope of 2 in 5, and 59.6% on one of 1 in 10.
-
-"Within the limits" means within the sites' limits on masts, the price list and the schools' limits on hops, with nothing taken down. "Cheapest" and "unreachable" go by the program's own clearance and margin. So they leave out a beam that would be clear by less than 6 mm, or would have its margin by less than 0.0001 dB, if rounding goes against it.
+Those rules all use the program's own clearance and margin, which fall short in two ways:
+- Clear space is measured vertically, for the distance on the map, so a steep beam gets less than it needs: 54% of its zone in place of 60% on a slope of 2 in 5, and 59.6% on one of 1 in 10.
+- Rounding goes against a link. So "cheapest" and "unreachable" may leave out a beam that would be clear by less than 6 mm, or would have its margin by less than 0.0001 dB.
 
 **Only tested:**
-- That the program finishes without a crash, that the search's masts pass the check, that a search with enough time meets both bounds, that a plan is called the cheapest only when its total equals the first, and that it says so if its relays haven't met the second. The search is compared with trying every choice at 5 sites, and with another exact method at 10 sites that are at different elevations or have many ties. With limits on hops or standing masts, those comparisons are at 5 and 8 sites. It has to finish quickly on lines and trees of 100 sites, and on districts of 25 with a limit of 3 hops.
+- That the program finishes without a crash, and that the search's masts pass the check.
+- That a search with enough time finds the cheapest plan, with the fewest relays. It's compared with trying every choice at 5 sites, and with another exact method at 10 sites that are at different elevations or have many ties. With limits on hops or standing masts, those comparisons are at 5 and 8 sites.
+- That a plan is called "the cheapest possible" only when its total is the cost that no plan can beat, and that it says so if fewer relays might do.
+- That the search finishes quickly on lines and trees of 100 sites that lead to dead ends, and on districts of 25 with a limit of 3 hops.
 - The free-space loss and a margin's rounding, against Friis's equation on generated radios.
-- That no ridge or tree has less to spare than the one that follows governing ground, and that a tie goes to the earlier. The first is proved at the places that the program checks, but not at every millimetre of a canopy.
+- That the ridge or tree that's given after ground has the least to spare, and is the earlier in a tie. That it has the least is proved for the places that the program checks, but not for every millimetre of a canopy.
 - Whether an obstacle is called trees, a ridge or ground, its name, the reason given for an unreachable school and the hops that it's said to need, how many schools a site serves, and that an antenna comes down no further than it has to.
-- Reading the survey, choosing each school's limit on hops from it and the command line, passing the search's answer to the check and the report, and printing the plan, including its `New` column. test/check_plans.py checks printed plans against textbook formulas, with mixed radios, sections and allowances at 12 sites, and with one set of them at up to 500, or 150 with limits on hops and standing masts. Nothing has been compared with measurements of real links.
+- Reading the survey, choosing each school's limit on hops from it and the command line, passing the search's answer to the check and the report, and printing the plan, including its `New` column. test/check_plans.py checks printed plans against textbook formulas, with mixed radios, sections and allowances at 12 sites, and with one set of them at up to 500, or 150 with limits on hops and standing masts.
+
+Nothing has been compared with measurements of real links.
