@@ -36,3 +36,39 @@ README.md or NOTES.md names each of these, so they aren't counted as bugs.
 - **Setup is charged again where a mast stands.** Give the example's sites the masts of its own plan as `standing_sections`. Nothing is added, but the total is Rs 30,000, the relay's setup. The ticket asks for this, but a technician who forgets to set `setup_cost` to 0 gets too high a total, and may be steered away from a relay that's already built. Should the plan point it out?
 - **One standing mast that's over its limit stops the whole plan,** even at a site that can't be used: give Akkare LPS `"standing_sections": 5`. This is the open question in NOTES.md.
 - **Rings are slow.** With one tree of 8 to 20 m on each 2 km link, a ring of 30 sites took 1 s, and one of 40 reached the minute. One of 60 stopped at Rs 19,06,000, where Rs 18,99,500 is possible. The plan does say that it was stopped.
+
+## 2027-01-09, a second review, at 7a93449
+One bug, a wrong answer. No panic was found. The code is as it was for the review above, so that review's bug and gaps still stand.
+
+### What was tried
+- Profiles whose ends differ from their sites' ground, and trees at a profile's ends.
+- 12,000 random surveys of 9 to 30 sites, with hop limits, standing masts, free relays and tied prices. The cost and the count of relays didn't change when sites and links were shuffled, or links were reversed or repeated. Searches that were stopped after 0 to 1 ms gave true bounds. 1,500 of the plans also went through the checks in test/check_plans.py, which disagreed only on beams with under 1 mm to spare, as README.md allows.
+- Odd time limits and repeated options, closed input and output, a folder, a link, a pipe, a file name that isn't UTF-8, a byte order mark, CRLF, UTF-16 and deep nesting.
+- Times for 1 m sections, equal or falling prices for each section, flat land, grids, loops and districts around one source, and free relays. Adding five sites to a standing network of up to 395 took under half a second.
+
+### Bug: an antenna on the bare ground is kept if the profile's end is a little below its site
+**Input.** Hill has no roof. Its ground is 905 m in `sites` and 904.5 m in the profile, as it might be if one figure came from a GPS and the other from a map. A difference of up to 1 m is accepted.
+
+```json
+{"section_m": 3, "mast_prices": [3500, 7500, 12000],
+ "radios": {"dish": {"frequency_mhz": 5800, "power_dbm": 17, "antenna_gain_dbi": 19, "sensitivity_dbm": -83}},
+ "sites": [{"name": "Hill", "role": "source", "ground_m": 905, "max_mast_m": 9},
+           {"name": "School", "ground_m": 800, "roof_m": 7, "max_mast_m": 9}],
+ "links": [{"from": "Hill", "to": "School", "radio": "dish", "profile": [
+   {"at_m": 0, "ground_m": 904.5}, {"at_m": 500, "ground_m": 820}, {"at_m": 2000, "ground_m": 800}]}]}
+```
+
+**Right answer.** One section at Hill, for Rs 3,500. NOTES.md says that "an antenna on the bare ground, or level with a canopy, is blocked", and with no roof and no mast, Hill's antenna is on the ground whichever figure is right. The program gives this answer if both figures are 905.
+
+**What it did.** With no warning, it printed `Total cost: Rs 0, the cheapest possible`, gave Hill 0 sections, and kept the link with a clearance of `0.45 m` over `ground at 0.00 km`. So the technician would bring no mast for Hill. A difference of 5 cm is enough.
+
+It happens under trees too. Give Hill `"roof_m": 7` and `"max_mast_m": 0`, and make the first point `{"at_m": 0, "ground_m": 904, "trees_m": 7.5}`. The antenna is then 0.5 m below the top of the trees at its own site, but the link is kept with 0.49 m to spare, and the exit code is 0. With 905 there, the link is blocked and the school is unreachable.
+
+### Known gaps, for the owner to decide
+README.md names both of these, so they aren't counted as bugs.
+- **Two lone trees are read as a wood if no bare point lies between them.** Take a level 3 km link at 5,800 MHz, with 7 m roofs, limits of 12 m, 3 m sections, and a 17 m tree 50 m from each end. The school is called unreachable, because of `trees at 1.49 km`, where none was surveyed. With a bare point halfway, it's connected. Should the row say when the trees that govern are only assumed?
+- **Districts that share only the source are far slower together than apart.** Take `hills.make_survey(40, seed)` for seeds 100 to 102, shift each so that its S0 is at 900 m, and join them at the first one's S0. Those 118 sites used the whole of `--time-limit 5m`, and gave Rs 16,50,000 with a bound of Rs 15,21,500. Running the program on each district, for each mast at the source, shows in under a second that Rs 16,50,000 is the cheapest. README.md does warn of the time limit at 100 sites. Is a network of this shape and size likely?
+
+### Smaller things
+- A complaint about a radio doesn't name it, as in `line 1: "radios.*.power_dbm": is needed`. For a radio that's given twice, it's garbled: `line 7: "radios.*, line 8": appears twice`.
+- If the example's first price is typed as `3,500`, it's read as two prices, Rs 3 and Rs 500, and the total is Rs 49,006. That's valid JSON, so nothing is refused.
