@@ -39,6 +39,11 @@ const nothing_standing: Str = embed "../test/nothing-standing.json"
 const nothing_standing_plan: Str = embed "../test/nothing-standing.txt"
 const standing_in_one_hop: Str = embed "../test/standing-in-one-hop.json"
 const standing_in_one_hop_plan: Str = embed "../test/standing-in-one-hop.txt"
+const low_end: Str = embed "../test/low-end.json"
+const low_end_plan: Str = embed "../test/low-end.txt"
+const high_end_plan: Str = embed "../test/high-end.txt"
+const under_trees: Str = embed "../test/low-end-under-trees.json"
+const under_trees_plan: Str = embed "../test/low-end-under-trees.txt"
 
 fn with_tool(scene: fn()) {
   scenarios.run(main, autostart: false, files: [("valley.json", valley)], scene)
@@ -116,6 +121,26 @@ test "a link that's governed by ground goes on to its tightest ridge or tree" wi
       == CommandResult { exit_code: 0, stdout: deep_valleys_plan }
     expect run_command("-", input: canal_bank)
       == CommandResult { exit_code: 1, stdout: canal_bank_plan }
+  })
+}
+
+test "a bare hilltop needs a mast, even if its profile starts lower down" with scenarios {
+  with_tool(() => {
+    expect run_command("-", input: low_end) == CommandResult { exit_code: 0, stdout: low_end_plan }
+  })
+}
+
+test "trees at a profile's low end stand on the site's ground" with scenarios {
+  with_tool(() => {
+    expect run_command("-", input: under_trees)
+      == CommandResult { exit_code: 1, stdout: under_trees_plan }
+  })
+}
+
+test "a profile's high end stays where it is, and so does the antenna" with scenarios {
+  with_tool(() => {
+    expect run_command("-", input: low_end.replace("904.5", "905.5"))
+      == CommandResult { exit_code: 0, stdout: high_end_plan }
   })
 }
 
