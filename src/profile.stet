@@ -79,6 +79,15 @@ pub fn radio_path(points: [Point], frequency: Kilohertz, allowances: Allowances)
     nothing_is_made_up(points, result, antennas)
   }
 
+  // An antenna that's level with the ground or the trees at its own end is blocked.
+  claim every antennas: Antennas {
+    if result.is_clear(antennas) {
+      antennas.near > points[0].top and antennas.far > points[points.size - 1].top
+    }
+  } by {
+    ends_are_cleared(points, result, antennas)
+  }
+
   length = points[points.size - 1].at
   var obstacles = List<Obstacle>()
   for index, point in points {

@@ -1,7 +1,7 @@
 // Reads a survey from JSON, and refuses one that doesn't make sense.
 import json { Json }
 import scan
-import ./beam { Allowances }
+import ./beam { Allowances, Antennas }
 import ./profile { Point }
 import ./radio { Decibels, Radio }
 import ./survey { HopLimit, Link, Role, Rupees, Site, Survey }
@@ -176,7 +176,21 @@ fn site_positions(sites: [Site]) -> Map<Text, Size> {
   positions
 }
 
+// Whether an antenna is above the ground and any trees, whichever figure for the ground is right.
+spec fn is_above(antenna: Int, end: PointEntry, site: SiteEntry) -> Bool {
+  height = antenna - thousandths(end.trees_m)
+  height > thousandths(end.ground_m) and height > thousandths(site.ground_m)
+}
+
 fn SurveyEntry.to_link(self, link: LinkEntry, positions: Map<Text, Size>, place: Str) -> Link {
+  // No beam is clear from an antenna that's on the bare ground, or among the trees at its own end.
+  claim every antennas: Antennas {
+    if succeeds and result.path.is_clear(antennas) {
+      is_above(antennas.near, link.profile[0], @sites[result.near])
+        and is_above(antennas.far, link.profile[link.profile.size - 1], @sites[result.far])
+    }
+  }
+
   near = find_site(positions, link.from, "{place}.from")
   far = find_site(positions, link.to, "{place}.to")
   if near == far { fail invalid(place, "it joins \"{link.from}\" to itself") }

@@ -1,3 +1,6 @@
+import random
+
+const low_end: Str = embed "../test/low-end.json"
 const sample: Str = embed "../test/one-link.json"
 const two_peaks: Str = embed "../test/two-peaks.json"
 
@@ -113,10 +116,43 @@ test "a clearance is at most 1 cm below the textbook's for the figures as writte
     .replace(`"frequency_mhz": 5800`, "\"frequency_mhz\": {megahertz}")
     .replace(`"ground_m": 843.285`, `"ground_m": 950`)
   path = parse(text).links[0].path
-  spare_m = F64(path.clearance(beam.Antennas { near: 904_000, far: 904_000 }).spare) / 1000.0
+  spare_m = F64(path.clearance(Antennas { near: 904_000, far: 904_000 }).spare) / 1000.0
 
   bulge_m = 20_000.0 * 20_000.0 / (2.0 * k_factor * 6_371_000.0)
   radius_m = (299.792458 / megahertz * 10_000.0).sqrt()
   textbook_m = 904.0 - 950.0 - bulge_m - radius_m * F64(fresnel_percent) / 100.0
   expect textbook_m - 0.01 <= spare_m <= textbook_m
+}
+
+// A hill at 905 m, with a link that falls steeply away from it. Only its own end can block that.
+fn hill_survey(roof_cm: Int, end_cm: Int, trees_cm: Int, is_reversed: Bool) -> Survey {
+  var entry = json.decode<SurveyEntry>(low_end)
+  entry.sites[0].roof_m = F64(roof_cm) / 100.0
+  edit link = entry.links[0]
+  link.profile[0].ground_m = F64(end_cm) / 100.0
+  link.profile[0].trees_m = F64(trees_cm) / 100.0
+  if is_reversed {
+    swap(edit link.from, edit link.to)
+    link.profile.reverse()
+    for edit point in link.profile { point.at_m = 2000.0 - point.at_m }
+  }
+
+  parse(json.encode(entry))
+}
+
+test "a link works only from above the trees at its end, whichever figure for the ground is right" (
+  seed: u64,
+  is_reversed: Bool,
+) {
+  var rng = random.new(seed)
+  end_cm = rng.between(90_400, 90_600)
+  trees_cm = each(0, rng.between(1, 1500))
+  top_cm = max(end_cm, 90_500) + trees_cm
+  roof_cm = each(0, trees_cm, top_cm - 90_500, top_cm - 90_500 + 10, rng.below(2000))
+  hills = hill_survey(roof_cm, end_cm, trees_cm, is_reversed)
+  spare_cm = 90_500 + roof_cm - top_cm
+
+  // The beam needs a few centimetres of clear space just beyond its antenna.
+  works = hills.link_works(hills.links[0], 0, 0)
+  expect if works { spare_cm > 0 } else { spare_cm < 10 }
 }

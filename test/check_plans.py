@@ -9,7 +9,7 @@ import re
 import subprocess
 
 from hills import (make_district, make_next_door_survey, make_survey, make_varied_survey, with_hop_limits,
-                   with_standing_masts, without_last_sites)
+                   with_standing_masts, with_uneven_ends, without_last_sites)
 
 DEFAULTS = {"required_margin_db": 15, "k_factor": 1.333, "fresnel_percent": 60, "max_hops": math.inf}
 ROUNDING_M = 0.006
@@ -242,14 +242,23 @@ def check_unpriced(survey, sites, unreachable, summary):
         assert summary[2:] == [warning], summary
 
 
+def with_higher_ends(link, sites):
+    """The ground at either end of a profile is the higher of its own figure and its site's."""
+    profile = list(link["profile"])
+    for index, name in ((0, link["from"]), (-1, link["to"])):
+        profile[index] = profile[index] | {"ground_m": max(profile[index]["ground_m"], sites[name]["ground_m"])}
+    return link | {"profile": profile}
+
+
 def check_plan(survey, *options):
     """Returns the line that gives the plan's cost, and its tables by title."""
     run = subprocess.run([os.environ["PROGRAM"], "-", *options], input=json.dumps(survey),
                          capture_output=True, text=True, timeout=120)
     summary, *sections = (section.splitlines() for section in run.stdout.split("\n\n"))
     tables = {title: [re.split(r"  +", row.strip()) for row in rows] for title, _, _, *rows in sections}
-    sites, links = {site["name"]: site for site in survey["sites"]}, survey["links"]
-    survey = DEFAULTS | survey
+    sites = {site["name"]: site for site in survey["sites"]}
+    links = [with_higher_ends(link, sites) for link in survey["links"]]
+    survey = DEFAULTS | survey | {"links": links}
     take_new_column(sites, tables["Masts"])
     check_masts(survey, sites, tables["Masts"], number(summary[1]))
 
@@ -287,6 +296,7 @@ for seed in (1, 2, 3):
 
 varied = [check_plan(make_varied_survey(12, seed)) for seed in range(45)]
 varied += [check_plan(make_next_door_survey(seed)) for seed in range(10)]
+varied += [check_plan(with_uneven_ends(make_varied_survey(12, seed), seed)) for seed in range(9)]
 assert all(cost.endswith("the cheapest possible") for cost, _ in varied)
 assert any(LOWERED in tables for _, tables in varied)
 assert any(TRIED_LOWER in tables for _, tables in varied)

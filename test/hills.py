@@ -73,6 +73,18 @@ def with_standing_masts(survey, seed):
                                for site in survey["sites"]]}
 
 
+def with_uneven_ends(survey, seed):
+    """The same survey with each end of each profile up to 1 m from its site's ground, and some under trees."""
+    rng = random.Random(seed)
+
+    def moved(point):
+        return point | {"ground_m": round(point["ground_m"] + rng.uniform(-1, 1), 1),
+                        "trees_m": rng.choice([0, 0, 3.5, 4, 7.5])}
+
+    return survey | {"links": [link | {"profile": [moved(first), *middle, moved(last)]}
+                               for link in survey["links"] for first, *middle, last in [link["profile"]]]}
+
+
 def without_last_sites(survey, count):
     sites = survey["sites"][:-count]
     names = {site["name"] for site in sites}

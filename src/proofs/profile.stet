@@ -204,3 +204,23 @@ proof fn is_above_line(start: Point, end: Point, at: Int, top: Int) {
   require start.at <= at <= end.at, 1000 * top >= surface_um(start, end, at)
   claim weighted_ends(start, end, at) <= top * (end.at - start.at)
 }
+
+proof fn ends_are_cleared(points: [Point], path: RadioPath, antennas: Antennas) {
+  require points.size >= 2, points[0].at == 0, path.length == points[points.size - 1].at
+  require every index in 1..points.size {
+    is_stretch_covered(
+      path.obstacles,
+      points[index - 1],
+      points[index],
+      path.length,
+      path.frequency,
+    )
+  }
+
+  claim if path.is_clear(antennas) {
+    antennas.near > points[0].top and antennas.far > points[points.size - 1].top
+  }
+
+  prove is_checked(path.obstacles, 0, 1000 * points[0].top)
+  prove is_checked(path.obstacles, path.length, 1000 * points[points.size - 1].top)
+}
