@@ -15,6 +15,7 @@
 9. No connected school is more hops from the source than its limit, even if the time limit stops the search.
 10. Nothing is taken down: a site that's built has at least its standing sections.
 11. No section that already stands is paid for again.
+12. No link is kept from an antenna that's on its site's bare ground, or no higher than the trees at its end of the profile, whichever figure for the ground is right.
 
 ## Other rules
 - Connecting a school comes before cost: every school that can be connected within the hop limits is, whatever it costs. Cost comes before relays, so one that saves a rupee is built. Any tie that's left may go either way.

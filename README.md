@@ -49,6 +49,8 @@ Start from [examples/valley.json](examples/valley.json), whose places and prices
 | `links` | Each has `from`, `to`, a `radio`, a `to_radio` for the far end (the same) and a `profile` |
 | `profile` | Points in order from `from` to `to`, both ends included. Each has its distance `at_m`, `ground_m`, the height of any trees `trees_m` (0) and a `name` (none) |
 
+A profile's end may be up to 1 m from its site's `ground_m`. The ground at that end is then the higher of the two figures, and any trees there stand on that. No other point moves, and nor does the antenna, whose height goes by the site's figure.
+
 The ground runs straight from each point to the next. So does the canopy if both points have trees, so give a wood a point at each edge. Between them it takes the name of the nearer one that has a name. Include any growth that you expect in `trees_m`. Once the search has finished, a relay is built only if a school can't be connected within its limit without it, or it saves money, and of the cheapest plans, one with the fewest relays is chosen. Radios aren't priced, so include a relay's in its `setup_cost`.
 
 ## How sure it is
@@ -57,6 +59,7 @@ All that follows goes by the survey as it's been read, with straight ground betw
 
 **Proved:**
 - A beam that's called clear has room for the earth's bulge and its clear space at every millimetre of its path. Its clearance is never too high. Before it's rounded for printing, it's at most 6 mm too low at the place that's said to govern it.
+- No beam is called clear from an antenna that's no higher than the ground or the trees at its own end, by either the site's figure for the ground or the profile's.
 - A link's margin is for the sloping beam between its antennas, and for the powers, gains, cables and sensitivities of the weaker direction. Working out the margin from those is only tested.
 - A link is taken to work on two masts exactly when it can have both clearance and margin, with each antenna on the roof or on top of one of the sections.
 - The search gives a cost that no plan can beat, even if it's stopped: no masts within the limits connect the same schools for less new money. It also gives a count of relays, and no plan at just that cost has fewer. That a finished search's own plan meets both figures is only tested.

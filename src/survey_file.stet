@@ -230,7 +230,7 @@ fn to_radio(entry: RadioEntry) -> Radio {
 
 fn to_points(entries: [PointEntry], near: SiteEntry, far: SiteEntry, place: Str) -> List<Point> {
   [first, .., last] = entries else fail invalid(place, "it needs a point at each end")
-  points = entries.map(to_point)
+  var points = entries.map(entry => to_point(entry, thousandths(entry.ground_m)))
   if points[0].at != 0 {
     fail invalid("{place}[0].at_m", "the first point must be at 0")
   }
@@ -241,13 +241,12 @@ fn to_points(entries: [PointEntry], near: SiteEntry, far: SiteEntry, place: Str)
     }
   }
 
-  check_end(first, near, "{place}[0].ground_m")
-  check_end(last, far, "{place}[{entries.size - 1}].ground_m")
+  points[0] = to_end_point(first, near, "{place}[0].ground_m")
+  points[entries.size - 1] = to_end_point(last, far, "{place}[{entries.size - 1}].ground_m")
   points
 }
 
-fn to_point(entry: PointEntry) -> Point {
-  ground = thousandths(entry.ground_m)
+fn to_point(entry: PointEntry, ground: Int) -> Point {
   Point {
     at: thousandths(entry.at_m),
     ground,
@@ -256,8 +255,11 @@ fn to_point(entry: PointEntry) -> Point {
   }
 }
 
-fn check_end(point: PointEntry, site: SiteEntry, place: Str) {
+// Nobody can tell which figure for the ground is right, so this takes the one that's safe.
+fn to_end_point(point: PointEntry, site: SiteEntry, place: Str) -> Point {
   if thousandths(point.ground_m - site.ground_m).abs() > end_tolerance_mm {
     fail invalid(place, "is {point.ground_m}, but the ground at \"{site.name}\" is {site.ground_m}")
   }
+
+  to_point(point, max(thousandths(point.ground_m), thousandths(site.ground_m)))
 }
