@@ -44,6 +44,8 @@ const low_end_plan: Str = embed "../test/low-end.txt"
 const high_end_plan: Str = embed "../test/high-end.txt"
 const under_trees: Str = embed "../test/low-end-under-trees.json"
 const under_trees_plan: Str = embed "../test/low-end-under-trees.txt"
+const short_price_list: Str = embed "../test/short-price-list.json"
+const short_price_list_plan: Str = embed "../test/short-price-list.txt"
 
 fn with_tool(scene: fn()) {
   scenarios.run(main, autostart: false, files: [("valley.json", valley)], scene)
@@ -278,6 +280,14 @@ test "a plan says so if the price list, and not a limit, may have cost a school"
     expect run.exit_code == 1
     expect run.stdout.lines()[2]
       == "No mast over 48 m was tried: some sites allow more, but the price list stops there."
+  })
+}
+
+test "a plan says so if the price list stops short, even with every school connected"
+    with scenarios {
+  with_tool(() => {
+    expect run_command("-", input: short_price_list)
+      == CommandResult { exit_code: 0, stdout: short_price_list_plan }
   })
 }
 
