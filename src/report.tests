@@ -1,4 +1,4 @@
-import ./samples { sample_link, sample_site, sample_survey }
+import ./samples { random_survey, sample_link, sample_site, sample_survey }
 
 const every_section: Str = embed "../test/every-section.txt"
 
@@ -100,4 +100,15 @@ test "the sections to add are shown if any mast stands, even at a site that isn'
   hills.sites[0].standing_sections = 2
   expect mast_section(hills, plan.recheck(hills, [3, 1, none])).lines()[3]
     == "Town    source         3    1   9 m   12 m  Rs 1,400     0       1  -"
+}
+
+test "the price list is mentioned just if some site's limit allows more sections than it has" (
+  seed: u64,
+) {
+  var hills = random_survey(seed, each(1..4))
+  hills.mast_prices.truncate(each(0..=4))
+  outcome = search.cheapest_masts(hills, () => false)
+  third_line = report(hills, plan.recheck(hills, outcome.masts), outcome.least).lines()[2]
+  is_short = hills.sites.any(site => site.mast_limit / 3000 > hills.mast_prices.size)
+  expect third_line.starts_with("No mast over {3 * hills.mast_prices.size} m was tried") == is_short
 }

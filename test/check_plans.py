@@ -228,18 +228,12 @@ def check_reasons(tables, possible, limits):
             check_cut_off(name, reason)
 
 
-def check_unpriced(survey, sites, unreachable, summary):
-    """The plan blames the price list if masts within the sites' own limits would connect another school."""
-    all_priced = survey | {"mast_prices": [0] * math.ceil(max(site["max_mast_m"] for site in sites.values())
-                                                          / survey["section_m"])}
-    allowed = {name: joints(all_priced, site, site["max_mast_m"]) for name, site in sites.items()}
-    priced_m = round(len(survey["mast_prices"]) * survey["section_m"], 3)
+def check_unpriced(survey, summary):
+    """The plan mentions the price list just if some site's limit allows more sections than it has prices."""
+    priced_m, next_m = (round((len(survey["mast_prices"]) + more) * survey["section_m"], 3) for more in (0, 1))
     warning = f"No mast over {priced_m:g} m was tried: some sites allow more, but the price list stops there."
-    if not unreachable or all(len(mast) <= len(survey["mast_prices"]) + 1 for mast in allowed.values()):
-        assert summary[2:] == [], summary
-    elif unreachable & set(hops_over([link for link in survey["links"] if can_work(survey, link, allowed)],
-                                     hop_limits(survey))):
-        assert summary[2:] == [warning], summary
+    is_short = any(site["max_mast_m"] >= next_m for site in survey["sites"])
+    assert summary[2:] == ([warning] if is_short else []), summary
 
 
 def with_higher_ends(link, sites):
@@ -286,7 +280,7 @@ def check_plan(survey, *options):
     unreachable = {row[0] for row in tables.get("Unreachable schools", [])}
     assert unreachable == schools - set(built) == schools - set(hops_over(possible, limits))
     check_reasons(tables, possible, limits)
-    check_unpriced(survey, sites, unreachable, summary)
+    check_unpriced(survey, summary)
     assert run.returncode == (1 if unreachable else 0) and run.stderr == ""
     return summary[1], tables
 
