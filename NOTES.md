@@ -34,7 +34,7 @@
 - The Masts table gives each site's `Hops`, and under `Serves` the connected schools whose chain, following "Fed from", includes it. A school counts itself.
 - There's exactly one source, and it's always built.
 - Every antenna is at the top of its site's one mast, or on the roof if that has no sections. An antenna comes down only where the beam from the top is too steep, and so too long, to have its margin. Then one of the link's antennas comes down by as few whole sections as it can, and the plan lists it. A link that doesn't work is shown with both at the top. An antenna that was only tried lower down, on a link to a site that isn't built, is listed apart from those to fix.
-- No mast has more sections than the price list, even if its site's limit would allow it. If some site's would, and a school is unreachable, the plan says so under its total.
+- No mast has more sections than the price list, even if its site's limit would allow it. If any site's would, the plan says so under its total, even if that site isn't built or every school is connected.
 - A beam needs its clear space all along its path, right up to each antenna. So an antenna on the bare ground, or level with a canopy, is blocked, and a site with no roof normally needs a mast.
 - Clear space is measured vertically, for the distance on the map, however steep the beam is.
 - Surveyed lengths are taken to the nearest millimetre, and frequencies to the nearest kilohertz. The k factor is rounded down to six decimal places. A section's height and a mast's limit may have at most three decimal places, and the required margin one.

@@ -39,7 +39,7 @@ Start from [examples/valley.json](examples/valley.json), whose places and prices
 | Field | Meaning |
 |-|-|
 | `section_m` | The height of one mast section |
-| `mast_prices` | The price in rupees of a whole mast of 1, 2, 3… sections. No taller mast is tried, whatever a site's limit |
+| `mast_prices` | The price in rupees of a whole mast of 1, 2, 3… sections. No taller mast is tried, and the plan says so if any site's limit would allow one |
 | `required_margin_db` | The least signal margin that a link may have (15) |
 | `fresnel_percent` | How much of the first Fresnel zone has to be clear, from 60 to 100 (60) |
 | `k_factor` | The factor on the earth's radius that allows for refraction (1.333) |

@@ -73,7 +73,7 @@ fn summary(survey: Survey, plan: Plan, least: Least) -> Text {
     "the cheapest possible"
   }
 
-  warning = if connected < schools { price_list_warning(survey) } else { "" }
+  warning = price_list_warning(survey)
   "Schools connected: {connected} of {schools}\nTotal cost: {rupees(total)}, {standing}\n{warning}"
 }
 
