@@ -312,6 +312,19 @@ test "a survey that's missing or wrong gives exit code 2, and no plan" with scen
   })
 }
 
+test "a complaint about a radio names it" with scenarios {
+  with_tool(() => {
+    panel = `"panel": {"frequency_mhz": 5800, "antenna_gain_dbi": 16, "sensitivity_dbm": -83}`
+    whole = panel.replace(`"antenna`, `"power_dbm": 17, "antenna`)
+    (radios, complaint) = each(
+      (panel, `line 6: "radios.panel.power_dbm": is needed`),
+      ("{whole},\n{whole}", `line 7: "radios.panel": appears twice`),
+    )
+    expect run_command("-", input: low_end.replace("-83}", "-83},\n{radios}"))
+      == CommandResult { exit_code: 2, stderr: "masts: {complaint}\n" }
+  })
+}
+
 test "a plan that can't be written gives exit code 3" with scenarios {
   with_tool(() => {
     process = start_command("valley.json")
