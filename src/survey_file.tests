@@ -55,10 +55,12 @@ test "a standing mast may be just as tall as its site's limit and the price list
   expect hills.sites.map(site => site.standing_sections) == [3, 0]
 }
 
-fn refusal(right: Str, wrong: Str) -> Text {
-  _ = parse(sample.replace(right, wrong)) catch e { return e.message }
+fn complaint_about(text: Str) -> Text {
+  _ = parse(text) catch e { return e.message }
   "accepted"
 }
+
+fn refusal(right: Str, wrong: Str) -> Text { complaint_about(sample.replace(right, wrong)) }
 
 test refusal {
   `"roof_m"`, `"roof"`                               => `"sites[1]": line 10: roof isn't allowed here. Did you mean roof_m?`
@@ -155,4 +157,40 @@ test "a link works only from above the trees at its end, whichever figure for th
   // The beam needs a few centimetres of clear space just beyond its antenna.
   works = hills.link_works(hills.links[0], 0, 0)
   expect if works { spare_cm > 0 } else { spare_cm < 10 }
+}
+
+// Text in the sample's panel, what it's changed to, and the field that's then to blame.
+const radio_mistakes: List<(Text, Text, Text)> = [
+  (`"power_dbm": 17, `, "", ".power_dbm"),
+  (`17`, `17, "power_dbm": 17`, ".power_dbm"),
+  (`17`, `null`, ".power_dbm"),
+  (`17`, `"high"`, ".power_dbm"),
+  (`17`, `{"a": 1, "a": 2}`, ".power_dbm"),
+  (`13`, `1e999`, ".antenna_gain_dbi"),
+  (`-75`, `75`, ".sensitivity_dbm"),
+  (`-75`, `-75, "cable_loss_db": -1`, ".cable_loss_db"),
+  (`5800.0`, `5.8`, ".frequency_mhz"),
+  (`5800.0`, `2400`, ".frequency_mhz"),
+  (`"power_dbm": 17`, `"powr_dbm": 17`, ".powr_dbm"),
+  (`-75`, `-75, "colour": "grey"`, ".colour"),
+  (`-75}`, `-75}, "panel": {}`, ""),
+  (`"panel": {`, `"panel": 17, "other": {`, ""),
+]
+
+test "any complaint about a radio names it, and gives at most one line, outside the quotes" {
+  (right, wrong, field) = radio_mistakes[each(0..radio_mistakes.size)]
+  (written, name) = each(
+    ("panel", "panel"),
+    ("5.8 GHz, online", "5.8 GHz, online"),
+    (`\u0d21\u0d3f\u0d37\u0d4d`, "ഡിഷ്"),
+    ("ഡിഷ്".repeat(10), "ഡിഷ്".repeat(10)),
+  )
+  lines = sample.replace(right, wrong).replace("panel", written)
+  text = each(lines, lines.replace("\n", ""), lines.replace(": ", ":\n"))
+  message = complaint_about(text)
+  expect message.contains("radios.{name}{field}")
+  expect message.count("line ") <= 1
+  for index, piece in message.split('"').list() {
+    expect index % 2 == 0 or not piece.contains("line ")
+  }
 }
