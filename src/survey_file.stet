@@ -112,12 +112,20 @@ pub fn parse(bytes: [u8], max_hops: HopLimit? = none) -> Survey {
 
 fn invalid(place: Str, reason: Str) -> Invalid { Invalid { message: "\"{place}\": {reason}" } }
 
-// Only some of the JSON reader's messages give the line.
 fn json_problem(text: Str, problem: json.Error) -> Invalid {
-  message = "{problem}"
+  reason = "{problem.reason}"
+
+  // The JSON reader's own message would hide a radio's name. Its path has that with its escapes.
+  message = if problem.path.starts_with("radios.") {
+    invalid(json.unquote("\"{problem.path}\"") else problem.path, reason).message
+  } else {
+    "{problem}"
+  }
+
+  // Only some of its reasons give the line.
+  if reason.contains("line ") { return Invalid { message } }
   offset = problem.offset else return Invalid { message }
-  line = "line {scan.position(text, offset).line}"
-  Invalid { message: if message.contains(line) { message } else { "{line}: {message}" } }
+  Invalid { message: "line {scan.position(text, offset).line}: {message}" }
 }
 
 fn thousandths(number: F64) -> Int {
@@ -196,9 +204,11 @@ fn SurveyEntry.to_link(self, link: LinkEntry, positions: Map<Text, Size>, place:
   if near == far { fail invalid(place, "it joins \"{link.from}\" to itself") }
 
   near_radio = @find_radio(link.radio, "{place}.radio")
-  far_radio = @find_radio(link.to_radio else link.radio, "{place}.to_radio")
+  far_name = link.to_radio else link.radio
+  far_radio = @find_radio(far_name, "{place}.to_radio")
   if near_radio.frequency_mhz != far_radio.frequency_mhz {
-    fail invalid(place, "its two radios are on different frequencies")
+    fields = "radios.{link.radio}.frequency_mhz and radios.{far_name}.frequency_mhz"
+    fail invalid(place, "its two radios are on different frequencies ({fields})")
   }
 
   points = to_points(link.profile, @sites[near], @sites[far], "{place}.profile")

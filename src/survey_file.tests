@@ -66,7 +66,7 @@ test refusal {
   `"roof_m"`, `"roof"`                               => `"sites[1]": line 10: roof isn't allowed here. Did you mean roof_m?`
   `3.048`, `0`                                       => `line 2: "section_m": must be more than 0 and at most 10000`
   `9.144`, `9.1439`                                  => `line 9: "sites[0].max_mast_m": must have at most 3 digits after the point`
-  `-80`, `80`                                        => `"radios.*.sensitivity_dbm, line 5": must be -200.0 to 0.0`
+  `-80`, `80`                                        => `line 5: "radios.dish.sensitivity_dbm": must be -200.0 to 0.0`
   `"trees_m": 12`, `"trees_m": "NaN"`                => `line 15: "links[0].profile[1].trees_m": must be 0.0 to 10000.0`
   `"radios"`, `"fresnel_percent": 40, "radios"`      => `line 4: "fresnel_percent": must be 60 to 100`
   `"radios"`, `"max_hops": 0, "radios"`              => `line 4: "max_hops": must be 1 to 10000`
@@ -89,7 +89,7 @@ test refusal {
   `"to": "School"`, `"to": "Shool"`                  => `"links[0].to": no site is named "Shool"`
   `"to": "School"`, `"to": "Town"`                   => `"links[0]": it joins "Town" to itself`
   `"radio": "dish"`, `"radio": "horn"`               => `"links[0].radio": no radio is named "horn"`
-  `5800.0`, `2400`                                   => `"links[0]": its two radios are on different frequencies`
+  `5800.0`, `2400`                                   => `"links[0]": its two radios are on different frequencies (radios.dish.frequency_mhz and radios.panel.frequency_mhz)`
   `"at_m": 0`, `"at_m": 5`                           => `"links[0].profile[0].at_m": the first point must be at 0`
   `"at_m": 20`, `"at_m": 10.0001`                    => `"links[0].profile[2].at_m": must be beyond the point before it`
   `"Town", "to": "School"`, `"School", "to": "Town"` => `"links[0].profile[0].ground_m": is 100, but the ground at "School" is 120`
@@ -188,7 +188,10 @@ test "any complaint about a radio names it, and gives at most one line, outside 
   lines = sample.replace(right, wrong).replace("panel", written)
   text = each(lines, lines.replace("\n", ""), lines.replace(": ", ":\n"))
   message = complaint_about(text)
-  expect message.contains("radios.{name}{field}")
+
+  // The JSON reader cuts a long name short. Only the clash of frequencies isn't found by it.
+  shown = if name.size > 100 and wrong != "2400" { "{name.first_bytes(100)}..." } else { "{name}" }
+  expect message.contains("radios.{shown}{field}")
   expect message.count("line ") <= 1
   for index, piece in message.split('"').list() {
     expect index % 2 == 0 or not piece.contains("line ")
