@@ -46,6 +46,8 @@ const under_trees: Str = embed "../test/low-end-under-trees.json"
 const under_trees_plan: Str = embed "../test/low-end-under-trees.txt"
 const short_price_list: Str = embed "../test/short-price-list.json"
 const short_price_list_plan: Str = embed "../test/short-price-list.txt"
+const long_line: Str = embed "../test/long-line.json"
+const long_line_plan: Str = embed "../test/long-line.txt"
 
 fn with_tool(scene: fn()) {
   scenarios.run(main, autostart: false, files: [("valley.json", valley)], scene)
@@ -143,6 +145,13 @@ test "a profile's high end stays where it is, and so does the antenna" with scen
   with_tool(() => {
     expect run_command("-", input: low_end.replace("904.5", "905.5"))
       == CommandResult { exit_code: 0, stdout: high_end_plan }
+  })
+}
+
+test "three schools at the end of a long line get the cheapest possible plan" with scenarios {
+  with_tool(() => {
+    expect run_command("-", input: long_line)
+      == CommandResult { exit_code: 0, stdout: long_line_plan }
   })
 }
 

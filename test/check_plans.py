@@ -8,8 +8,8 @@ import os
 import re
 import subprocess
 
-from hills import (make_district, make_next_door_survey, make_survey, make_varied_survey, with_hop_limits,
-                   with_standing_masts, with_uneven_ends, without_last_sites)
+from hills import (behind_a_line, make_district, make_next_door_survey, make_survey, make_varied_survey,
+                   with_hop_limits, with_standing_masts, with_uneven_ends, without_last_sites)
 
 DEFAULTS = {"required_margin_db": 15, "k_factor": 1.333, "fresnel_percent": 60, "max_hops": math.inf}
 ROUNDING_M = 0.006
@@ -320,3 +320,6 @@ grown = make_survey(35, 1)
 first_masts = {row[0]: int(row[2]) for row in check_plan(without_last_sites(grown, 5))[1]["Masts"]}
 grown["sites"] = [site | {"standing_sections": first_masts.get(site["name"], 0)} for site in grown["sites"]]
 assert check_plan(grown, "--time-limit", "10s")[0].endswith("the cheapest possible")
+
+behind_line = behind_a_line(make_survey(40, 1), 25)
+assert check_plan(behind_line, "--time-limit", "10s")[0] == "Total cost: Rs 13,31,500, the cheapest possible"

@@ -54,6 +54,25 @@ def make_district(seed):
     return survey | {"max_hops": 3}
 
 
+def behind_a_line(survey, link_count):
+    """The same survey, whose source is now a school that's fed along a line of level links."""
+    source, *others = survey["sites"]
+    ground = source["ground_m"]
+    names = [f"T{number}" for number in range(link_count)] + ["S0"]
+    line = [{"name": name, "role": "source" if name == "S0" else "school", "ground_m": ground, "roof_m": 4,
+             "max_mast_m": 30, "setup_cost": 0} for name in names[1:]]
+    links = [{"from": near, "to": far, "radio": "dish", "profile": [
+                 {"at_m": at, "ground_m": ground, "trees_m": trees}
+                 for at, trees in ((0, 0), (1000, 8 + 5 * number % 13), (2000, 0))]}
+             for number, (near, far) in enumerate(zip(names, names[1:]))]
+    return survey | {"sites": [source | {"name": "T0", "role": "school"}] + others + line,
+                     "links": renamed(survey["links"], {"S0": "T0"}) + links}
+
+
+def renamed(links, names):
+    return [link | {end: names.get(link[end], link[end]) for end in ("from", "to")} for link in links]
+
+
 def with_hop_limits(survey, seed, highest):
     """The same survey with limits on hops: perhaps one of its own, and some of its schools'."""
     rng = random.Random(seed)
