@@ -112,6 +112,44 @@ pub fn branching_survey(seed: u64, site_count: Size) -> Survey {
   Survey { ..hills, sites, links }
 }
 
+// A line of `line_size` sites from the source, and districts that each form a loop with its far
+// end. Some form theirs further back, or at the end of a line of their own of up to `approach`
+// sites.
+pub fn valleys_survey(
+  seed: u64,
+  line_size: Size,
+  district_sizes: [Int],
+  approach: Size = 0,
+) -> Survey {
+  var rng = random.new(~seed)
+  var hills = Survey { ..random_survey(seed, 1), sites: [sample_site("Town", :source)] }
+  far_end = hills.add_line(edit rng, 0, line_size)
+  for size in district_sizes {
+    start = if rng.chance(0.7) { far_end } else { rng.between(0, far_end) }
+    feeder = hills.add_line(edit rng, start, rng.between(0, approach))
+    last = hills.add_line(edit rng, feeder, size)
+    for site in [last, last - rng.below(size)] {
+      hills.links.push(sample_link(site, feeder, rng.between(1, 10), rng.between(1, 9)))
+    }
+  }
+
+  hills
+}
+
+// Returns the line's far end. The tallest masts clear every link in it.
+fn Survey.add_line(edit self, edit rng: random.Rng, start: Size, size: Size) -> Size {
+  var end = start
+  for _ in 0..size {
+    site = @sites.size
+    role: Role = if rng.chance(0.25) { :relay } else { :school }
+    @sites.push(sample_site("Site {site}", role, rng.between(9, 14), 100 * rng.below(3)))
+    @links.push(sample_link(end, site, rng.between(1, 7), rng.between(1, 9)))
+    end = site
+  }
+
+  end
+}
+
 // A random survey with each site at its own elevation. Some links are so short and so faint that a
 // steep beam loses its margin.
 pub fn uneven_survey(seed: u64, site_count: Size) -> Survey {
@@ -131,16 +169,16 @@ pub fn uneven_survey(seed: u64, site_count: Size) -> Survey {
   Survey { ..hills, sites, links }
 }
 
-// The same survey with limits on hops, up to `highest`. Most schools share one, some have their own
-// and some have none.
-pub fn with_hop_limits(hills: Survey, seed: u64, highest: Int) -> Survey {
+// The same survey with limits on hops, from `lowest` to `highest`. Most schools share one, some
+// have their own and some have none.
+pub fn with_hop_limits(hills: Survey, seed: u64, highest: Int, lowest: Int = 1) -> Survey {
   var rng = random.new(seed ^ 1)
-  usual = rng.between(1, highest)
+  usual = rng.between(lowest, highest)
   sites = hills.sites.map(site => {
     if site.role is not :school or rng.chance(0.2) { return site }
     Site {
       ..site,
-      max_hops: HopLimit(if rng.chance(0.7) { usual } else { rng.between(1, highest) }),
+      max_hops: HopLimit(if rng.chance(0.7) { usual } else { rng.between(lowest, highest) }),
     }
   })
 

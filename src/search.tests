@@ -1,7 +1,7 @@
 import ./plan
 import ./samples {
   branching_survey, random_survey, sample_link, sample_site, sample_survey, tied_survey,
-  uneven_survey, with_hop_limits, with_standing_masts,
+  uneven_survey, valleys_survey, with_hop_limits, with_standing_masts,
 }
 
 fn full_search(hills: Survey) -> List<Size?> { cheapest_masts(hills, () => false).masts }
@@ -370,6 +370,20 @@ test "limits on hops don't slow the planning of sites that have no choice of rou
 
 test "standing masts don't slow the planning of sites that have no choice of route" (seed: u64) {
   expect is_settled_quickly(with_standing_masts(branching_survey(seed, 100), seed))
+}
+
+test "a line before a district is planned quickly, even with limits or standing masts" (seed: u64) {
+  hills = valleys_survey(seed, 60, [5])
+  limited = with_hop_limits(hills, seed, 65, lowest: 61)
+  expect is_settled_quickly(each(hills, limited, with_standing_masts(limited, seed)))
+}
+
+test "on a line before a district, each stage of the search brackets the least cost" (seed: u64) {
+  set_time_limit(120s)
+  bare = valleys_survey(seed, 3, [3], approach: 1)
+  hills = each(bare, with_standing_masts(with_hop_limits(bare, seed, 7, lowest: 3), seed))
+  works = working_pairs(hills)
+  check_each_stage(hills, works, best_score_by_depths(hills, works))
 }
 
 test "a limit at the end of a spur reaches back to the loop that feeds it" {
