@@ -4,6 +4,9 @@
 // its cost can be folded into the feeder's costs. That may leave the feeder a spur, so a whole line
 // or tree of sites folds away, where the search would take exponential time. A spur is one hop
 // further than its feeder, so its limit on hops is folded in too.
+//
+// A source with only one neighbour is a spur as well, once that neighbour has taken its place. So a
+// line that leads from the source folds away from its start.
 part of problem
 
 // Levels for a feeder and its spur that connect the spur if it's built, and what both then cost.
@@ -22,10 +25,16 @@ pub fn Problem.fold_spurs(edit self) -> List<Fold> {
   var folds = List<Fold>()
   for start in 0..@nodes.size {
     var spur = start
-    while @only_neighbour(spur) is some(feeder) {
+    while spur != @source and @only_neighbour(spur) is some(feeder) {
       folds.push(@fold(spur, feeder))
       spur = feeder
     }
+  }
+
+  while @only_neighbour(@source) is some(next) and @has_site_to_connect() {
+    spur = @source
+    @move_source(next)
+    folds.push(@fold(spur, next))
   }
 
   folds
@@ -50,15 +59,31 @@ pub fn Problem.unfold(self, folds: [Fold], take levels: List<Int>) -> List<Int> 
   levels
 }
 
-// Returns none unless the site is a spur.
 fn Problem.only_neighbour(self, site: Size) -> Size? {
-  claim if result is some(feeder) { @is_spur(site, feeder) }
+  claim if result is some(feeder) { @has_only_neighbour(site, feeder) }
 
-  if site == @source or not @is_open(site) { return none }
+  if not @is_open(site) { return none }
   arcs = @nodes[site].arcs
   feeder = (try arcs.first_where(arc => @is_open(arc.to))).to
   if feeder == site or arcs.any(arc => arc.to != feeder and @is_open(arc.to)) { return none }
   feeder
+}
+
+fn Problem.has_site_to_connect(self) -> Bool {
+  any site, range in @ranges { site != @source and range.low > 0 }
+}
+
+// Every route passes through the source's only neighbour, so it's one hop shorter from there.
+fn Problem.move_source(edit self, next: Size) {
+  proved require @has_only_neighbour(@source, next), @has_site_to_connect()
+  claim @is_no_dearer_than(old self) and @is_spur(old @source, next)
+
+  spec before = self
+  @max_hops = @max_hops.map(limit => limit.map(hops => hops - 1))
+  @max_hops[@source] = none
+  @ranges[next].low = max(@ranges[next].low, 1)
+  @source = next
+  proof moving_loses_nothing(before, self)
 }
 
 fn Problem.fold(edit self, spur: Size, feeder: Size) -> Fold {
