@@ -48,6 +48,8 @@ const short_price_list: Str = embed "../test/short-price-list.json"
 const short_price_list_plan: Str = embed "../test/short-price-list.txt"
 const long_line: Str = embed "../test/long-line.json"
 const long_line_plan: Str = embed "../test/long-line.txt"
+const six_districts: Str = embed "../test/six-districts.json"
+const six_districts_plan: Str = embed "../test/six-districts.txt"
 
 fn with_tool(scene: fn()) {
   scenarios.run(main, autostart: false, files: [("valley.json", valley)], scene)
@@ -152,6 +154,13 @@ test "three schools at the end of a long line get the cheapest possible plan" wi
   with_tool(() => {
     expect run_command("-", input: long_line)
       == CommandResult { exit_code: 0, stdout: long_line_plan }
+  })
+}
+
+test "six districts that share only the source get the cheapest possible plan" with scenarios {
+  with_tool(() => {
+    expect run_command("-", input: six_districts)
+      == CommandResult { exit_code: 0, stdout: six_districts_plan }
   })
 }
 

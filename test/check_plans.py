@@ -8,8 +8,8 @@ import os
 import re
 import subprocess
 
-from hills import (behind_a_line, make_district, make_next_door_survey, make_survey, make_varied_survey,
-                   with_hop_limits, with_standing_masts, with_uneven_ends, without_last_sites)
+from hills import (behind_a_line, joined_at_source, make_district, make_next_door_survey, make_survey,
+                   make_varied_survey, with_hop_limits, with_standing_masts, with_uneven_ends, without_last_sites)
 
 DEFAULTS = {"required_margin_db": 15, "k_factor": 1.333, "fresnel_percent": 60, "max_hops": math.inf}
 ROUNDING_M = 0.006
@@ -323,3 +323,6 @@ assert check_plan(grown, "--time-limit", "10s")[0].endswith("the cheapest possib
 
 behind_line = behind_a_line(make_survey(40, 1), 25)
 assert check_plan(behind_line, "--time-limit", "10s")[0] == "Total cost: Rs 13,31,500, the cheapest possible"
+
+districts = joined_at_source([make_survey(40, seed) for seed in (100, 101, 102)])
+assert check_plan(districts, "--time-limit", "20s")[0] == "Total cost: Rs 16,50,000, the cheapest possible"

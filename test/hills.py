@@ -69,6 +69,21 @@ def behind_a_line(survey, link_count):
                      "links": renamed(survey["links"], {"S0": "T0"}) + links}
 
 
+def joined_at_source(surveys):
+    """One survey of several districts, each raised or lowered to share the first one's source at 900 m."""
+    sites, links = [], []
+    for number, survey in enumerate(surveys):
+        rise = 900 - survey["sites"][0]["ground_m"]
+        names = {site["name"]: f"D{number}{site['name']}" for site in survey["sites"][1:]}
+
+        def raised(place):
+            return place | {"ground_m": round(place["ground_m"] + rise, 1)}
+
+        sites += [raised(site) | {"name": names.get(site["name"], "S0")} for site in survey["sites"][bool(sites):]]
+        links += [link | {"profile": list(map(raised, link["profile"]))} for link in renamed(survey["links"], names)]
+    return surveys[0] | {"sites": sites, "links": links}
+
+
 def renamed(links, names):
     return [link | {end: names.get(link[end], link[end]) for end in ("from", "to")} for link in links]
 
