@@ -386,6 +386,25 @@ test "on a line before a district, each stage of the search brackets the least c
   check_each_stage(hills, works, best_score_by_depths(hills, works))
 }
 
+test "districts that share only the source or a line are planned quickly" (seed: u64) {
+  line_size = each(0, 20)
+  hills = valleys_survey(seed, line_size, List.filled(20, 4), approach: each(0, 3))
+  limited = with_hop_limits(hills, seed, line_size + 7, lowest: line_size + 2)
+  expect is_settled_quickly(each(hills, limited, with_standing_masts(limited, seed)))
+}
+
+test "with several districts, each stage of the search brackets the least cost" (seed: u64) {
+  set_time_limit(120s)
+  bare = each(
+    valleys_survey(seed, 0, [2, 3, 2]),
+    valleys_survey(seed, 1, [2, 2], approach: 1),
+    valleys_survey(seed, 2, [3, 2]),
+  )
+  hills = each(bare, with_standing_masts(with_hop_limits(bare, seed, 5, lowest: 2), seed))
+  works = working_pairs(hills)
+  check_each_stage(hills, works, best_score_by_depths(hills, works))
+}
+
 test "a limit at the end of a spur reaches back to the loop that feeds it" {
   var hills = with_relay(0)
   hills.sites.push(survey.Site { ..sample_site("Beyond", :school), max_hops: 3 })
