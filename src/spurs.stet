@@ -9,15 +9,6 @@
 // line that leads from the source folds away from its start.
 part of problem
 
-// Levels for a feeder and its spur that connect the spur if it's built, and what both then cost.
-data Pairing { feeder_level: Int, spur_level: Int, cost: Cost }
-
-// `best[n]` is the cheapest pairing whose feeder is at level n or higher.
-pub type Fold { spur: Size, feeder: Size, best: List<Pairing> }
-
-// A site that's been folded away, or that nothing can reach, has no level but 0.
-pub fn Problem.is_open(self, site: Size) -> Bool { @ranges[site].high > 0 }
-
 // Returns the folds in the order that they were made.
 pub fn Problem.fold_spurs(edit self) -> List<Fold> {
   claim @is_no_dearer_than(old self)
@@ -26,7 +17,7 @@ pub fn Problem.fold_spurs(edit self) -> List<Fold> {
   for start in 0..@nodes.size {
     var spur = start
     while spur != @source and @only_neighbour(spur) is some(feeder) {
-      folds.push(@fold(spur, feeder))
+      folds.push(@fold_spur(spur, feeder))
       spur = feeder
     }
   }
@@ -34,29 +25,10 @@ pub fn Problem.fold_spurs(edit self) -> List<Fold> {
   while @only_neighbour(@source) is some(next) and @has_site_to_connect() {
     spur = @source
     @move_source(next)
-    folds.push(@fold(spur, next))
+    folds.push(@fold_spur(spur, next))
   }
 
   folds
-}
-
-// Turns levels for the folded problem into levels for this one, which cost no more.
-pub fn Problem.unfold(self, folds: [Fold], take levels: List<Int>) -> List<Int> {
-  claim are_within(result, @ranges)
-
-  for fold in reverse folds {
-    pairing = fold.best[levels[fold.feeder]]
-    levels[fold.feeder] = pairing.feeder_level
-    levels[fold.spur] = pairing.spur_level
-  }
-
-  if not @contains(levels.map(level => Range { low: level, high: level })) {
-    panic("a pairing's levels are within their sites' ranges")
-  }
-
-  // A feeder that went up for its spur may let another mast come down.
-  @trim(edit levels)
-  levels
 }
 
 fn Problem.only_neighbour(self, site: Size) -> Size? {
@@ -86,24 +58,20 @@ fn Problem.move_source(edit self, next: Size) {
   proof moving_loses_nothing(before, self)
 }
 
-fn Problem.fold(edit self, spur: Size, feeder: Size) -> Fold {
+fn Problem.fold_spur(edit self, spur: Size, feeder: Size) -> Fold {
   proved require @is_spur(spur, feeder)
   claim @is_no_dearer_than(old self) and @nodes.size == (old @nodes).size
 
   spec before = self
-  best = cheapest_from_each_level(@pairings(spur, feeder), @nodes[feeder].costs.size)
-  @nodes[feeder].costs = best.map(pairing => pairing.cost)
-  @nodes[spur].costs = List.filled(@nodes[spur].costs.size, 0)
-  if @ranges[spur].low > 0 {
-    @ranges[feeder].low = max(@ranges[feeder].low, 1)
-    if @max_hops[spur] is some(limit) {
-      @max_hops[feeder] = min(@max_hops[feeder] else limit, limit - 1)
-    }
+  if @ranges[spur].low > 0 and @max_hops[spur] is some(limit) {
+    @max_hops[feeder] = min(@max_hops[feeder] else limit, limit - 1)
+    proof limit_loses_nothing(before, self, spur, feeder)
   }
 
-  @ranges[spur] = Range { low: 0, high: 0 }
-  proof folding_loses_nothing(before, self, spur, feeder)
-  Fold { spur, feeder, best }
+  district = District { feeder, sites: [spur] }
+  pairings = @pairings(spur, feeder)
+  proof spur_is_covered(self, district, pairings)
+  @fold(district, pairings)
 }
 
 // Pairs each level of the feeder with the lowest that the spur can then have, if there's one.
@@ -116,7 +84,7 @@ fn Problem.pairings(self, spur: Size, feeder: Size) -> List<Pairing> {
     spur_level = @lowest_level(spur, feeder, feeder_level) else continue
     found.push(Pairing {
       feeder_level,
-      spur_level,
+      levels: [spur_level],
       cost: feeder_cost + @nodes[spur].costs[spur_level],
     })
   }
@@ -140,15 +108,4 @@ fn Problem.lowest_level(self, spur: Size, feeder: Size, feeder_level: Int) -> In
   }
 
   none
-}
-
-// A feeder can always stand in for a lower one, which keeps its costs in order.
-fn cheapest_from_each_level(pairings: [Pairing], level_count: Size) -> List<Pairing> {
-  claim result.size == level_count
-  claim every level, best in result { is_cheapest_from(best, pairings, level) }
-
-  List.filled_by(level_count, level => {
-    pairings.filter(pairing => pairing.feeder_level >= level).min_by(pairing => pairing.cost)
-      else panic("the tallest mast feeds a spur that can be reached")
-  })
 }

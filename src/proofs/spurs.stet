@@ -1,12 +1,5 @@
 part of problem
 
-// Any cost that no plan for this problem can beat, none for the other can beat either.
-pub spec fn Problem.is_no_dearer_than(self, other: Problem) -> Bool {
-  every cost: Cost {
-    if @costs_at_least(cost) { other.costs_at_least(cost) }
-  }
-}
-
 spec fn Problem.is_spur(self, spur: Int, feeder: Int) -> Bool {
   spur != @source and @has_only_neighbour(spur, feeder)
 }
@@ -43,106 +36,34 @@ spec fn Problem.is_paired(
   }
 }
 
-spec fn is_cheapest_from(best: Pairing, pairings: [Pairing], level: Int) -> Bool {
-  pairings.has(best)
-    and best.feeder_level >= level
-    and every pairing in pairings { pairing.feeder_level < level or best.cost <= pairing.cost }
-}
-
-spec fn Problem.has_folded(self, before: Problem, spur: Int, feeder: Int) -> Bool {
-  @source == before.source
-    and @nodes.size == before.nodes.size
-    and (every site, node in before.nodes {
-      @nodes[site].arcs == node.arcs
-        and (site == feeder or @max_hops[site] == before.max_hops[site])
-        and (site == spur
-          or site == feeder
-          or (@nodes[site].costs == node.costs and @ranges[site] == before.ranges[site]))
-    })
-    and (@max_hops[feeder] == before.max_hops[feeder]
-      or (before.ranges[spur].low > 0
-        and before.max_hops[spur] is some(limit)
-        and @max_hops[feeder] is some(folded)
-        and folded == limit - 1))
-    and @ranges[spur].low == 0
-    and @nodes[spur].costs[0] == 0
-    and @ranges[feeder].high == before.ranges[feeder].high
-    and @ranges[feeder].low <= max(before.ranges[feeder].low, min(before.ranges[spur].low, 1))
-    and every feeder_level in 0..=@ranges[feeder].high {
-      every level in before.ranges[spur].low..=before.ranges[spur].high {
-        if before.can_pair(spur, level, feeder, feeder_level) {
-          @nodes[feeder].costs[feeder_level]
-            <= before.nodes[feeder].costs[feeder_level] + before.nodes[spur].costs[level]
-        }
-      }
-    }
-}
-
-spec fn Rival.without(self, site: Int) -> Rival {
-  Rival {
-    levels: range_list(0, @levels.size).map(each => if each == site { 0 } else { @levels[each] }),
-    depths: @depths,
+proof fn spur_is_covered(problem: Problem, district: District, pairings: [Pairing]) {
+  require district.sites.size == 1, problem.is_spur(district.sites[0], district.feeder)
+  require every level in 0..problem.nodes[district.feeder].costs.size {
+    problem.is_paired(pairings, district.sites[0], district.feeder, level)
   }
+
+  claim problem.is_covered_by(district, pairings)
 }
 
-proof fn folding_loses_nothing(before: Problem, after: Problem, spur: Int, feeder: Int) {
-  require before.is_spur(spur, feeder), after.has_folded(before, spur, feeder)
+proof fn limit_loses_nothing(before: Problem, after: Problem, spur: Int, feeder: Int) {
+  require before.is_spur(spur, feeder), before.ranges[spur].low > 0
+  require identical(after.nodes, before.nodes), after.ranges == before.ranges
+  require after.source == before.source
+  require every site, limit in after.max_hops {
+    limit == before.max_hops[site]
+      or (site == feeder
+        and before.max_hops[spur] is some(own)
+        and limit is some(passed)
+        and passed == own - 1)
+  }
+
   claim after.is_no_dearer_than(before)
 
   prove every rival: Rival {
     if before.admits(rival, before.ranges) {
-      after.admits(rival.without(spur), after.ranges)
-        and after.total(rival.without(spur).levels) <= before.total(rival.levels)
+      after.admits(rival, after.ranges) and after.total(rival.levels) == before.total(rival.levels)
     }
-  } by {
-    routes_avoid_spur(before, after, spur, feeder, rival)
-    folding_adds_no_cost(before, after, spur, feeder, rival)
   }
-}
-
-proof fn routes_avoid_spur(before: Problem, after: Problem, spur: Int, feeder: Int, rival: Rival) {
-  require before.is_spur(spur, feeder), after.has_folded(before, spur, feeder)
-  require before.admits(rival, before.ranges)
-  claim after.admits(rival.without(spur), after.ranges)
-}
-
-proof fn folding_adds_no_cost(
-  before: Problem,
-  after: Problem,
-  spur: Int,
-  feeder: Int,
-  rival: Rival,
-) {
-  require before.is_spur(spur, feeder), after.has_folded(before, spur, feeder)
-  require before.admits(rival, before.ranges)
-  claim after.total(rival.without(spur).levels) <= before.total(rival.levels)
-
-  sums_differ_at_two(
-    rival.levels.size,
-    spur,
-    feeder,
-    site => after.cost_at(rival.without(spur).levels, site),
-    site => before.cost_at(rival.levels, site),
-  )
-}
-
-proof fn sums_differ_at_two(
-  count: Int,
-  first: Int,
-  second: Int,
-  left: fn(Int) -> Int,
-  right: fn(Int) -> Int,
-) {
-  require count >= 0, first >= 0, second >= 0, first != second
-  require every index in 0..count {
-    index == first or index == second or left(index) == right(index)
-  }
-
-  claim range_list(0, count).sum(left) - range_list(0, count).sum(right)
-    == (if first < count { left(first) - right(first) } else { 0 })
-      + (if second < count { left(second) - right(second) } else { 0 })
-
-  if count > 0 { sums_differ_at_two(count - 1, first, second, left, right) }
 }
 
 spec fn Problem.has_moved_source(self, before: Problem) -> Bool {

@@ -1,0 +1,88 @@
+// Takes sites out of a problem, if every route to them passes through one other site, their feeder.
+// Their best masts then follow from the feeder's, so their cost can be folded into its costs.
+part of problem
+
+// Sites that link only to each other and to their feeder.
+pub data District { feeder: Size, sites: List<Size> }
+
+// Levels for a feeder and for its district's sites, which connect them, and what they all cost.
+pub data Pairing { feeder_level: Int, levels: List<Int>, cost: Cost }
+
+// `best[n]` is the cheapest pairing whose feeder is at level n or higher.
+pub type Fold { district: District, best: List<Pairing> }
+
+// A site that's been folded away, or that nothing can reach, has no level but 0.
+pub fn Problem.is_open(self, site: Size) -> Bool { @ranges[site].high > 0 }
+
+pub fn Problem.has_district(self, district: District) -> Bool {
+  District { feeder, sites } = district
+  feeder < @nodes.size and @is_open(feeder) and every index, site in sites {
+    site < @nodes.size
+      and site != feeder
+      and site != @source
+      and (every earlier in 0..index { sites[earlier] != site })
+      and @nodes[site].arcs.all(arc => {
+        arc.to == feeder or not @is_open(arc.to) or sites.has(arc.to)
+      })
+  }
+}
+
+pub fn Problem.fold(edit self, take district: District, pairings: [Pairing]) -> Fold {
+  proved require @has_district(district), @is_covered_by(district, pairings)
+  claim @is_no_dearer_than(old self) and @nodes.size == (old @nodes).size
+
+  spec before = self
+  feeder = district.feeder
+  best = cheapest_from_each_level(pairings, @nodes[feeder].costs.size)
+  @nodes[feeder].costs = best.map(pairing => pairing.cost)
+  if district.sites.any(site => @ranges[site].low > 0) {
+    @ranges[feeder].low = max(@ranges[feeder].low, 1)
+  }
+
+  @close(district.sites)
+  proof folding_loses_nothing(before, self, district, pairings)
+  Fold { district, best }
+}
+
+fn Problem.close(edit self, sites: [Size]) {
+  proved require every site in sites { site < @nodes.size and site != @source }
+  claim @has_closed(old self, sites)
+
+  for index, site in sites {
+    invariant @has_closed(old self, sites[..index])
+
+    @nodes[site].costs = List.filled(@nodes[site].costs.size, 0)
+    @ranges[site] = Range { low: 0, high: 0 }
+  }
+}
+
+// A feeder can always stand in for a lower one, which keeps its costs in order.
+fn cheapest_from_each_level(pairings: [Pairing], level_count: Size) -> List<Pairing> {
+  claim result.size == level_count
+  claim every level, best in result { is_cheapest_from(best, pairings, level) }
+
+  List.filled_by(level_count, level => {
+    best = pairings.min_by(pairing => (pairing.feeder_level < level, pairing.cost))
+    if best is some(pairing) and pairing.feeder_level >= level { return pairing }
+    panic("the tallest mast feeds sites that can be reached")
+  })
+}
+
+// Turns levels for the folded problem into levels for this one, which cost no more.
+pub fn Problem.unfold(self, folds: [Fold], take levels: List<Int>) -> List<Int> {
+  claim are_within(result, @ranges)
+
+  for fold in reverse folds {
+    pairing = fold.best[levels[fold.district.feeder]]
+    levels[fold.district.feeder] = pairing.feeder_level
+    for index, site in fold.district.sites { levels[site] = pairing.levels[index] }
+  }
+
+  if not @contains(levels.map(level => Range { low: level, high: level })) {
+    panic("a pairing's levels are within their sites' ranges")
+  }
+
+  // A feeder that went up for its district may let another mast come down.
+  @trim(edit levels)
+  levels
+}
