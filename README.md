@@ -10,7 +10,7 @@ Both runs print [examples/valley.txt](examples/valley.txt): the total cost, any 
 
 The exit code is 0 if every school is connected, 1 if some are unreachable, 2 for a wrong survey or command line, and 3 if the plan couldn't be written.
 
-On made-up hills, the search finishes in about a second for 40 sites, and usually in a few for 60. Lines and trees of sites that have no choice of route add almost nothing to that, even with thousands of sites. But a long line that has loops in it can be slow from about 30 sites, and a survey with dozens of free relays to choose among from about 80. If the search reaches `--time-limit` (a minute by default), as it does on those hills at 100 sites, it gives the best plan so far, says so, and gives a cost that no plan can beat. That plan may not have the fewest relays, even if it's known to be the cheapest.
+On made-up hills, the search finishes in about a second for 40 sites, and usually in a few for 60. Lines and trees of sites that have no choice of route add almost nothing to that, even with thousands of sites, whether they lead from the source to a district or on to dead ends. Districts that share only the source, or a line from it, are searched apart, so three of 40 sites take about a second or less, with or without limits on hops. But a district that lies beyond another's loops is searched together with it. So a long line that has loops in it can be slow from about 30 sites, as can a survey with dozens of free relays to choose among from about 80. If the search reaches `--time-limit` (a minute by default), as it does on those hills at 100 sites, it gives the best plan so far, says so, and gives a cost that no plan can beat. That plan may not have the fewest relays, even if it's known to be the cheapest.
 
 With a limit of 3 hops, a district of 25 sites and 130 candidate links is settled in under a second. A tight limit leaves fewer routes to choose from, so those hills take about a second or less at 100 sites with a limit of 6. A loose one is slower: with 10 they take seconds or reach the time limit, and a limit that hardly changes the plan takes about four times as long as none. A stopped search still keeps every limit. Its first plan is always finished, which took up to 20 seconds for 6,000 sites.
 
@@ -78,12 +78,12 @@ Those rules all use the program's own clearance and margin, which fall short in 
 
 **Only tested:**
 - That the program finishes without a crash, and that the search's masts pass the check.
-- That a search with enough time finds the cheapest plan, with the fewest relays. It's compared with trying every choice at 5 sites, and with another exact method at 10 sites that are at different elevations or have many ties. With limits on hops or standing masts, those comparisons are at 5 and 8 sites.
+- That a search with enough time finds the cheapest plan, with the fewest relays. It's compared with trying every choice at 5 sites, and with another exact method at 10 sites that are at different elevations or have many ties. With limits on hops or standing masts, or with districts and the lines that lead to them, those comparisons are at 5 to 8 sites.
 - That a plan is called "the cheapest possible" only when its total is the cost that no plan can beat, and that it says so if fewer relays might do.
-- That the search finishes quickly on lines and trees of 100 sites that lead to dead ends, and on districts of 25 with a limit of 3 hops.
+- That the search finishes quickly on lines and trees of 100 sites that lead to dead ends, on a line of 60 before a district, on twenty small districts or three of 40 that share only the source or a line, and on districts of 25 with a limit of 3 hops.
 - The free-space loss and a margin's rounding, against Friis's equation on generated radios.
 - That the ridge or tree that's given after ground has the least to spare, and is the earlier in a tie. That it has the least is proved for the places that the program checks, but not for every millimetre of a canopy.
 - Whether an obstacle is called trees, a ridge or ground, its name, the reason given for an unreachable school and the hops that it's said to need, how many schools a site serves, and that an antenna comes down no further than it has to.
-- Reading the survey, choosing each school's limit on hops from it and the command line, passing the search's answer to the check and the report, and printing the plan, including its `New` column. test/check_plans.py checks printed plans against textbook formulas, with mixed radios, sections and allowances at 12 sites, and with one set of them at up to 500, or 150 with limits on hops and standing masts.
+- Reading the survey, choosing each school's limit on hops from it and the command line, passing the search's answer to the check and the report, and printing the plan, including its `New` column. test/check_plans.py checks printed plans against textbook formulas, with mixed radios, sections and allowances at 12 sites, and with one set of them at up to 500, or about 150 with limits on hops and standing masts.
 
 Nothing has been compared with measurements of real links.

@@ -37,7 +37,11 @@ fn main() -> u8 {
   }
 
   start = Clock.monotonic()
-  outcome = cheapest_masts(survey, () => Clock.monotonic() - start >= options.time_limit)
+  outcome = cheapest_masts(survey, deadline => {
+    allowed = if deadline is :halfway { options.time_limit / 2 } else { options.time_limit }
+    Clock.monotonic() - start >= allowed
+  })
+
   checked = recheck(survey, outcome.masts) catch flaw {
     panic("the search's masts failed their recheck: {flaw.message}")
   }

@@ -1,7 +1,7 @@
 // The survey as the search sees it: a level to choose at each site, and which pairs of levels make
 // each link work. Level 0 leaves a site unbuilt, and level n builds it with n - 1 sections on top
 // of any that stand.
-part folds, spurs, proofs/folds, proofs/problem, proofs/spurs
+part districts, folds, spurs, proofs/districts, proofs/folds, proofs/problem, proofs/spurs
 
 import ./plan { Network }
 import ./survey { Link, Site, Survey }
@@ -143,14 +143,16 @@ pub fn Problem.new(survey: Survey) -> Problem {
     source: survey.source,
     nodes: linked_nodes(survey),
     ranges: level_ranges(survey),
-    max_hops: survey.sites.map(site => limit_to_keep(survey, site)),
+    max_hops: survey.sites.map(
+      site => limit_to_keep(site.max_hops.map(limit => Int(limit)), survey.sites.size)
+    ),
   }
 }
 
 // A limit that not even a chain through every site could break would only slow the search.
-fn limit_to_keep(survey: Survey, site: Site) -> Int? {
-  limit = try site.max_hops
-  if limit < survey.sites.size - 1 { limit } else { none }
+fn limit_to_keep(max_hops: Int?, site_count: Size) -> Int? {
+  limit = try max_hops
+  if limit < site_count - 1 { limit } else { none }
 }
 
 fn level_ranges(survey: Survey) -> List<Range> {

@@ -107,7 +107,7 @@ test "the price list is mentioned just if some site's limit allows more sections
 ) {
   var hills = random_survey(seed, each(1..4))
   hills.mast_prices.truncate(each(0..=4))
-  outcome = search.cheapest_masts(hills, () => false)
+  outcome = search.cheapest_masts(hills, _ => false)
   third_line = report(hills, plan.recheck(hills, outcome.masts), outcome.least).lines()[2]
   is_short = hills.sites.any(site => site.mast_limit / 3000 > hills.mast_prices.size)
   expect third_line.starts_with("No mast over {3 * hills.mast_prices.size} m was tried") == is_short

@@ -3,11 +3,17 @@
 //
 // On a large network that can take too long to reach the good plans. So it takes turns with small
 // searches, each of which replans a few neighbouring sites and leaves the rest as they are.
+//
+// Searching districts together would try every choice in one against every choice in the others. So
+// all but the largest are first searched apart, for each mast at their feeder, and folded away.
 part proofs/search
 
 import ./bound { Bound, lower_bound }
 import ./plan { Network }
-import ./problem { Cost, Problem, Range, Rival, are_within, masts_at, rupee_weight, weighted_bill }
+import ./problem {
+  Cost, District, Fold, Pairing, Problem, Range, Rival, are_within, masts_at, rupee_weight,
+  weighted_bill,
+}
 import ./survey { Survey }
 
 const neighbourhood_growth = 6
@@ -16,6 +22,10 @@ const neighbourhood_growth = 6
 data Branch { ranges: List<Range>, least_cost: Cost }
 
 type Search { problem: Problem, best: List<Int>, best_cost: Cost }
+
+// Districts are only searched apart until halfway through the time limit, so that one that's too
+// hard to settle can't leave the whole network with only its first plan.
+pub type Deadline = halfway | time_limit
 
 // No plan costs less than `rupees`, and none that costs just that has fewer than `relays`.
 pub data Least { rupees: Int, relays: Int }
@@ -41,7 +51,7 @@ pub spec fn builds_same_schools(survey: Survey, network: Network, masts: [Size?]
 }
 
 // However soon it's stopped, the masts connect every school that can be connected.
-pub fn cheapest_masts(survey: Survey, should_stop: fn() -> Bool) -> Outcome {
+pub fn cheapest_masts(survey: Survey, is_past: fn(Deadline) -> Bool) -> Outcome {
   // No masts connect the same schools for less money, or for the same with fewer relays.
   claim every network: Network {
     if network.is_sound(survey) and builds_same_schools(survey, network, result.masts) {
@@ -51,8 +61,10 @@ pub fn cheapest_masts(survey: Survey, should_stop: fn() -> Bool) -> Outcome {
 
   whole = Problem(survey)
   var folded = whole
-  folds = folded.fold_spurs()
-  (levels, least_cost) = cheapest_levels(folded, should_stop)
+  var folds = folded.fold_spurs()
+  folds += fold_districts(edit folded, () => is_past(:halfway))
+  folds += folded.fold_spurs()
+  (levels, least_cost) = cheapest_levels(folded, () => is_past(:time_limit))
   Outcome {
     masts: masts_at(survey, whole.unfold(folds, levels)),
     least: unweighted(survey, least_cost),
@@ -70,8 +82,62 @@ fn unweighted(survey: Survey, cost: Cost) -> Least {
   Least { rupees: Int(cost.floor_div(weight)), relays: Int(cost.floor_mod(weight)) }
 }
 
+// Folds the smallest first. The largest is left, since it then only has to be searched once.
+fn fold_districts(edit problem: Problem, should_stop: fn() -> Bool) -> List<Fold> {
+  claim problem.is_no_dearer_than(old problem)
+
+  var districts = problem.districts().sorted_by(district => district.sites.size)
+  _ = districts.pop()
+  var folds = List<Fold>()
+  for district in districts {
+    invariant problem.is_no_dearer_than(old problem)
+
+    if not problem.has_district(district) { panic("a district links only to its feeder") }
+    pairings = district_pairings(problem, district, should_stop) else break
+    folds.push(problem.fold(district, pairings))
+  }
+
+  folds
+}
+
+// Pairs each level of the feeder with the district's cheapest levels, if any connect it. Returns
+// none if it's stopped before it knows them all.
+fn district_pairings(
+  problem: Problem,
+  district: District,
+  should_stop: fn() -> Bool,
+) -> List<Pairing>? {
+  proved require problem.has_district(district)
+  claim if result is some(pairings) { problem.is_covered_by(district, pairings) }
+
+  var pairings = List<Pairing>(), highest = problem.ranges[district.feeder].high
+  while highest > 0 {
+    invariant highest != 0 and highest <= problem.ranges[district.feeder].high
+    invariant is_covered_above(problem, district, pairings, highest)
+
+    if should_stop() { return none }
+    alone = problem.district_alone(district, highest)
+    if lower_bound(alone, alone.ranges) is none { break }
+    (levels, cost) = cheapest_levels(alone, should_stop)
+    if alone.cost(levels) != cost { return none }
+
+    // These serve down to the level that they need. A district of relays alone needs no feeder.
+    lowest = if levels[alone.source] == 1 { 0 } else { levels[alone.source] }
+    pairings += List.filled_by(highest - lowest + 1, step => Pairing {
+      feeder_level: lowest + step,
+      levels: levels[..alone.source],
+      cost: problem.nodes[district.feeder].costs[lowest + step] + cost,
+    })
+
+    highest = lowest - 1
+  }
+
+  pairings
+}
+
 // Returns the best levels that it finds, and a cost that no levels can beat.
 fn cheapest_levels(take problem: Problem, should_stop: fn() -> Bool) -> (List<Int>, Cost) {
+  claim are_within(result.0, (old problem).ranges)
   claim (old problem).costs_at_least(result.1)
 
   site_count = problem.ranges.count(range => range.high > 0)

@@ -4,7 +4,7 @@ import ./samples {
   uneven_survey, valleys_survey, with_hop_limits, with_standing_masts,
 }
 
-fn full_search(hills: Survey) -> List<Size?> { cheapest_masts(hills, () => false).masts }
+fn full_search(hills: Survey) -> List<Size?> { cheapest_masts(hills, _ => false).masts }
 
 fn star(school_count: Size) -> Survey {
   schools = List.filled_by(school_count, index => sample_site("School {index}", :school))
@@ -247,7 +247,7 @@ test "no masts connect more schools, or as many for less, or as cheaply with few
   works = working_pairs(hills)
   best = best_score(hills, works, [])
   expect best_score_by_sets(hills, works) == best
-  outcome = cheapest_masts(hills, () => false)
+  outcome = cheapest_masts(hills, _ => false)
   expect score(hills, works, outcome.masts) == best
     and outcome.least == Least { rupees: best.1, relays: best.2 }
   expect plan.recheck(hills, outcome.masts).masts == outcome.masts
@@ -259,7 +259,7 @@ test "within the limits on hops, no masts connect more schools, or do it for les
   works = working_pairs(hills)
   best = best_score(hills, works, [])
   expect best_score_by_depths(hills, works) == best
-  outcome = cheapest_masts(hills, () => false)
+  outcome = cheapest_masts(hills, _ => false)
   expect score(hills, works, plan.recheck(hills, outcome.masts).masts) == best
     and outcome.least == Least { rupees: best.1, relays: best.2 }
 }
@@ -270,7 +270,7 @@ test "on standing masts, no plan needs less new money, or as much with fewer rel
   works = working_pairs(hills)
   best = best_score(hills, works, [])
   expect best_score_by_depths(hills, works) == best
-  outcome = cheapest_masts(hills, () => false)
+  outcome = cheapest_masts(hills, _ => false)
   expect score(hills, works, plan.recheck(hills, outcome.masts).masts) == best
     and outcome.least == Least { rupees: best.1, relays: best.2 }
 }
@@ -283,16 +283,20 @@ test "a network that's been built as planned needs nothing added to it" (seed: u
   expect hills.total_cost(plan.recheck(hills, full_search(hills)).masts) == 0
 }
 
+fn steps_until(deadline: Deadline, patience: Int) -> Int {
+  if deadline is :halfway { patience / 2 } else { patience }
+}
+
 test "a search that's stopped still has a sound plan, and a true bound" (seed: u64, patience: u8) {
   hills = random_survey(seed, 12)
   var asked = 0
-  outcome = cheapest_masts(hills, () => {
+  outcome = cheapest_masts(hills, deadline => {
     asked += 1
-    asked > patience
+    asked > steps_until(deadline, patience)
   })
 
   (_, cost, _) = score(hills, working_pairs(hills), outcome.masts)
-  expect outcome.least.rupees <= cheapest_masts(hills, () => false).least.rupees <= cost
+  expect outcome.least.rupees <= cheapest_masts(hills, _ => false).least.rupees <= cost
   expect plan.recheck(hills, outcome.masts).masts == outcome.masts
 }
 
@@ -300,9 +304,9 @@ fn check_each_stage(hills: Survey, works: [List<List<Bool>>], best: Score) {
   (fewest_left_out, least, fewest_relays) = best
   for patience in [0, 3, 10, 30, 100, Int.max_value()] {
     var asked = 0
-    outcome = cheapest_masts(hills, () => {
+    outcome = cheapest_masts(hills, deadline => {
       asked += 1
-      asked > patience
+      asked > steps_until(deadline, patience)
     })
 
     (left_out, cost, relays) = score(hills, works, plan.recheck(hills, outcome.masts).masts)
@@ -345,7 +349,7 @@ test "on eight sites with standing masts, each stage keeps them and brackets the
 // Whether the search finishes within a few steps for each site, with masts that meet its bound.
 fn is_settled_quickly(hills: Survey) -> Bool {
   var asked = 0
-  outcome = cheapest_masts(hills, () => {
+  outcome = cheapest_masts(hills, _ => {
     asked += 1
     asked > 10 * hills.sites.size
   })
@@ -405,6 +409,20 @@ test "with several districts, each stage of the search brackets the least cost" 
   check_each_stage(hills, works, best_score_by_depths(hills, works))
 }
 
+test "districts that aren't settled by halfway are still searched, with the rest" (seed: u64) {
+  hills = valleys_survey(seed, 1, [4, 4, 4])
+  best = cheapest_masts(hills, _ => false).least
+  patience = each(0, 5, 20)
+  var asked = 0
+  outcome = cheapest_masts(hills, deadline => {
+    asked += 1
+    deadline is :halfway and asked > patience
+  })
+
+  expect outcome.least == best
+  expect hills.total_cost(plan.recheck(hills, outcome.masts).masts) == best.rupees
+}
+
 test "a limit at the end of a spur reaches back to the loop that feeds it" {
   var hills = with_relay(0)
   hills.sites.push(survey.Site { ..sample_site("Beyond", :school), max_hops: 3 })
@@ -445,6 +463,6 @@ test "thousands of relays at the highest cost that a survey may give don't overf
   sites[3199].role = :school
   hills =
     sample_survey(sites, List.filled_by(3199, index => sample_link(index, index + 1, needs_m: 0)))
-  expect cheapest_masts(hills, () => false).least
+  expect cheapest_masts(hills, _ => false).least
     == Least { rupees: 3_200_000_000_000_000, relays: 3198 }
 }

@@ -326,3 +326,9 @@ assert check_plan(behind_line, "--time-limit", "10s")[0] == "Total cost: Rs 13,3
 
 districts = joined_at_source([make_survey(40, seed) for seed in (100, 101, 102)])
 assert check_plan(districts, "--time-limit", "20s")[0] == "Total cost: Rs 16,50,000, the cheapest possible"
+
+at_far_end = with_standing_masts(behind_a_line(districts, 25), 1) | {"max_hops": 31}
+assert check_plan(at_far_end, "--time-limit", "20s")[0].endswith("the cheapest possible")
+
+too_hard = joined_at_source([make_survey(count, 1) for count in (10, 120, 130)])
+assert "within the time limit" in check_plan(too_hard | {"max_hops": 12}, "--time-limit", "1s")[0]

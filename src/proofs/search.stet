@@ -42,3 +42,18 @@ spec fn are_too_dear(bound: Bound, site: Int, above: Int, high: Int, cost: Int) 
       and bound.cost + bound.unpaid[site][level] >= cost
   }
 }
+
+// Every plan whose feeder is above this level has its pairing.
+spec fn is_covered_above(
+  problem: Problem,
+  district: District,
+  pairings: [Pairing],
+  level: Int,
+) -> Bool {
+  every rival: Rival {
+    if problem.admits(rival, problem.ranges)
+        and (rival.levels.get(district.feeder) else 0) > level {
+      any pairing in pairings { problem.matches(district, pairing, rival) }
+    }
+  }
+}
