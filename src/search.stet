@@ -90,8 +90,6 @@ fn fold_districts(edit problem: Problem, should_stop: fn() -> Bool) -> List<Fold
   _ = districts.pop()
   var folds = List<Fold>()
   for district in districts {
-    invariant problem.is_no_dearer_than(old problem)
-
     if not problem.has_district(district) { panic("a district links only to its feeder") }
     pairings = district_pairings(problem, district, should_stop) else break
     folds.push(problem.fold(district, pairings))

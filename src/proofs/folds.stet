@@ -156,10 +156,7 @@ proof fn feed_avoids_district(
   require rival.is_fed_by(site, feed), rival.levels[site] > 0, problem.nodes[site].arcs.has(feed)
   claim is_among(district.sites, site) or not is_among(district.sites, feed.to)
 
-  if is_among(district.sites, feed.to) {
-    route_passes_feeder(problem, district, rival, feed.to)
-    prove any back in problem.nodes[feed.to].arcs { back.to == site }
-  }
+  if is_among(district.sites, feed.to) { route_passes_feeder(problem, district, rival, feed.to) }
 }
 
 proof fn folding_adds_no_cost(

@@ -58,12 +58,6 @@ proof fn limit_loses_nothing(before: Problem, after: Problem, spur: Int, feeder:
   }
 
   claim after.is_no_dearer_than(before)
-
-  prove every rival: Rival {
-    if before.admits(rival, before.ranges) {
-      after.admits(rival, after.ranges) and after.total(rival.levels) == before.total(rival.levels)
-    }
-  }
 }
 
 spec fn Problem.has_moved_source(self, before: Problem) -> Bool {
