@@ -47,5 +47,5 @@
 - Links are numbered from 1 in the plan. A complaint about the survey gives a JSON path, which counts from 0, and at most one line number. The path names a radio, as in `radios.panel.power_dbm`, though a name may be cut short after 100 bytes. Text that isn't JSON has only its position.
 - A survey is refused if it has an unknown field or name, two sites of one name, a taller mast that costs less, a link from a site to itself or between two frequencies, a profile that doesn't start at 0 and run forward, a profile's end more than 1 m from its site's ground, or a number far outside what's physical, such as a link over 1,000 km.
 - The search stops after a minute by default, and the plan says so. A long line with loops may be that slow, and so may districts that lie beyond another's loops.
-- Districts that share only the source, or a line from it, are searched apart for up to half of the time limit, the smallest first. Any that aren't settled by then are searched together for the rest of it.
+- Districts that share only the source, or a line from it, are searched apart for up to half of the time limit, those with the fewest masts to raise first. Any that aren't settled by then are searched together for the rest of it.
 - The time limit starts once the survey has been read. A first plan is always finished, and so is the step that's under way.

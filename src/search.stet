@@ -5,7 +5,7 @@
 // searches, each of which replans a few neighbouring sites and leaves the rest as they are.
 //
 // Searching districts together would try every choice in one against every choice in the others. So
-// all but the largest are first searched apart, for each mast at their feeder, and folded away.
+// all but the hardest are first searched apart, for each mast at their feeder, and folded away.
 part proofs/search
 
 import ./bound { Bound, lower_bound }
@@ -82,11 +82,18 @@ fn unweighted(survey: Survey, cost: Cost) -> Least {
   Least { rupees: Int(cost.floor_div(weight)), relays: Int(cost.floor_mod(weight)) }
 }
 
-// Folds the smallest first. The largest is left, since it then only has to be searched once.
+// Folds the easiest first. The hardest is left, since it then only has to be searched once.
 fn fold_districts(edit problem: Problem, should_stop: fn() -> Bool) -> List<Fold> {
   claim problem.is_no_dearer_than(old problem)
 
-  var districts = problem.districts().sorted_by(district => district.sites.size)
+  var districts = problem.districts()
+  if districts.size < 2 or should_stop() { return [] }
+
+  // A large district is easy if its masts already stand, so this counts those that have to go up.
+  bound = lower_bound(problem, problem.ranges) else panic("only reachable schools are required")
+  districts.sort_by(
+    district => district.sites.count(site => bound.levels[site] > problem.ranges[site].low)
+  )
   _ = districts.pop()
   var folds = List<Fold>()
   for district in districts {
