@@ -1,7 +1,7 @@
 # Notes
 
 ## Open questions
-- What should happen if a standing mast is taller than its site's `max_mast_m`? Nothing may be taken down, but no mast may be over its limit (rule 1), so no plan that uses the site can keep both. For now the survey is refused, with exit code 2 and the place, even if the site might have gone unused. To keep such a mast as it is, raise the site's `max_mast_m` to its height.
+None.
 
 ## Rules that must always hold
 1. Every mast is a whole number of sections, and none is taller than its site's limit.
@@ -16,6 +16,7 @@
 10. Nothing is taken down: a site that's built has at least its standing sections.
 11. No section that already stands is paid for again.
 12. No link is kept from an antenna that's on its site's bare ground, or no higher than the trees at its end of the profile, whichever figure for the ground is right.
+13. A search that's stopped still keeps every limit, and gives a cost that no plan can beat.
 
 ## Other rules
 - Connecting a school comes before cost: every school that can be connected within the hop limits is, whatever it costs. Cost comes before relays, so one that saves a rupee is built. Any tie that's left may go either way.
@@ -24,7 +25,7 @@
 - A site may be an optional relay, such as a hilltop, which is built only where the plan routes a school through it.
 - The cost is new money. A site that's built costs the price of its planned mast, less the price of its standing one, plus its setup cost, which is paid even if a mast stands there. Radios aren't priced, and bandwidth isn't limited.
 - A standing mast doesn't oblige the plan to use its site, and a site that isn't built costs nothing. A relay that's used counts as one, standing mast or not.
-- `standing_sections` is a whole number from 0 to the number of prices, and its mast has to be within the site's limit. Any other is refused, including a null.
+- `standing_sections` is a whole number from 0 to the number of prices, and its mast has to be within the site's limit. Any other is refused, including a null, even at a site that wouldn't be built.
 - If any site in the survey has a standing section, even one that isn't built, the Masts table gives the sections to add under `New`. `Sections` and `Mast` give the whole mast.
 - A site's hops are the links in its chain to the source, including those into and out of relays. A school's limit is its own `max_hops`, or else `--max-hops`, or else the survey's `max_hops`, or else it has none. A relay never has one, and may be built just to shorten a chain.
 - A hop limit is a whole number from 1 to 10,000. Any other is refused, including a null or a survey's that `--max-hops` replaces, and so is `max_hops` on a relay or the source.

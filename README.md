@@ -28,7 +28,7 @@ To grow a network, give each site that has a mast its `standing_sections`. Nothi
 
 A standing mast doesn't oblige the plan to use its site, and a site that isn't used costs nothing. If any site has a standing section, the Masts table gives the sections to add under `New`, while `Sections` and `Mast` give the whole mast.
 
-A survey is refused if a standing mast has more sections than the price list has prices, or is taller than its site's `max_mast_m`. To keep such a mast, add its price or raise the limit.
+A survey is refused if a standing mast has more sections than the price list has prices, or is taller than its site's `max_mast_m`, even at a site that wouldn't be used. To keep such a mast, add its price or raise the limit.
 
 On the made-up hills, adding five sites to a network of up to 95 that already stands took under a second.
 

@@ -82,6 +82,7 @@ test refusal {
   `9.144`, `99, "standing_sections": 4`              => `"sites[0].standing_sections": is 4, but the price list stops at 3`
   `9.144`, `9, "standing_sections": 9223372036854775807` => `"sites[0].standing_sections": is 9223372036854775807, but the price list stops at 3`
   `9.144`, `9.143, "standing_sections": 3`           => `"sites[0].standing_sections": the mast that stands is taller than the site's max_mast_m`
+  `70}`, `70}, {"name": "Unlinked", "role": "relay", "ground_m": 0, "max_mast_m": 3, "standing_sections": 1}` => `"sites[2].standing_sections": the mast that stands is taller than the site's max_mast_m`
   `2200`, `900`                                      => `"mast_prices": each is the price of a whole mast, so a taller one can't cost less`
   `"source"`, `"relay"`                              => `"sites": one site needs the role "source"`
   `"name": "School"`, `"name": "School", "role": "source"` => `"sites": only one site can have the role "source"`
