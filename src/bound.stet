@@ -1,17 +1,17 @@
 // A cost that no plan can beat, found by dual ascent.
 //
-// A group of sites that holds a school but not the source is an island. Every plan takes one of the
-// island's exits: it raises a mast on the island far enough to help, or one outside to meet it. So
-// the price of the cheapest exit can be added to the bound, as long as it's then counted as paid
-// toward every one of those exits, so that no rupee is counted twice. A mast goes up once it's paid
-// for, and islands merge until there are none.
+// A group of sites that holds a required site but not the source is an island. Every plan takes one
+// of the island's exits: it raises a mast on the island far enough to help, or one outside to meet
+// it. So the price of the cheapest exit can be added to the bound, as long as it's then counted as
+// paid toward every one of those exits, so that no rupee is counted twice. A mast goes up once it's
+// paid for, and islands merge until there are none.
 part shortcuts, proofs/bound, proofs/shortcuts
 
 import ./problem { Arc, Cost, Problem, Range, Rival, are_within, is_counted }
 
 pub data Bound {
   cost: Cost,
-  // The masts that were paid for. They connect every school, though seldom at the least cost.
+  // The masts that were paid for. They connect every required site, but seldom at the least cost.
   levels: List<Int>,
   // A plan with a site at some level costs at least `cost + unpaid[site][level]`.
   unpaid: List<List<Cost>>,
@@ -20,7 +20,8 @@ pub data Bound {
 // A plan takes this exit if the site is at this level or higher.
 data Exit { site: Size, level: Int }
 
-// A school with a limit on hops leads a second island, which lasts until it's within its limit.
+// Each required site leads an island at first. One with a limit on hops leads a second, which lasts
+// until it's within its limit.
 data Island { exit_count: Size, leader: Size, is_for_hops: Bool }
 
 pub spec fn Bound.unpaid_at(self, levels: [Int], site: Int) -> Int {
@@ -31,7 +32,7 @@ pub spec fn Bound.unpaid_at(self, levels: [Int], site: Int) -> Int {
   }
 }
 
-// Returns none if no levels in these ranges connect every school within its limit.
+// Returns none if no levels in these ranges connect every required site within its limit.
 pub fn lower_bound(problem: Problem, ranges: [Range]) -> Bound? {
   require problem.contains(ranges)
   claim if result is some(bound) { are_within(bound.levels, ranges) }
@@ -52,14 +53,14 @@ pub fn lower_bound(problem: Problem, ranges: [Range]) -> Bound? {
 
   var bound = nothing_paid(problem, ranges)
   var explorer = Explorer {
-    is_leader: ranges.map(range => range.low > 0),
+    is_leader: ranges.map(range => range.is_required()),
     needs: List.filled(ranges.size, unseen),
   }
 
   // Taking the island with the fewest exits first uses up the least, which gives a higher bound.
   var islands = Heap<Island>()
   for site, range in ranges {
-    if range.low > 0 and site != problem.source {
+    if range.is_required() and site != problem.source {
       islands.push(Island { exit_count: 0, leader: site, is_for_hops: false }, comes_first)
       if problem.max_hops[site] is not none {
         islands.push(Island { exit_count: 0, leader: site, is_for_hops: true }, comes_first)
@@ -74,7 +75,7 @@ pub fn lower_bound(problem: Problem, ranges: [Range]) -> Bound? {
   }
 
   while islands.pop(comes_first) is some(island) {
-    invariant every each in islands.items() { is_school(problem, ranges, each.leader) }
+    invariant every each in islands.items() { needs_route(problem, ranges, each.leader) }
 
     // Every plan costs at least what's been paid, plus what's still unpaid on its own masts.
     invariant explorer.is_ready(problem) and bound.fits(ranges) and bound.is_true(problem, ranges)
@@ -175,7 +176,7 @@ fn Explorer.find_exits(
   leader: Size,
 ) -> List<Exit>? {
   proved require @is_ready(problem), problem.contains(ranges), are_within(levels, ranges)
-  proved require is_school(problem, ranges, leader)
+  proved require needs_route(problem, ranges, leader)
   claim @is_ready(problem)
   claim if result is some(exits) { are_ways_out(exits, problem, ranges, levels) }
 
@@ -234,7 +235,7 @@ fn Explorer.explore(
   leader: Size,
 ) -> List<Size> {
   proved require @is_ready(problem), problem.contains(ranges), are_within(levels, ranges)
-  proved require is_school(problem, ranges, leader)
+  proved require needs_route(problem, ranges, leader)
   claim @is_leader.get(problem.source) == true and are_marks(@needs, levels, result)
   claim @needs[leader] == on_island
   claim if @is_leader.get(leader) == true {

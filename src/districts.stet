@@ -7,7 +7,7 @@ part of problem
 // The districts that have loops in them, with any sites that lie beyond those.
 pub fn Problem.districts(self) -> List<District> {
   var found = List<District>(), feeders: List<Size> = [@source]
-  var is_taken = @ranges.map(range => range.high == 0)
+  var is_taken = @ranges.map(range => not range.is_in_play())
   is_taken[@source] = true
   while feeders.pop() is some(feeder) {
     for arc in @nodes[feeder].arcs {

@@ -11,18 +11,15 @@ pub data Pairing { feeder_level: Int, levels: List<Int>, cost: Cost }
 // `best[n]` is the cheapest pairing whose feeder is at level n or higher.
 pub type Fold { district: District, best: List<Pairing> }
 
-// A site that's been folded away, or that nothing can reach, has no level but 0.
-pub fn Problem.is_open(self, site: Size) -> Bool { @ranges[site].high > 0 }
-
 pub fn Problem.has_district(self, district: District) -> Bool {
   District { feeder, sites } = district
-  feeder < @nodes.size and @is_open(feeder) and every index, site in sites {
+  feeder < @nodes.size and @is_in_play(feeder) and every index, site in sites {
     site < @nodes.size
       and site != feeder
       and site != @source
       and (every earlier in 0..index { sites[earlier] != site })
       and @nodes[site].arcs.all(arc => {
-        arc.to == feeder or not @is_open(arc.to) or sites.has(arc.to)
+        arc.to == feeder or not @is_in_play(arc.to) or sites.has(arc.to)
       })
   }
 }
@@ -35,7 +32,7 @@ pub fn Problem.fold(edit self, take district: District, pairings: [Pairing]) -> 
   feeder = district.feeder
   best = cheapest_from_each_level(pairings, @nodes[feeder].costs.size)
   @nodes[feeder].costs = best.map(pairing => pairing.cost)
-  if district.sites.any(site => @ranges[site].low > 0) {
+  if district.sites.any(site => @ranges[site].is_required()) {
     @ranges[feeder].low = max(@ranges[feeder].low, 1)
   }
 

@@ -102,7 +102,7 @@ pub fn fewest_hops_without_limits(survey: Survey) -> List<Size?> {
 
 fn possible_joins(survey: Survey) -> List<Join> {
   survey.links.map(link => {
-    Join { near: link.near, far: link.far, is_open: survey.link_can_work(link) }
+    Join { near: link.near, far: link.far, works: survey.link_can_work(link) }
   })
 }
 
@@ -313,7 +313,7 @@ pub fn recheck(survey: Survey, masts: [Size?]) -> Plan {
   links = survey.links.map(link => check_link(survey, link, masts[link.near], masts[link.far]))
   joins = List.filled_by(links.size, index => {
     link = survey.links[index]
-    Join { near: link.near, far: link.far, is_open: links[index].verdict is :kept }
+    Join { near: link.near, far: link.far, works: links[index].verdict is :kept }
   })
 
   hops = routes.count_hops(List.filled(masts.size, none), survey.source, joins)

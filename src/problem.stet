@@ -21,8 +21,15 @@ pub type Node { pub readonly costs: List<Cost>, pub readonly arcs: List<Arc> }
   claim @costs.is_sorted()
   claim every arc in @arcs { arc.needs.size == @costs.size }
 
-// The levels that a site may take. It has to be connected unless 0 is one of them.
+// The levels that a site may take.
 pub data Range { low: Int, high: Int }
+
+// Whether the site has to be built and connected. At first that's so of the source and of each
+// school that can be reached. Folding and branching can make it so of a relay too.
+pub fn Range.is_required(self) -> Bool { @low > 0 }
+
+// A site that's been folded away, or that nothing can reach, has no level but 0.
+pub fn Range.is_in_play(self) -> Bool { @high > 0 }
 
 pub type Problem {
   pub readonly source: Size,
@@ -115,6 +122,8 @@ pub spec fn Problem.costs_at_least(self, cost: Int) -> Bool {
     if @admits(rival, @ranges) { cost <= @total(rival.levels) }
   }
 }
+
+pub fn Problem.is_in_play(self, site: Size) -> Bool { @ranges[site].is_in_play() }
 
 pub fn Problem.contains(self, ranges: [Range]) -> Bool {
   ranges.size == @ranges.size and every site, range in ranges {
@@ -269,6 +278,7 @@ pub fn Problem.cost(self, levels: [Int]) -> Cost {
   total
 }
 
+// The count of hops for a site that no links lead to.
 pub const unreached = 1 << 60
 
 // The fewest links that work at these levels between `start` and each site.
@@ -311,16 +321,17 @@ pub fn Problem.fewest_hops(self, ranges: [Range]) -> List<Int> {
   hops
 }
 
-// Whether these levels connect every site that has to be connected, within its limit on hops.
+// Whether these levels connect every required site, within its limit on hops.
 pub fn Problem.connects(self, levels: [Int]) -> Bool {
   for site, hops in @hops_from(@source, levels) {
-    if @ranges[site].low > 0 and hops > (@max_hops[site] else unreached - 1) { return false }
+    if not @ranges[site].is_required() { continue }
+    if hops == unreached or (@max_hops[site] is some(limit) and hops > limit) { return false }
   }
 
   true
 }
 
-// Lowers each mast as far as it can go without cutting off a school, the dearest first.
+// Lowers each mast as far as it can go without cutting off a required site, the dearest first.
 pub fn Problem.trim(self, edit levels: List<Int>) {
   claim is_trimmed(levels, old levels, @ranges)
 

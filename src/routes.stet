@@ -1,11 +1,11 @@
 // Which sites a set of links connects to the source, and in how many hops.
 import ./survey { HopLimit }
 
-pub data Join { near: Size, far: Size, is_open: Bool }
+pub data Join { near: Size, far: Size, works: Bool }
 
 // Whether the join brings the connection to `site` from a site that's fewer hops from the source.
 pub fn Join.feeds(self, site: Size, hops: [Size?]) -> Bool {
-  @is_open
+  @works
     and ((site == @far and is_nearer(hops, @near, site))
       or (site == @near and is_nearer(hops, @far, site)))
 }
@@ -26,7 +26,7 @@ pub spec fn is_passed_on(hops: [Size?], limits: [HopLimit?], from: Size, to: Siz
     or (hops.get(to) is some(some(after)) and after <= count + 1)
 }
 
-// The fewest open joins between the source and each site, or none if there's no route within the
+// The fewest working joins between the source and each site, or none if there's no route within the
 // site's limit. No route passes through a site that's left without one.
 pub fn count_hops(limits: [HopLimit?], source: Size, joins: [Join]) -> List<Size?> {
   require source < limits.size
@@ -43,9 +43,9 @@ pub fn count_hops(limits: [HopLimit?], source: Size, joins: [Join]) -> List<Size
     }
   }
 
-  // No open join would bring a site nearer, or within its limit.
+  // No working join would bring a site nearer, or within its limit.
   claim every join in joins {
-    if join.is_open {
+    if join.works {
       is_passed_on(result, limits, join.near, join.far)
         and is_passed_on(result, limits, join.far, join.near)
     }
@@ -56,7 +56,7 @@ pub fn count_hops(limits: [HopLimit?], source: Size, joins: [Join]) -> List<Size
   loop {
     var has_changed = false
     for join in joins {
-      if not join.is_open { continue }
+      if not join.works { continue }
       if shorten(edit hops, limits, join.near, join.far)
           or shorten(edit hops, limits, join.far, join.near) {
         has_changed = true

@@ -90,7 +90,7 @@ fn fold_districts(edit problem: Problem, should_stop: fn() -> Bool) -> List<Fold
   if districts.size < 2 or should_stop() { return [] }
 
   // A large district is easy if its masts already stand, so this counts those that have to go up.
-  bound = lower_bound(problem, problem.ranges) else panic("only reachable schools are required")
+  bound = lower_bound(problem, problem.ranges) else panic("a required site can be reached")
   districts.sort_by(
     district => district.sites.count(site => bound.levels[site] > problem.ranges[site].low)
   )
@@ -145,9 +145,9 @@ fn cheapest_levels(take problem: Problem, should_stop: fn() -> Bool) -> (List<In
   claim are_within(result.0, (old problem).ranges)
   claim (old problem).costs_at_least(result.1)
 
-  site_count = problem.ranges.count(range => range.high > 0)
+  site_count = problem.ranges.count(range => range.is_in_play())
   spec whole = problem
-  bound = lower_bound(problem, problem.ranges) else panic("only reachable schools are required")
+  bound = lower_bound(problem, problem.ranges) else panic("a required site can be reached")
   var branches: List<Branch> = [Branch { ranges: problem.ranges, least_cost: bound.cost }]
   var search = Search { best: bound.levels, best_cost: problem.cost(bound.levels), problem }
   search.adopt(bound.levels)
@@ -204,7 +204,7 @@ fn Search.replan_neighbourhoods(edit self, size: Int, should_stop: fn() -> Bool)
 
   var steps = 0
   for centre in 0..@best.size {
-    if not @problem.is_open(centre) { continue }
+    if not @problem.is_in_play(centre) { continue }
     var ranges = @best.map(level => Range { low: level, high: level })
     for site in neighbourhood(@problem, centre, size) { ranges[site] = @problem.ranges[site] }
     var branches: List<Branch> = [Branch { ranges, least_cost: 0 }]
@@ -220,7 +220,7 @@ fn neighbourhood(problem: Problem, centre: Size, size: Int) -> List<Size> {
   while visited < sites.size {
     for arc in problem.nodes[sites[visited]].arcs {
       if sites.size == size { return sites }
-      if problem.is_open(arc.to) { sites.push_unique(arc.to) }
+      if problem.is_in_play(arc.to) { sites.push_unique(arc.to) }
     }
 
     visited += 1

@@ -1,44 +1,44 @@
 // The exits that a limit on hops adds.
 //
-// A school that's too far from the source is on an island too, even if it's connected. Every plan
-// brings it within its limit, so every plan has a shortcut: a link that takes some site nearer to
-// the school than the masts that are paid for do, on a route that could be short enough.
+// A required site that's too far from the source leads an island too, even if it's connected. Every
+// plan brings it within its limit, so every plan has a shortcut: a link that takes some site nearer
+// to that leader than the masts that are paid for do, on a route that could be short enough.
 part of bound
 
-// A school's limit, and two counts of hops for each site.
+// A leader's limit, and two counts of hops for each site.
 type Reach {
   limit: Int,
   // These are with the masts that are paid for.
-  from_school: List<Int>,
+  from_leader: List<Int>,
   // These are with the tallest masts, so no plan has fewer.
   from_source: List<Int>,
 }
 
 fn Reach.is_on_the_way(self, site: Size) -> Bool {
-  @from_school[site] + @from_source[site] <= @limit
+  @from_leader[site] + @from_source[site] <= @limit
 }
 
 fn Reach.is_shortcut(self, site: Size, arc: Arc) -> Bool {
-  hops = @from_school[site] + 1
-  hops < @from_school[arc.to] and hops + @from_source[arc.to] <= @limit
+  hops = @from_leader[site] + 1
+  hops < @from_leader[arc.to] and hops + @from_source[arc.to] <= @limit
 }
 
-// Returns none once these levels bring the school within its limit.
+// Returns none once these levels bring the leader within its limit.
 fn find_shortcuts(
   problem: Problem,
   ranges: [Range],
   levels: [Int],
   from_source: [Int],
-  school: Size,
+  leader: Size,
 ) -> List<Exit>? {
   proved require problem.contains(ranges), are_within(levels, ranges)
-  proved require is_school(problem, ranges, school)
-  proved require problem.max_hops[school] is none or problem.has_no_fewer_hops(ranges, from_source)
+  proved require needs_route(problem, ranges, leader)
+  proved require problem.max_hops[leader] is none or problem.has_no_fewer_hops(ranges, from_source)
   claim if result is some(exits) { are_ways_out(exits, problem, ranges, levels) }
 
-  limit = try problem.max_hops[school]
-  reach = Reach { limit, from_school: problem.hops_from(school, levels), from_source }
-  if reach.from_school[problem.source] <= limit { return none }
+  limit = try problem.max_hops[leader]
+  reach = Reach { limit, from_leader: problem.hops_from(leader, levels), from_source }
+  if reach.from_leader[problem.source] <= limit { return none }
 
   needs = reach.far_end_needs(problem, levels)
   var exits = List<Exit>()
@@ -50,7 +50,7 @@ fn find_shortcuts(
     if level <= range.high { exits.push(Exit { site, level }) }
   }
 
-  proof every_rival_cuts_short(problem, ranges, reach, needs, exits, school)
+  proof every_rival_cuts_short(problem, ranges, reach, needs, exits, leader)
   exits
 }
 
@@ -59,7 +59,7 @@ fn Reach.far_end_needs(self, problem: Problem, levels: [Int]) -> List<Int> {
   proved require levels.size == problem.nodes.size
   proved require every level in levels { level < unseen }
   proved require every site, node in problem.nodes {
-    every arc in node.arcs { is_counted(arc, site, levels, @from_school) }
+    every arc in node.arcs { is_counted(arc, site, levels, @from_leader) }
   }
 
   claim @are_far_end_needs(problem, levels, result)

@@ -34,15 +34,15 @@ pub fn Problem.fold_spurs(edit self) -> List<Fold> {
 fn Problem.only_neighbour(self, site: Size) -> Size? {
   claim if result is some(feeder) { @has_only_neighbour(site, feeder) }
 
-  if not @is_open(site) { return none }
+  if not @is_in_play(site) { return none }
   arcs = @nodes[site].arcs
-  feeder = (try arcs.first_where(arc => @is_open(arc.to))).to
-  if feeder == site or arcs.any(arc => arc.to != feeder and @is_open(arc.to)) { return none }
+  feeder = (try arcs.first_where(arc => @is_in_play(arc.to))).to
+  if feeder == site or arcs.any(arc => arc.to != feeder and @is_in_play(arc.to)) { return none }
   feeder
 }
 
 fn Problem.has_site_to_connect(self) -> Bool {
-  any site, range in @ranges { site != @source and range.low > 0 }
+  any site, range in @ranges { site != @source and range.is_required() }
 }
 
 // Every route passes through the source's only neighbour, so it's one hop shorter from there.
@@ -63,7 +63,7 @@ fn Problem.fold_spur(edit self, spur: Size, feeder: Size) -> Fold {
   claim @is_no_dearer_than(old self) and @nodes.size == (old @nodes).size
 
   spec before = self
-  if @ranges[spur].low > 0 and @max_hops[spur] is some(limit) {
+  if @ranges[spur].is_required() and @max_hops[spur] is some(limit) {
     @max_hops[feeder] = min(@max_hops[feeder] else limit, limit - 1)
     proof limit_loses_nothing(before, self, spur, feeder)
   }
@@ -99,9 +99,9 @@ fn Problem.lowest_level(self, spur: Size, feeder: Size, feeder_level: Int) -> In
     if @can_pair(spur, level, feeder, feeder_level) { result is some(lowest) and lowest <= level }
   }
 
-  Range { low, high } = @ranges[spur]
-  if low == 0 { return 0 }
-  for level in low..high + 1 {
+  range = @ranges[spur]
+  if not range.is_required() { return 0 }
+  for level in range.low..range.high + 1 {
     if @nodes[spur].arcs.any(arc => arc.to == feeder and feeder_level >= max(arc.needs[level], 1)) {
       return level
     }

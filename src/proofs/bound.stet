@@ -1,6 +1,6 @@
 part of bound
 
-spec fn is_school(problem: Problem, ranges: [Range], site: Int) -> Bool {
+spec fn needs_route(problem: Problem, ranges: [Range], site: Int) -> Bool {
   0 <= site < ranges.size and ranges[site].low > 0 and site != problem.source
 }
 
@@ -242,7 +242,7 @@ proof fn every_rival_exits(
   exits: [Exit],
 ) {
   require is_island(problem, ranges, levels, needs, exits)
-  require is_school(problem, ranges, leader), needs[leader] == on_island
+  require needs_route(problem, ranges, leader), needs[leader] == on_island
   claim every rival: Rival {
     if problem.admits(rival, ranges) { takes_any(exits, rival) }
   } by {

@@ -1,14 +1,14 @@
 part of bound
 
 spec fn Reach.passes(self, site: Int) -> Bool {
-  (some(school), some(source)) = (@from_school.get(site), @from_source.get(site)) else return false
-  school + source <= @limit
+  (some(leader), some(source)) = (@from_leader.get(site), @from_source.get(site)) else return false
+  leader + source <= @limit
 }
 
 spec fn Reach.cuts_short(self, site: Int, arc: Arc) -> Bool {
   @passes(site)
-    and @from_school.get(site) is some(near)
-    and @from_school.get(arc.to) is some(far)
+    and @from_leader.get(site) is some(near)
+    and @from_leader.get(arc.to) is some(far)
     and @from_source.get(arc.to) is some(rest)
     and near + 1 < far
     and near + 1 + rest <= @limit
@@ -60,8 +60,8 @@ spec fn Reach.is_cut_off(
   exits: [Exit],
 ) -> Bool {
   problem.contains(ranges)
-    and @from_school.size == ranges.size
-    and @from_school[problem.source] > @limit
+    and @from_leader.size == ranges.size
+    and @from_leader[problem.source] > @limit
     and problem.has_no_fewer_hops(ranges, @from_source)
     and every site in 0..ranges.size { @has_exit(problem, ranges, needs, exits, site) }
 }
@@ -72,14 +72,14 @@ proof fn every_rival_cuts_short(
   reach: Reach,
   needs: [Int],
   exits: [Exit],
-  school: Int,
+  leader: Int,
 ) {
-  require reach.is_cut_off(problem, ranges, needs, exits), is_school(problem, ranges, school)
-  require reach.from_school[school] == 0, problem.max_hops[school] == reach.limit
+  require reach.is_cut_off(problem, ranges, needs, exits), needs_route(problem, ranges, leader)
+  require reach.from_leader[leader] == 0, problem.max_hops[leader] == reach.limit
   claim every rival: Rival {
     if problem.admits(rival, ranges) { takes_any(exits, rival) }
   } by {
-    route_cuts_short(problem, ranges, reach, needs, exits, rival, school)
+    route_cuts_short(problem, ranges, reach, needs, exits, rival, leader)
   }
 }
 
@@ -97,12 +97,12 @@ proof fn route_cuts_short(
   require reach.is_cut_off(problem, ranges, needs, exits), problem.admits(rival, ranges)
   require 0 <= site < ranges.size, rival.levels[site] > 0
   require rival.depths.get(site) is some(depth)
-    and 0 <= depth <= reach.limit - reach.from_school[site]
+    and 0 <= depth <= reach.limit - reach.from_leader[site]
   decreases max(rival.depths.get(site) else 0, 0)
   claim takes_any(exits, rival)
 
   feed = problem.nodes[site].arcs.first_where(arc => rival.is_fed_by(site, arc)) else return
-  if reach.from_school[feed.to] <= reach.from_school[site] + 1 {
+  if reach.from_leader[feed.to] <= reach.from_leader[site] + 1 {
     route_cuts_short(problem, ranges, reach, needs, exits, rival, feed.to)
     return
   }
