@@ -1,44 +1,28 @@
-// Takes sites out of a problem, if every route to them passes through one other site, their feeder.
-// Their best masts then follow from the feeder's, so their cost can be folded into its costs.
+// Takes an offshoot out of a problem. Its best masts follow from its feeder's, so their cost can be
+// folded into the feeder's costs.
 part of problem
 
-// Sites that link only to each other and to their feeder.
-pub data District { feeder: Size, sites: List<Size> }
-
-// Levels for a feeder and for its district's sites, which connect them, and what they all cost.
+// Levels for a feeder and for its offshoot's sites, which connect them, and what they all cost.
 pub data Pairing { feeder_level: Int, levels: List<Int>, cost: Cost }
 
 // `best[n]` is the cheapest pairing whose feeder is at level n or higher.
-pub type Fold { district: District, best: List<Pairing> }
+pub type Fold { offshoot: Offshoot, best: List<Pairing> }
 
-pub fn Problem.has_district(self, district: District) -> Bool {
-  District { feeder, sites } = district
-  feeder < @nodes.size and @is_in_play(feeder) and every index, site in sites {
-    site < @nodes.size
-      and site != feeder
-      and site != @source
-      and (every earlier in 0..index { sites[earlier] != site })
-      and @nodes[site].arcs.all(arc => {
-        arc.to == feeder or not @is_in_play(arc.to) or sites.has(arc.to)
-      })
-  }
-}
-
-pub fn Problem.fold(edit self, take district: District, pairings: [Pairing]) -> Fold {
-  proved require @has_district(district), @is_covered_by(district, pairings)
+pub fn Problem.fold(edit self, take offshoot: Offshoot, pairings: [Pairing]) -> Fold {
+  proved require @has_offshoot(offshoot), @is_covered_by(offshoot, pairings)
   claim @is_no_dearer_than(old self) and @nodes.size == (old @nodes).size
 
   spec before = self
-  feeder = district.feeder
+  feeder = offshoot.feeder
   best = cheapest_from_each_level(pairings, @nodes[feeder].costs.size)
   @nodes[feeder].costs = best.map(pairing => pairing.cost)
-  if district.sites.any(site => @ranges[site].is_required()) {
+  if offshoot.sites.any(site => @ranges[site].is_required()) {
     @ranges[feeder].low = max(@ranges[feeder].low, 1)
   }
 
-  @close(district.sites)
-  proof folding_loses_nothing(before, self, district, pairings)
-  Fold { district, best }
+  @close(offshoot.sites)
+  proof folding_loses_nothing(before, self, offshoot, pairings)
+  Fold { offshoot, best }
 }
 
 fn Problem.close(edit self, sites: [Size]) {
@@ -70,16 +54,16 @@ pub fn Problem.unfold(self, folds: [Fold], take levels: List<Int>) -> List<Int> 
   claim are_within(result, @ranges)
 
   for fold in reverse folds {
-    pairing = fold.best[levels[fold.district.feeder]]
-    levels[fold.district.feeder] = pairing.feeder_level
-    for index, site in fold.district.sites { levels[site] = pairing.levels[index] }
+    pairing = fold.best[levels[fold.offshoot.feeder]]
+    levels[fold.offshoot.feeder] = pairing.feeder_level
+    for index, site in fold.offshoot.sites { levels[site] = pairing.levels[index] }
   }
 
   if not @contains(levels.map(level => Range { low: level, high: level })) {
     panic("a pairing's levels are within their sites' ranges")
   }
 
-  // A feeder that went up for its district may let another mast come down.
+  // A feeder that went up for its offshoot may let another mast come down.
   @trim(edit levels)
   levels
 }

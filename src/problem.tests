@@ -53,5 +53,5 @@ test "a district hangs from the source or a line, and includes any loop that lie
     List.filled_by(9, site => sample_site("Site {site}", if site == 0 { :source } else { :school }))
   links = (loops[..] + beyond_line).map(((near, far)) => sample_link(near, far, needs_m: 3))
   expect Problem(sample_survey(sites, links)).districts()
-    == [District { feeder: 0, sites: [1, 2, 3, 4] }, District { feeder: 6, sites: [7, 8] }]
+    == [Offshoot { feeder: 0, sites: [1, 2, 3, 4] }, Offshoot { feeder: 6, sites: [7, 8] }]
 }

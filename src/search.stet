@@ -11,7 +11,7 @@ part proofs/search
 import ./bound { Bound, lower_bound }
 import ./plan { Network }
 import ./problem {
-  Cost, District, Fold, Pairing, Problem, Range, Rival, are_within, masts_at, rupee_weight,
+  Cost, Fold, Offshoot, Pairing, Problem, Range, Rival, are_within, masts_at, rupee_weight,
   weighted_bill,
 }
 import ./survey { Survey }
@@ -97,7 +97,7 @@ fn fold_districts(edit problem: Problem, should_stop: fn() -> Bool) -> List<Fold
   _ = districts.pop()
   var folds = List<Fold>()
   for district in districts {
-    if not problem.has_district(district) { panic("a district links only to its feeder") }
+    if not problem.has_offshoot(district) { panic("a district links only to its feeder") }
     pairings = district_pairings(problem, district, should_stop) else break
     folds.push(problem.fold(district, pairings))
   }
@@ -109,10 +109,10 @@ fn fold_districts(edit problem: Problem, should_stop: fn() -> Bool) -> List<Fold
 // none if it's stopped before it knows them all.
 fn district_pairings(
   problem: Problem,
-  district: District,
+  district: Offshoot,
   should_stop: fn() -> Bool,
 ) -> List<Pairing>? {
-  proved require problem.has_district(district)
+  proved require problem.has_offshoot(district)
   claim if result is some(pairings) { problem.is_covered_by(district, pairings) }
 
   var pairings = List<Pairing>(), highest = problem.ranges[district.feeder].high
@@ -121,7 +121,7 @@ fn district_pairings(
     invariant is_covered_above(problem, district, pairings, highest)
 
     if should_stop() { return none }
-    alone = problem.district_alone(district, highest)
+    alone = problem.offshoot_alone(district, highest)
     if lower_bound(alone, alone.ranges) is none { break }
     (levels, cost) = cheapest_levels(alone, should_stop)
     if alone.cost(levels) != cost { return none }

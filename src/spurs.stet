@@ -68,10 +68,10 @@ fn Problem.fold_spur(edit self, spur: Size, feeder: Size) -> Fold {
     proof limit_loses_nothing(before, self, spur, feeder)
   }
 
-  district = District { feeder, sites: [spur] }
+  offshoot = Offshoot { feeder, sites: [spur] }
   pairings = @pairings(spur, feeder)
-  proof spur_is_covered(self, district, pairings)
-  @fold(district, pairings)
+  proof spur_is_covered(self, offshoot, pairings)
+  @fold(offshoot, pairings)
 }
 
 // Pairs each level of the feeder with the lowest that the spur can then have, if there's one.

@@ -16,17 +16,17 @@ pub spec fn Problem.cost_of_sites(self, levels: [Int], sites: [Size]) -> Int {
 }
 
 // Whether the pairing has the plan's level at the feeder, and costs no more than the plan does
-// there and in the district.
-pub spec fn Problem.matches(self, district: District, pairing: Pairing, rival: Rival) -> Bool {
-  rival.levels.get(district.feeder) == pairing.feeder_level
+// there and in the offshoot.
+pub spec fn Problem.matches(self, offshoot: Offshoot, pairing: Pairing, rival: Rival) -> Bool {
+  rival.levels.get(offshoot.feeder) == pairing.feeder_level
     and pairing.cost
-      <= @cost_at(rival.levels, district.feeder) + @cost_of_sites(rival.levels, district.sites)
+      <= @cost_at(rival.levels, offshoot.feeder) + @cost_of_sites(rival.levels, offshoot.sites)
 }
 
-pub spec fn Problem.is_covered_by(self, district: District, pairings: [Pairing]) -> Bool {
+pub spec fn Problem.is_covered_by(self, offshoot: Offshoot, pairings: [Pairing]) -> Bool {
   every rival: Rival {
     if @admits(rival, @ranges) {
-      any pairing in pairings { @matches(district, pairing, rival) }
+      any pairing in pairings { @matches(offshoot, pairing, rival) }
     }
   }
 }
@@ -51,8 +51,8 @@ spec fn Problem.has_closed(self, before: Problem, sites: [Size]) -> Bool {
     }
 }
 
-spec fn Problem.has_folded(self, before: Problem, district: District, pairings: [Pairing]) -> Bool {
-  District { feeder, sites } = district
+spec fn Problem.has_folded(self, before: Problem, offshoot: Offshoot, pairings: [Pairing]) -> Bool {
+  Offshoot { feeder, sites } = offshoot
   @source == before.source
     and @max_hops == before.max_hops
     and feeder < @nodes.size == before.nodes.size
@@ -85,21 +85,21 @@ spec fn Rival.without(self, sites: [Size]) -> Rival {
 proof fn folding_loses_nothing(
   before: Problem,
   after: Problem,
-  district: District,
+  offshoot: Offshoot,
   pairings: [Pairing],
 ) {
-  require before.has_district(district), before.is_covered_by(district, pairings)
-  require after.has_folded(before, district, pairings)
+  require before.has_offshoot(offshoot), before.is_covered_by(offshoot, pairings)
+  require after.has_folded(before, offshoot, pairings)
   claim after.is_no_dearer_than(before)
 
   prove every rival: Rival {
     if before.admits(rival, before.ranges) {
-      after.admits(rival.without(district.sites), after.ranges)
-        and after.total(rival.without(district.sites).levels) <= before.total(rival.levels)
+      after.admits(rival.without(offshoot.sites), after.ranges)
+        and after.total(rival.without(offshoot.sites).levels) <= before.total(rival.levels)
     }
   } by {
-    routes_avoid_district(before, after, district, pairings, rival)
-    folding_adds_no_cost(before, after, district, pairings, rival)
+    routes_avoid_offshoot(before, after, offshoot, pairings, rival)
+    folding_adds_no_cost(before, after, offshoot, pairings, rival)
   }
 }
 
@@ -110,73 +110,73 @@ spec fn Rival.is_behind(self, site: Int, feeder: Int) -> Bool {
       and 0 <= (@depths.get(feeder) else -1) < (@depths.get(site) else -1))
 }
 
-proof fn route_passes_feeder(problem: Problem, district: District, rival: Rival, site: Size) {
-  require problem.has_district(district), problem.admits(rival, problem.ranges)
-  require is_among(district.sites, site)
+proof fn route_passes_feeder(problem: Problem, offshoot: Offshoot, rival: Rival, site: Size) {
+  require problem.has_offshoot(offshoot), problem.admits(rival, problem.ranges)
+  require is_among(offshoot.sites, site)
   decreases max(rival.depths.get(site) else 0, 0)
-  claim rival.is_behind(site, district.feeder)
+  claim rival.is_behind(site, offshoot.feeder)
 
   feed = problem.nodes[site].arcs.first_where(arc => rival.is_fed_by(site, arc)) else return
-  if feed.to != district.feeder { route_passes_feeder(problem, district, rival, feed.to) }
+  if feed.to != offshoot.feeder { route_passes_feeder(problem, offshoot, rival, feed.to) }
 }
 
-proof fn routes_avoid_district(
+proof fn routes_avoid_offshoot(
   before: Problem,
   after: Problem,
-  district: District,
+  offshoot: Offshoot,
   pairings: [Pairing],
   rival: Rival,
 ) {
-  require before.has_district(district), after.has_folded(before, district, pairings)
+  require before.has_offshoot(offshoot), after.has_folded(before, offshoot, pairings)
   require before.admits(rival, before.ranges)
-  claim after.admits(rival.without(district.sites), after.ranges)
+  claim after.admits(rival.without(offshoot.sites), after.ranges)
 
-  prove every site in district.sites { rival.is_behind(site, district.feeder) } by {
-    route_passes_feeder(before, district, rival, site)
+  prove every site in offshoot.sites { rival.is_behind(site, offshoot.feeder) } by {
+    route_passes_feeder(before, offshoot, rival, site)
   }
 
-  rest = rival.without(district.sites)
+  rest = rival.without(offshoot.sites)
   prove every site, node in before.nodes {
     every arc in node.arcs {
       if rest.levels[site] > 0 and rival.is_fed_by(site, arc) { rest.is_fed_by(site, arc) }
     }
   } by {
-    feed_avoids_district(before, district, rival, site, arc)
+    feed_avoids_offshoot(before, offshoot, rival, site, arc)
   }
 }
 
-proof fn feed_avoids_district(
+proof fn feed_avoids_offshoot(
   problem: Problem,
-  district: District,
+  offshoot: Offshoot,
   rival: Rival,
   site: Int,
   feed: Arc,
 ) {
-  require problem.has_district(district), problem.admits(rival, problem.ranges)
+  require problem.has_offshoot(offshoot), problem.admits(rival, problem.ranges)
   require rival.is_fed_by(site, feed), rival.levels[site] > 0, problem.nodes[site].arcs.has(feed)
-  claim is_among(district.sites, site) or not is_among(district.sites, feed.to)
+  claim is_among(offshoot.sites, site) or not is_among(offshoot.sites, feed.to)
 
-  if is_among(district.sites, feed.to) { route_passes_feeder(problem, district, rival, feed.to) }
+  if is_among(offshoot.sites, feed.to) { route_passes_feeder(problem, offshoot, rival, feed.to) }
 }
 
 proof fn folding_adds_no_cost(
   before: Problem,
   after: Problem,
-  district: District,
+  offshoot: Offshoot,
   pairings: [Pairing],
   rival: Rival,
 ) {
-  require before.has_district(district), after.has_folded(before, district, pairings)
-  require before.admits(rival, before.ranges), before.is_covered_by(district, pairings)
-  claim after.total(rival.without(district.sites).levels) <= before.total(rival.levels)
+  require before.has_offshoot(offshoot), after.has_folded(before, offshoot, pairings)
+  require before.admits(rival, before.ranges), before.is_covered_by(offshoot, pairings)
+  claim after.total(rival.without(offshoot.sites).levels) <= before.total(rival.levels)
 
   all_sites = range_list(0, rival.levels.size)
-  sum_leaves_out(rival.levels.size, district.sites, site => before.cost_at(rival.levels, site))
+  sum_leaves_out(rival.levels.size, offshoot.sites, site => before.cost_at(rival.levels, site))
   sum_differs_at(
     all_sites,
-    district.feeder,
-    site => after.cost_at(rival.without(district.sites).levels, site),
-    site => if is_among(district.sites, site) { 0 } else { before.cost_at(rival.levels, site) },
+    offshoot.feeder,
+    site => after.cost_at(rival.without(offshoot.sites).levels, site),
+    site => if is_among(offshoot.sites, site) { 0 } else { before.cost_at(rival.levels, site) },
   )
 }
 

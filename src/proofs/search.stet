@@ -46,7 +46,7 @@ spec fn are_too_dear(bound: Bound, site: Int, above: Int, high: Int, cost: Int) 
 // Every plan whose feeder is above this level has its pairing.
 spec fn is_covered_above(
   problem: Problem,
-  district: District,
+  district: Offshoot,
   pairings: [Pairing],
   level: Int,
 ) -> Bool {

@@ -36,13 +36,13 @@ spec fn Problem.is_paired(
   }
 }
 
-proof fn spur_is_covered(problem: Problem, district: District, pairings: [Pairing]) {
-  require district.sites.size == 1, problem.is_spur(district.sites[0], district.feeder)
-  require every level in 0..problem.nodes[district.feeder].costs.size {
-    problem.is_paired(pairings, district.sites[0], district.feeder, level)
+proof fn spur_is_covered(problem: Problem, offshoot: Offshoot, pairings: [Pairing]) {
+  require offshoot.sites.size == 1, problem.is_spur(offshoot.sites[0], offshoot.feeder)
+  require every level in 0..problem.nodes[offshoot.feeder].costs.size {
+    problem.is_paired(pairings, offshoot.sites[0], offshoot.feeder, level)
   }
 
-  claim problem.is_covered_by(district, pairings)
+  claim problem.is_covered_by(offshoot, pairings)
 }
 
 proof fn limit_loses_nothing(before: Problem, after: Problem, spur: Int, feeder: Int) {

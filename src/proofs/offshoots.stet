@@ -41,11 +41,11 @@ proof fn stay_two_way(problem: Problem, members: [Size], feeder: Int, nodes: [No
 spec fn Problem.is_alone(
   self,
   whole: Problem,
-  district: District,
+  offshoot: Offshoot,
   highest: Int,
   hops: Int,
 ) -> Bool {
-  District { feeder, sites } = district
+  Offshoot { feeder, sites } = offshoot
   @source == sites.size
     and whole.are_nodes_among(sites + [feeder], feeder, @nodes)
     and @ranges[@source] == Range { low: 1, high: highest }
@@ -59,40 +59,40 @@ spec fn Problem.is_alone(
     }
 }
 
-// A plan's masts in a district, with the feeder built, and `hops` fewer to every site.
-spec fn Rival.within(self, district: District, hops: Int) -> Rival {
-  members = district.sites + [district.feeder]
+// A plan's masts in an offshoot, with the feeder built, and `hops` fewer to every site.
+spec fn Rival.within(self, offshoot: Offshoot, hops: Int) -> Rival {
+  members = offshoot.sites + [offshoot.feeder]
   Rival {
     levels: members.map(
-      site => max(@levels.get(site) else 0, if site == district.feeder { 1 } else { 0 })
+      site => max(@levels.get(site) else 0, if site == offshoot.feeder { 1 } else { 0 })
     ),
     depths: members.map(site => (@depths.get(site) else 0) - hops),
   }
 }
 
-proof fn district_loses_nothing(
+proof fn offshoot_loses_nothing(
   whole: Problem,
-  district: District,
+  offshoot: Offshoot,
   highest: Int,
   hops: [Int],
   alone: Problem,
   rival: Rival,
 ) {
-  require whole.has_district(district), whole.has_no_fewer_hops(whole.ranges, hops)
-  require district.feeder < hops.size,
-    alone.is_alone(whole, district, highest, hops[district.feeder])
-  require whole.admits(rival, whole.ranges), rival.levels[district.feeder] <= highest
-  claim alone.admits(rival.within(district, hops[district.feeder]), alone.ranges)
-  claim alone.total(rival.within(district, hops[district.feeder]).levels)
-    == whole.cost_of_sites(rival.levels, district.sites)
+  require whole.has_offshoot(offshoot), whole.has_no_fewer_hops(whole.ranges, hops)
+  require offshoot.feeder < hops.size,
+    alone.is_alone(whole, offshoot, highest, hops[offshoot.feeder])
+  require whole.admits(rival, whole.ranges), rival.levels[offshoot.feeder] <= highest
+  claim alone.admits(rival.within(offshoot, hops[offshoot.feeder]), alone.ranges)
+  claim alone.total(rival.within(offshoot, hops[offshoot.feeder]).levels)
+    == whole.cost_of_sites(rival.levels, offshoot.sites)
 
-  part = rival.within(district, hops[district.feeder])
-  prove every site in district.sites { rival.is_behind(site, district.feeder) } by {
-    route_passes_feeder(whole, district, rival, site)
+  part = rival.within(offshoot, hops[offshoot.feeder])
+  prove every site in offshoot.sites { rival.is_behind(site, offshoot.feeder) } by {
+    route_passes_feeder(whole, offshoot, rival, site)
   }
 
-  prove rival.is_no_nearer(district.feeder, hops)
-  prove every index, site in district.sites {
+  prove rival.is_no_nearer(offshoot.feeder, hops)
+  prove every index, site in offshoot.sites {
     alone.cost_at(part.levels, index) == whole.cost_at(rival.levels, site)
   }
 }
