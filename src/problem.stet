@@ -1,8 +1,7 @@
 // The survey as the search sees it: a level to choose at each site, and which pairs of levels make
 // each link work. Level 0 leaves a site unbuilt, and level n builds it with n - 1 sections on top
 // of any that stand.
-part districts, folds, offshoots, spurs
-part proofs/folds, proofs/offshoots, proofs/problem, proofs/spurs
+part folds, offshoots, spurs, proofs/folds, proofs/offshoots, proofs/problem, proofs/spurs
 
 import ./plan { Network }
 import ./survey { Link, Site, Survey }

@@ -42,6 +42,13 @@ pub fn sample_survey(take sites: List<Site>, take links: List<Link>) -> Survey {
   }
 }
 
+// Schools that each link only to the source, over a ridge that needs masts averaging 6 m.
+pub fn star(school_count: Size) -> Survey {
+  schools = List.filled_by(school_count, index => sample_site("School {index}", :school))
+  links = List.filled_by(school_count, index => sample_link(0, index + 1, needs_m: 6))
+  sample_survey([sample_site("Town", :source)] + schools, links)
+}
+
 // It has relays, low limits, links that are weak, blocked or doubled, and ties among its prices.
 pub fn random_survey(seed: u64, site_count: Size) -> Survey {
   var rng = random.new(seed)

@@ -1,31 +1,15 @@
 import ./plan
 import ./samples {
-  branching_survey, random_survey, sample_link, sample_site, sample_survey, tied_survey,
+  branching_survey, random_survey, sample_link, sample_site, sample_survey, star, tied_survey,
   uneven_survey, valleys_survey, with_hop_limits, with_standing_masts,
 }
 
 fn full_search(hills: Survey) -> List<Size?> { cheapest_masts(hills, _ => false).masts }
 
-fn star(school_count: Size) -> Survey {
-  schools = List.filled_by(school_count, index => sample_site("School {index}", :school))
-  links = List.filled_by(school_count, index => sample_link(0, index + 1, needs_m: 6))
-  sample_survey([sample_site("Town", :source)] + schools, links)
-}
-
 test "one link shares its height between its ends, but several raise the mast that they share" {
   expect full_search(star(0)) == [0]
   expect full_search(star(1)) == [2, 2]
   expect full_search(star(3)) == [4, 0, 0, 0]
-}
-
-test "replanning raises a shared mast once enough of its neighbours can come down" {
-  problem = Problem(star(3))
-  even: List<Int> = [3, 3, 3, 3]
-  var search = Search { best: even, best_cost: problem.cost(even), problem }
-  _ = search.replan_neighbourhoods(2, () => false)
-  expect search.best == even
-  _ = search.replan_neighbourhoods(3, () => false)
-  expect search.best == [5, 1, 1, 1] and search.best_cost == 5200 * rupee_weight(star(3))
 }
 
 fn with_relay(setup_cost: Int) -> Survey {

@@ -1,4 +1,4 @@
-part of search
+part of branches
 
 spec fn Branch.holds(self, problem: Problem, rival: Rival) -> Bool {
   are_within(rival.levels, @ranges) and @least_cost <= problem.total(rival.levels)
@@ -40,20 +40,5 @@ spec fn are_too_dear(bound: Bound, site: Int, above: Int, high: Int, cost: Int) 
     0 <= site < bound.unpaid.size
       and 0 <= level < bound.unpaid[site].size
       and bound.cost + bound.unpaid[site][level] >= cost
-  }
-}
-
-// Every plan whose feeder is above this level has its pairing.
-spec fn is_covered_above(
-  problem: Problem,
-  district: Offshoot,
-  pairings: [Pairing],
-  level: Int,
-) -> Bool {
-  every rival: Rival {
-    if problem.admits(rival, problem.ranges)
-        and (rival.levels.get(district.feeder) else 0) > level {
-      any pairing in pairings { problem.matches(district, pairing, rival) }
-    }
   }
 }
