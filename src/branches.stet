@@ -15,10 +15,15 @@ data Branch { ranges: List<Range>, least_cost: Cost }
 
 type Search { problem: Problem, best: List<Int>, best_cost: Cost }
 
-// Returns the best levels that it finds, and a cost that no levels can beat.
-pub fn cheapest_levels(take problem: Problem, should_stop: fn() -> Bool) -> (List<Int>, Cost) {
-  claim are_within(result.0, (old problem).ranges)
-  claim (old problem).costs_at_least(result.1)
+// The best levels that a search found, what they cost, and a cost that no levels can beat.
+pub data Found { levels: List<Int>, cost: Cost, least_cost: Cost }
+
+// This is only false if the search was stopped.
+pub fn Found.is_known_cheapest(self) -> Bool { @cost == @least_cost }
+
+pub fn cheapest_levels(take problem: Problem, should_stop: fn() -> Bool) -> Found {
+  claim are_within(result.levels, (old problem).ranges)
+  claim (old problem).costs_at_least(result.least_cost)
 
   site_count = problem.ranges.count(range => range.is_in_play())
   spec whole = problem
@@ -48,7 +53,7 @@ pub fn cheapest_levels(take problem: Problem, should_stop: fn() -> Bool) -> (Lis
     least_cost = min(least_cost, branch.least_cost)
   }
 
-  (search.best, least_cost)
+  Found { levels: search.best, cost: search.best_cost, least_cost }
 }
 
 // Explores branches, the last one first, and returns how many it explored.

@@ -51,15 +51,17 @@ fn district_pairings(
     if should_stop() { return none }
     alone = problem.offshoot_alone(district, highest)
     if lower_bound(alone, alone.ranges) is none { break }
-    (levels, cost) = cheapest_levels(alone, should_stop)
-    if alone.cost(levels) != cost { return none }
+    found = cheapest_levels(alone, should_stop)
+    if not found.is_known_cheapest() { return none }
 
-    // These serve down to the level that they need. A district of relays alone needs no feeder.
-    lowest = if levels[alone.source] == 1 { 0 } else { levels[alone.source] }
+    // These levels serve any feeder down to the one that they need. If that's the lowest mast, they
+    // stand for an unbuilt feeder too, which a district of relays alone may have.
+    needed = found.levels[alone.source]
+    lowest = if needed == 1 { 0 } else { needed }
     pairings += List.filled_by(highest - lowest + 1, step => Pairing {
       feeder_level: lowest + step,
-      levels: levels[..alone.source],
-      cost: problem.nodes[district.feeder].costs[lowest + step] + cost,
+      levels: found.levels[..alone.source],
+      cost: problem.nodes[district.feeder].costs[lowest + step] + found.cost,
     })
 
     highest = lowest - 1

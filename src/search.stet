@@ -44,14 +44,26 @@ pub fn cheapest_masts(survey: Survey, is_past: fn(Deadline) -> Bool) -> Outcome 
 
   whole = Problem(survey)
   var folded = whole
-  var folds = folded.fold_spurs()
-  folds += fold_districts(edit folded, () => is_past(:halfway))
-  folds += folded.fold_spurs()
-  (levels, least_cost) = cheapest_levels(folded, () => is_past(:time_limit))
+  folds = fold_offshoots(edit folded, () => is_past(:halfway))
+  found = cheapest_levels(folded, () => is_past(:time_limit))
   Outcome {
-    masts: masts_at(survey, whole.unfold(folds, levels)),
-    least: unweighted(survey, least_cost),
+    masts: masts_at(survey, whole.unfold(folds, found.levels)),
+    least: unweighted(survey, found.least_cost),
   }
+}
+
+// Returns the folds in the order that they were made.
+fn fold_offshoots(edit problem: Problem, should_stop: fn() -> Bool) -> List<Fold> {
+  claim problem.is_no_dearer_than(old problem)
+
+  // Spurs need no search, and folding them first makes the districts smaller.
+  var folds = problem.fold_spurs()
+  folds += fold_districts(edit problem, should_stop)
+
+  // That can leave new spurs: a line that led to a folded district is now a dead end, and the
+  // source may have only one neighbour left.
+  folds += problem.fold_spurs()
+  folds
 }
 
 fn unweighted(survey: Survey, cost: Cost) -> Least {
