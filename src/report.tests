@@ -1,6 +1,6 @@
 import ./samples { random_survey, sample_link, sample_site, sample_survey }
 
-const every_section: Str = embed "../test/every-section.txt"
+const every_section: Str = embed "../test/samples/every-section.txt"
 
 test rupees {
   0          => "Rs 0"

@@ -1,8 +1,8 @@
 import random
 
-const low_end: Str = embed "../test/low-end.json"
-const sample: Str = embed "../test/one-link.json"
-const two_peaks: Str = embed "../test/two-peaks.json"
+const low_end: Str = embed "../test/samples/low-end.json"
+const sample: Str = embed "../test/samples/one-link.json"
+const two_peaks: Str = embed "../test/samples/two-peaks.json"
 
 test "a survey is read into millimetres, with the usual allowances" {
   hills = parse(sample)
