@@ -66,6 +66,12 @@ test "a complaint about a radio names it" {
   expect masts(survey_text("low-end").replace("-83}", "-83},\n{radios}")) == refused(complaint)
 }
 
+test "a link between two frequencies is refused, and both radios are named" {
+  fields = "radios.dish.frequency_mhz and radios.panel.frequency_mhz"
+  expect masts(survey_text("two-frequencies"))
+    == refused("\"links[0]\": its two radios are on different frequencies ({fields})")
+}
+
 test "a plan that can't be written gives exit code 3" {
   with_tool(() => {
     process = start_command("valley.json")
@@ -78,6 +84,16 @@ test "Malayalam names are printed, and control characters aren't" {
   name = "സ്കൂള്\u{200d}"
   run = masts(survey_text("one-link").replace("School", name).replace("Teak", `\u001b[2J`))
   expect run.stdout.contains(name) and not run.stdout.contains("\u{1b}")
+}
+
+// Radios and allowances
+
+test "a link goes by the survey's own allowances, and by the radio at each end" {
+  check_sample("own-allowances")
+}
+
+test "a school is unreachable if it has no link, or none with enough signal" {
+  check_sample("no-signal", exit_code: 1)
 }
 
 // Antennas below the top of a mast
@@ -102,6 +118,10 @@ test "no antenna is to be fixed for a relay that isn't built" {
   run = masts(with_relay)
   expect run.stdout.starts_with("Schools connected: 1 of 1\nTotal cost: Rs 0,")
   expect not run.stdout.contains("Antennas to fix")
+}
+
+test "an antenna that was only tried lower down is listed apart from one to fix there" {
+  check_sample("two-lowered")
 }
 
 // Relays
@@ -136,6 +156,15 @@ test "a profile's high end stays where it is, and so does the antenna" {
   expect masts(survey_text("low-end").replace("904.5", "905.5")) == printed("high-end")
 }
 
+test "a profile's far end may be 1 m below its site, and its trees stand on the site's ground" {
+  check_sample("low-far-end")
+}
+
+test "a profile's far end that's more than 1 m from its site's ground is refused" {
+  expect masts(survey_text("low-far-end").replace(`"ground_m": 99,`, `"ground_m": 98.99,`))
+    == refused(`"links[0].profile[2].ground_m": is 98.99, but the ground at "Thottam UPS" is 100`)
+}
+
 // Lines and districts
 
 test "three schools at the end of a long line get the cheapest possible plan" {
@@ -144,6 +173,10 @@ test "three schools at the end of a long line get the cheapest possible plan" {
 
 test "six districts that share only the source get the cheapest possible plan" {
   check_sample("six-districts")
+}
+
+test "districts at the end of a line keep a limit on hops and a standing mast" {
+  check_sample("districts-on-a-line", arguments: "--max-hops 4 -")
 }
 
 // Limits on hops
@@ -244,4 +277,8 @@ test "a plan says so if the price list, and not a limit, may have cost a school"
 
 test "a plan says so if the price list stops short, even with every school connected" {
   check_sample("short-price-list")
+}
+
+test "a source with no schools, links or prices costs just its setup" {
+  check_sample("source-alone")
 }

@@ -1,0 +1,15 @@
+{
+  "section_m": 3,
+  "mast_prices": [3500, 7500, 12000, 18000],
+  "radios": {
+    "dish": {"frequency_mhz": 5800, "power_dbm": 20, "antenna_gain_dbi": 23, "sensitivity_dbm": -83}
+  },
+  "sites": [
+    {"name": "Exchange", "role": "source", "ground_m": 100, "roof_m": 7, "max_mast_m": 12},
+    {"name": "Thottam UPS", "ground_m": 100, "roof_m": 7, "max_mast_m": 12}
+  ],
+  "links": [
+    {"from": "Exchange", "to": "Thottam UPS", "radio": "dish", "profile": [
+      {"at_m": 0, "ground_m": 100}, {"at_m": 1000, "ground_m": 90}, {"at_m": 2000, "ground_m": 99, "trees_m": 7.5, "name": "mango tree"}]}
+  ]
+}
