@@ -1,3 +1,4 @@
+import ./models { Model, Score }
 import ./plan
 import ./samples {
   branching_survey, random_survey, sample_link, sample_site, sample_survey, star, tied_survey,
@@ -49,176 +50,6 @@ test "a relay's standing mast doesn't get it built, unless that saves money" {
   expect full_search(hills) == [4, 0, none]
 }
 
-// The model ranks masts by the schools that they leave out, then by their cost, then by their
-// relays.
-type Score = (Int, Int, Int)
-
-// Says, for each link, whether it works with each pair of masts.
-fn working_pairs(hills: Survey) -> List<List<List<Bool>>> {
-  hills.links.map(
-    link => List.filled_by(5, near => List.filled_by(5, far => hills.link_works(link, near, far)))
-  )
-}
-
-// The setup, and each section that's added, at what it adds to the price of a mast.
-fn new_money(hills: Survey, site: survey.Site, sections: Int) -> Int {
-  prices = [0] + hills.mast_prices.map(price => Int(price))
-  var cost: Int = site.setup_cost
-  for below in site.standing_sections..sections { cost += prices[below + 1] - prices[below] }
-
-  cost
-}
-
-// Connects sites one hop at a time. A school that's reached too late stays out.
-fn score(hills: Survey, works: [List<List<Bool>>], masts: [Size?]) -> Score {
-  var connected: List<Size> = [hills.source], known = 0, hops = 0
-  while known < connected.size {
-    known = connected.size
-    hops += 1
-    for index, link in hills.links {
-      (some(near), some(far)) = (masts[link.near], masts[link.far]) else continue
-      has_near = connected[..known].has(link.near)
-      if works[index][near][far] and has_near != connected[..known].has(link.far) {
-        next = if has_near { link.far } else { link.near }
-        if hops <= (hills.sites[next].max_hops else hops) { connected.push_unique(next) }
-      }
-    }
-  }
-
-  var left_out = 0, cost = 0, relays = 0
-  for index, site in hills.sites {
-    if site.role is :school and not connected.has(index) { left_out += 1 }
-    sections = masts[index] else continue
-    if site.role is :relay { relays += 1 }
-    cost += new_money(hills, site, sections)
-  }
-
-  (left_out, cost, relays)
-}
-
-// Tries every mast at each site after those that are chosen.
-fn best_score(hills: Survey, works: [List<List<Bool>>], chosen: [Size?]) -> Score {
-  site = hills.sites.get(chosen.size) else return score(hills, works, chosen)
-  var options: List<Size?> = if site.role is :source { [] } else { [none] }
-  for sections in site.standing_sections..=hills.mast_prices.size {
-    if sections * hills.section_height <= site.mast_limit { options.push(sections) }
-  }
-
-  options.map(mast => best_score(hills, works, chosen + [mast])).min()
-    else panic("a site can keep the mast that it has")
-}
-
-const impossible = 1_000_000_000
-
-fn holds(set: Int, site: Int) -> Bool { ((set >> site) & 1) == 1 }
-
-// For each set of sites, this finds the cheapest tree that joins just those, with each mast at each
-// of them. A tree is a smaller one with a branch hung from it. A set has a bit for each site.
-fn best_score_by_sets(hills: Survey, works: [List<List<Bool>>]) -> Score {
-  var trees = List.filled(1 << hills.sites.size, List.filled(hills.sites.size, [impossible; 5]))
-  var branches = copy trees, scores = List<Score>()
-  for set in 1..trees.size {
-    var left_out = 0, relays = 0
-    for index, site in hills.sites {
-      if site.role is :relay and holds(set, index) { relays += 1 }
-      if set == 1 << index {
-        trees[set][index] = lone_costs(hills, site)
-      } else if holds(set, index) {
-        trees[set][index] = joined_costs(trees, branches, set, index)
-      } else if site.role is :school {
-        left_out += 1
-      }
-    }
-
-    branches[set] = branch_costs(hills, works, trees[set])
-    if trees[set][hills.source].min() is some(cost) and cost < impossible {
-      scores.push((left_out, cost, relays))
-    }
-  }
-
-  scores.min() else panic("the source is a tree by itself")
-}
-
-// The same with limits on hops. The trees whose roots are at one depth are made of the branches at
-// the next.
-fn best_score_by_depths(hills: Survey, works: [List<List<Bool>>]) -> Score {
-  no_trees = List.filled(1 << hills.sites.size, List.filled(hills.sites.size, [impossible; 5]))
-  var trees = copy no_trees
-  for depth in reverse 0..hills.sites.size {
-    branches = trees.map(tree => branch_costs(hills, works, tree))
-    trees = copy no_trees
-    for set in 1..trees.size {
-      for root, site in hills.sites {
-        if not holds(set, root) or depth > (site.max_hops else depth) { continue }
-        trees[set][root] = if set == 1 << root {
-          lone_costs(hills, site)
-        } else {
-          joined_costs(trees, branches, set, root)
-        }
-      }
-    }
-  }
-
-  var scores = List<Score>()
-  for set, tree in trees {
-    var left_out = 0, relays = 0
-    for index, site in hills.sites {
-      if site.role is :school and not holds(set, index) { left_out += 1 }
-      if site.role is :relay and holds(set, index) { relays += 1 }
-    }
-
-    if tree[hills.source].min() is some(cost) and cost < impossible {
-      scores.push((left_out, cost, relays))
-    }
-  }
-
-  scores.min() else panic("the source is a tree by itself")
-}
-
-fn lone_costs(hills: Survey, site: survey.Site) -> [Int; 5] {
-  var costs = [impossible; 5]
-  for sections in site.standing_sections..=hills.mast_prices.size {
-    if sections * hills.section_height <= site.mast_limit {
-      costs[sections] = new_money(hills, site, sections)
-    }
-  }
-
-  costs
-}
-
-fn joined_costs(
-  trees: [List<[Int; 5]>],
-  branches: [List<[Int; 5]>],
-  set: Int,
-  root: Int,
-) -> [Int; 5] {
-  others = set - (1 << root)
-  var costs = [impossible; 5], branch = others
-  while branch > 0 {
-    (rest, hung) = (trees[set - branch][root], branches[branch][root])
-    for mast in 0..5 { costs[mast] = min(costs[mast], rest[mast] + hung[mast]) }
-    branch = (branch - 1) & others
-  }
-
-  costs
-}
-
-// What one set's tree costs if it has to have a working link to each mast at each site.
-fn branch_costs(hills: Survey, works: [List<List<Bool>>], tree: [[Int; 5]]) -> List<[Int; 5]> {
-  var costs = List.filled(tree.size, [impossible; 5])
-  for index, link in hills.links {
-    for near in 0..5 {
-      for far in 0..5 {
-        if not works[index][near][far] { continue }
-        costs[link.near][near] = min(costs[link.near][near], tree[link.far][far])
-        costs[link.far][far] = min(costs[link.far][far], tree[link.near][near])
-      }
-    }
-  }
-
-  costs
-}
-
 test "no masts connect more schools, or as many for less, or as cheaply with fewer relays" (
   seed: u64,
 ) {
@@ -228,35 +59,35 @@ test "no masts connect more schools, or as many for less, or as cheaply with few
     branching_survey(seed, 5),
     tied_survey(seed, 5),
   )
-  works = working_pairs(hills)
-  best = best_score(hills, works, [])
-  expect best_score_by_sets(hills, works) == best
+  model = Model(hills)
+  best = model.best_of_all_choices()
+  expect model.best_by_sets() == best
   outcome = cheapest_masts(hills, _ => false)
-  expect score(hills, works, outcome.masts) == best
-    and outcome.least == Least { rupees: best.1, relays: best.2 }
+  expect model.score(outcome.masts) == best
+    and outcome.least == Least { rupees: best.rupees, relays: best.relays }
   expect plan.recheck(hills, outcome.masts).masts == outcome.masts
 }
 
 test "within the limits on hops, no masts connect more schools, or do it for less" (seed: u64) {
   unlimited = each(random_survey(seed, 5), branching_survey(seed, 5), tied_survey(seed, 5))
   hills = with_hop_limits(unlimited, seed, 3)
-  works = working_pairs(hills)
-  best = best_score(hills, works, [])
-  expect best_score_by_depths(hills, works) == best
+  model = Model(hills)
+  best = model.best_of_all_choices()
+  expect model.best_by_depths() == best
   outcome = cheapest_masts(hills, _ => false)
-  expect score(hills, works, plan.recheck(hills, outcome.masts).masts) == best
-    and outcome.least == Least { rupees: best.1, relays: best.2 }
+  expect model.score(plan.recheck(hills, outcome.masts).masts) == best
+    and outcome.least == Least { rupees: best.rupees, relays: best.relays }
 }
 
 test "on standing masts, no plan needs less new money, or as much with fewer relays" (seed: u64) {
   bare = each(uneven_survey(seed, 5), branching_survey(seed, 5), tied_survey(seed, 5))
   hills = with_standing_masts(each(bare, with_hop_limits(bare, seed, 3)), seed)
-  works = working_pairs(hills)
-  best = best_score(hills, works, [])
-  expect best_score_by_depths(hills, works) == best
+  model = Model(hills)
+  best = model.best_of_all_choices()
+  expect model.best_by_depths() == best
   outcome = cheapest_masts(hills, _ => false)
-  expect score(hills, works, plan.recheck(hills, outcome.masts).masts) == best
-    and outcome.least == Least { rupees: best.1, relays: best.2 }
+  expect model.score(plan.recheck(hills, outcome.masts).masts) == best
+    and outcome.least == Least { rupees: best.rupees, relays: best.relays }
 }
 
 test "a network that's been built as planned needs nothing added to it" (seed: u64) {
@@ -279,13 +110,12 @@ test "a search that's stopped still has a sound plan, and a true bound" (seed: u
     asked > steps_until(deadline, patience)
   })
 
-  (_, cost, _) = score(hills, working_pairs(hills), outcome.masts)
+  cost = Model(hills).score(outcome.masts).rupees
   expect outcome.least.rupees <= cheapest_masts(hills, _ => false).least.rupees <= cost
   expect plan.recheck(hills, outcome.masts).masts == outcome.masts
 }
 
-fn check_each_stage(hills: Survey, works: [List<List<Bool>>], best: Score) {
-  (fewest_left_out, least, fewest_relays) = best
+fn check_each_stage(hills: Survey, model: Model, best: Score) {
   for patience in [0, 3, 10, 30, 100, Int.max_value()] {
     var asked = 0
     outcome = cheapest_masts(hills, deadline => {
@@ -293,11 +123,10 @@ fn check_each_stage(hills: Survey, works: [List<List<Bool>>], best: Score) {
       asked > steps_until(deadline, patience)
     })
 
-    (left_out, cost, relays) = score(hills, works, plan.recheck(hills, outcome.masts).masts)
-    expect left_out == fewest_left_out and outcome.least.rupees <= least <= cost
-    expect outcome.least.rupees < least or outcome.least.relays <= fewest_relays
-    expect asked > patience
-      or (outcome.least == Least { rupees: cost, relays } and relays == fewest_relays)
+    Score { left_out, rupees, relays } = model.score(plan.recheck(hills, outcome.masts).masts)
+    expect left_out == best.left_out and outcome.least.rupees <= best.rupees <= rupees
+    expect outcome.least.rupees < best.rupees or outcome.least.relays <= best.relays
+    expect asked > patience or (outcome.least == Least { rupees, relays } and relays == best.relays)
   }
 }
 
@@ -306,8 +135,8 @@ test "on ten sites, each stage of the search brackets the true least cost, and t
 ) {
   set_time_limit(120s)
   hills = each(uneven_survey(seed, 10), tied_survey(seed, 10))
-  works = working_pairs(hills)
-  check_each_stage(hills, works, best_score_by_sets(hills, works))
+  model = Model(hills)
+  check_each_stage(hills, model, model.best_by_sets())
 }
 
 test "on eight sites with limits on hops, each stage keeps them and brackets the least cost" (
@@ -316,8 +145,8 @@ test "on eight sites with limits on hops, each stage keeps them and brackets the
   set_time_limit(120s)
   unlimited = each(uneven_survey(seed, 8), branching_survey(seed, 8), tied_survey(seed, 8))
   hills = with_hop_limits(unlimited, seed, 5)
-  works = working_pairs(hills)
-  check_each_stage(hills, works, best_score_by_depths(hills, works))
+  model = Model(hills)
+  check_each_stage(hills, model, model.best_by_depths())
 }
 
 test "on eight sites with standing masts, each stage keeps them and brackets the least new money" (
@@ -326,8 +155,8 @@ test "on eight sites with standing masts, each stage keeps them and brackets the
   set_time_limit(120s)
   bare = each(uneven_survey(seed, 8), with_hop_limits(tied_survey(seed, 8), seed, 5))
   hills = with_standing_masts(bare, seed)
-  works = working_pairs(hills)
-  check_each_stage(hills, works, best_score_by_depths(hills, works))
+  model = Model(hills)
+  check_each_stage(hills, model, model.best_by_depths())
 }
 
 // Whether the search finishes within a few steps for each site, with masts that meet its bound.
@@ -370,8 +199,8 @@ test "on a line before a district, each stage of the search brackets the least c
   set_time_limit(120s)
   bare = valleys_survey(seed, 3, [3], approach: 1)
   hills = each(bare, with_standing_masts(with_hop_limits(bare, seed, 7, lowest: 3), seed))
-  works = working_pairs(hills)
-  check_each_stage(hills, works, best_score_by_depths(hills, works))
+  model = Model(hills)
+  check_each_stage(hills, model, model.best_by_depths())
 }
 
 test "districts that share only the source or a line are planned quickly" (seed: u64) {
@@ -389,8 +218,8 @@ test "with several districts, each stage of the search brackets the least cost" 
     valleys_survey(seed, 2, [3, 2]),
   )
   hills = each(bare, with_standing_masts(with_hop_limits(bare, seed, 5, lowest: 2), seed))
-  works = working_pairs(hills)
-  check_each_stage(hills, works, best_score_by_depths(hills, works))
+  model = Model(hills)
+  check_each_stage(hills, model, model.best_by_depths())
 }
 
 test "districts that aren't settled by halfway are still searched, with the rest" (seed: u64) {
