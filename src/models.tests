@@ -69,6 +69,8 @@ pub fn Model.score(self, masts: [Size?]) -> Score {
   score
 }
 
+pub fn Model.has_hop_limits(self) -> Bool { @hills.sites.any(site => site.max_hops is not none) }
+
 // The first way tries every mast at each site after those that are chosen.
 pub fn Model.best_of_all_choices(self, chosen: [Size?] = []) -> Score {
   site = @hills.sites.get(chosen.size) else return @score(chosen)
