@@ -1,17 +1,15 @@
 #!/usr/bin/env python3
 """Runs the built program on made-up hills, and checks what it prints against textbook formulas."""
 import collections
-import itertools
 import json
-import math
 import os
 import re
 import subprocess
 
 from hills import (behind_a_line, joined_at_source, make_district, make_next_door_survey, make_survey,
                    make_varied_survey, with_hop_limits, with_standing_masts, with_uneven_ends, without_last_sites)
+from textbook import as_read, can_work, clearance, hop_limits, hops_over, joints, margin, parts
 
-DEFAULTS = {"required_margin_db": 15, "k_factor": 1.333, "fresnel_percent": 60, "max_hops": math.inf}
 ROUNDING_M = 0.006
 LOWERED = "Antennas to fix below the top of the mast, where the signal would be too weak"
 TRIED_LOWER = "Antennas that were only tried lower down, where a site isn't built"
@@ -20,104 +18,6 @@ LEADS_NOWHERE = "its working links lead only to other unreachable sites"
 NO_WORKING_LINK = ("it has no candidate link", "none of its links has enough signal",
                    "no link with enough signal is clear, even with the tallest masts")
 PLACE = r"(ground|ridge|trees) at ([\d.]+) km(?: \((\w+)\))?"
-
-Part = collections.namedtuple("Part", "feature names spare")
-
-
-def radios(survey, link):
-    return survey["radios"][link["radio"]], survey["radios"][link.get("to_radio", link["radio"])]
-
-
-def wavelength(survey, link):
-    return 299.792458 / radios(survey, link)[0]["frequency_mhz"]
-
-
-def least_of_convex(function, low, high):
-    while high - low > 2:
-        left, right = (2 * low + high) // 3, (low + 2 * high) // 3
-        low, high = (low, right) if function(left) < function(right) else (left, high)
-    return min(map(function, range(low, high + 1)), default=math.inf)
-
-
-def point_feature(profile, index):
-    if profile[index]["trees_m"] > 0:
-        return "trees"
-    if not 0 < index < len(profile) - 1:
-        return "ground"
-    (x0, y0), (x, y), (x1, y1) = ((round(1000 * point["at_m"]), round(1000 * point["ground_m"]))
-                                  for point in profile[index - 1:index + 2])
-    return "ridge" if (y - 1 - y0) * (x1 - x0) >= (y1 - y0) * (x - x0) else "ground"
-
-
-def parts(survey, link, near, far, window=(0, math.inf)):
-    """Each point and each stretch between two, with its least spare height at any millimetre in the window."""
-    profile = link["profile"]
-    length = profile[-1]["at_m"]
-    earth_radius = survey["k_factor"] * 6_371_000
-    share, wave = survey["fresnel_percent"] / 100, wavelength(survey, link)
-
-    def spare(at, top):
-        return (near + (far - near) * at / length - top
-                - at * (length - at) / (2 * earth_radius)
-                - share * math.sqrt(wave * at * (length - at) / length))
-
-    def stretch(start, end):
-        is_canopy = start["trees_m"] > 0 and end["trees_m"] > 0
-        first, last = (point["ground_m"] + is_canopy * point["trees_m"] for point in (start, end))
-        slope = (last - first) / (end["at_m"] - start["at_m"])
-        least = least_of_convex(lambda mm: spare(mm / 1000, first + slope * (mm / 1000 - start["at_m"])),
-                                round(1000 * max(start["at_m"], window[0])),
-                                round(1000 * min(end["at_m"], window[1])))
-        names = {point.get("name") for point in (start, end) if is_canopy} - {None}
-        return Part("trees" if is_canopy else "ground", names or {None}, least)
-
-    points = [Part(point_feature(profile, index), {point.get("name")},
-                   spare(point["at_m"], point["ground_m"] + point["trees_m"]))
-              for index, point in enumerate(profile) if window[0] <= point["at_m"] <= window[1]]
-    return points + list(map(stretch, profile, profile[1:]))
-
-
-def clearance(survey, link, near, far, window=(0, math.inf)):
-    return min(part.spare for part in parts(survey, link, near, far, window))
-
-
-def margin(survey, link, near, far):
-    distance = math.hypot(link["profile"][-1]["at_m"], far - near)
-    loss = 20 * math.log10(4 * math.pi * distance / wavelength(survey, link))
-    pair = radios(survey, link)
-    gain = sum(radio["antenna_gain_dbi"] - radio["cable_loss_db"] for radio in pair)
-    return min(sender["power_dbm"] + gain - loss - receiver["sensitivity_dbm"]
-               for sender, receiver in (pair, pair[::-1]))
-
-
-def joints(survey, site, mast_m):
-    """The elevations at which a mast of up to this height could carry an antenna, lowest first."""
-    heights = (round(count * survey["section_m"], 3) for count in range(len(survey["mast_prices"]) + 1))
-    return [site["ground_m"] + site["roof_m"] + height for height in heights if height <= mast_m]
-
-
-def can_work(survey, link, masts, spare_m=0):
-    near, far = masts[link["from"]], masts[link["to"]]
-    if clearance(survey, link, near[-1], far[-1]) < 0:
-        return False
-    return any(margin(survey, link, *ends) >= survey["required_margin_db"] and clearance(survey, link, *ends) >= spare_m
-               for ends in itertools.product(near[::-1], far[::-1]))
-
-
-def hop_limits(survey):
-    return {site["name"]: site.get("max_hops", survey["max_hops"]) if site["role"] == "school" else math.inf
-            for site in survey["sites"]}
-
-
-def hops_over(links, limits=None):
-    """The fewest of these links between the source and each site that they connect within its limit."""
-    hops, ends = {"S0": 0}, [pair for link in links for pair in itertools.permutations((link["from"], link["to"]))]
-    for count in itertools.count(1):
-        reached = {far: count for near, far in ends
-                   if near in hops and far not in hops and (limits is None or count <= limits[far])}
-        if not reached:
-            return hops
-        hops |= reached
 
 
 def number(text):
@@ -236,14 +136,6 @@ def check_unpriced(survey, summary):
     assert summary[2:] == ([warning] if is_short else []), summary
 
 
-def with_higher_ends(link, sites):
-    """The ground at either end of a profile is the higher of its own figure and its site's."""
-    profile = list(link["profile"])
-    for index, name in ((0, link["from"]), (-1, link["to"])):
-        profile[index] = profile[index] | {"ground_m": max(profile[index]["ground_m"], sites[name]["ground_m"])}
-    return link | {"profile": profile}
-
-
 def check_plan(survey, *options):
     """Returns the line that gives the plan's cost, and its tables by title."""
     run = subprocess.run([os.environ["PROGRAM"], "-", *options], input=json.dumps(survey),
@@ -251,8 +143,8 @@ def check_plan(survey, *options):
     summary, *sections = (section.splitlines() for section in run.stdout.split("\n\n"))
     tables = {title: [re.split(r"  +", row.strip()) for row in rows] for title, _, _, *rows in sections}
     sites = {site["name"]: site for site in survey["sites"]}
-    links = [with_higher_ends(link, sites) for link in survey["links"]]
-    survey = DEFAULTS | survey | {"links": links}
+    survey = as_read(survey)
+    links = survey["links"]
     take_new_column(sites, tables["Masts"])
     check_masts(survey, sites, tables["Masts"], number(summary[1]))
 
