@@ -47,7 +47,7 @@ def make_survey(site_count, seed, spacing_m=1500, neighbours=8):
     return {"section_m": 3, "mast_prices": PRICES, "radios": {"dish": DISH}, "sites": sites, "links": links}
 
 
-def make_district(seed):
+def make_dense_survey(seed):
     """One of 25 sites and 130 links that are close enough for most links to work, with a limit of 3 hops."""
     survey = make_survey(25, seed, spacing_m=800, neighbours=11)
     survey["links"] = sorted(survey["links"], key=lambda link: link["profile"][-1]["at_m"])[:130]
