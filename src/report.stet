@@ -22,18 +22,18 @@ const fix_lower_title =
 
 // `least` is what the search has shown no plan can beat.
 pub fn report(survey: Survey, plan: Plan, least: Least) -> Text {
-  var sections: List<Text> = [
+  var paragraphs: List<Text> = [
     summary(survey, plan, least),
-    unreachable_section(survey, plan),
-    mast_section(survey, plan),
-    unbuilt_relay_section(survey, plan),
+    unreachable_table(survey, plan),
+    mast_table(survey, plan),
+    unbuilt_relay_table(survey, plan),
   ]
 
-  for group in LinkGroup.all { sections.push(link_section(survey, plan, group)) }
-  sections.push(lowered_section(survey, plan, :unbuilt, tried_lower_title))
-  sections.push(lowered_section(survey, plan, :kept, fix_lower_title))
+  for group in LinkGroup.all { paragraphs.push(link_table(survey, plan, group)) }
+  paragraphs.push(lowered_table(survey, plan, :unbuilt, tried_lower_title))
+  paragraphs.push(lowered_table(survey, plan, :kept, fix_lower_title))
 
-  sections.filter(text => not text.is_empty()).join("\n")
+  paragraphs.filter(text => not text.is_empty()).join("\n")
 }
 
 pub fn unbuilt_sites(survey: Survey, plan: Plan, role: Role) -> List<Size> {
@@ -50,8 +50,8 @@ pub fn unbuilt_sites(survey: Survey, plan: Plan, role: Role) -> List<Size> {
   found
 }
 
-// A section with no rows is left out.
-fn section(
+// A table with no rows is left out.
+fn titled_table(
   title: Str,
   take headings: List<Text>,
   rows: [List<Text>],
@@ -65,7 +65,7 @@ fn summary(survey: Survey, plan: Plan, least: Least) -> Text {
   schools = survey.sites.count(site => site.role is :school)
   connected = schools - unbuilt_sites(survey, plan, :school).size
   total = survey.total_cost(plan.masts)
-  standing = if total != least.rupees {
+  how_cheap = if total != least.rupees {
     "the cheapest found within the time limit (none can cost less than {rupees(least.rupees)})"
   } else if survey.relay_count(plan.masts) != least.relays {
     "the cheapest possible (the time limit stopped the search for fewer relays)"
@@ -74,7 +74,7 @@ fn summary(survey: Survey, plan: Plan, least: Least) -> Text {
   }
 
   warning = price_list_warning(survey)
-  "Schools connected: {connected} of {schools}\nTotal cost: {rupees(total)}, {standing}\n{warning}"
+  "Schools connected: {connected} of {schools}\nTotal cost: {rupees(total)}, {how_cheap}\n{warning}"
 }
 
 // This is empty if every mast that a site allows has a price.
@@ -84,7 +84,7 @@ fn price_list_warning(survey: Survey) -> Text {
   "No mast over {metres(tallest)} was tried: some sites allow more, but the price list stops there.\n"
 }
 
-fn unreachable_section(survey: Survey, plan: Plan) -> Text {
+fn unreachable_table(survey: Survey, plan: Plan) -> Text {
   unreachable = unbuilt_sites(survey, plan, :school)
   if unreachable.is_empty() { return "" }
 
@@ -101,10 +101,10 @@ fn unreachable_section(survey: Survey, plan: Plan) -> Text {
     rows.push([school.name, reason])
   }
 
-  section("Unreachable schools", ["Site", "Why"], rows, [])
+  titled_table("Unreachable schools", ["Site", "Why"], rows, [])
 }
 
-fn unbuilt_relay_section(survey: Survey, plan: Plan) -> Text {
+fn unbuilt_relay_table(survey: Survey, plan: Plan) -> Text {
   possible_hops = hops_with_tallest_masts(survey)
   var rows = List<List<Text>>()
   for site in unbuilt_sites(survey, plan, :relay) {
@@ -117,7 +117,7 @@ fn unbuilt_relay_section(survey: Survey, plan: Plan) -> Text {
     rows.push([survey.sites[site].name, reason])
   }
 
-  section("Relays that aren't built", ["Site", "Why"], rows, [])
+  titled_table("Relays that aren't built", ["Site", "Why"], rows, [])
 }
 
 fn why_unreachable(survey: Survey, site: Size) -> Str {
@@ -134,7 +134,7 @@ fn why_unreachable(survey: Survey, site: Size) -> Str {
   "none of its links has enough signal"
 }
 
-fn mast_section(survey: Survey, plan: Plan) -> Text {
+fn mast_table(survey: Survey, plan: Plan) -> Text {
   served = schools_served(survey, plan)
   var rows = List<List<Text>>()
   for index, site in survey.sites {
@@ -165,7 +165,7 @@ fn mast_section(survey: Survey, plan: Plan) -> Text {
 
   // The columns between the role and the feeder are figures.
   figures = List.filled(headings.size - 3, unicode.Align.right)
-  section("Masts", headings, rows, [:left, :left] + figures)
+  titled_table("Masts", headings, rows, [:left, :left] + figures)
 }
 
 fn feeder_of(survey: Survey, plan: Plan, site: Size) -> Size? {
@@ -187,7 +187,7 @@ fn schools_served(survey: Survey, plan: Plan) -> List<Int> {
   served
 }
 
-fn link_section(survey: Survey, plan: Plan, group: LinkGroup) -> Text {
+fn link_table(survey: Survey, plan: Plan, group: LinkGroup) -> Text {
   var rows = List<List<Text>>()
   for index, link in survey.links {
     if group_of(plan, index, link) == group {
@@ -198,7 +198,7 @@ fn link_section(survey: Survey, plan: Plan, group: LinkGroup) -> Text {
   headings: List<Text> = [
     "No.", "From", "To", "Length", "Margin", "Clearance", "Result", "Governed by",
   ]
-  section(group.title, headings, rows, [:right, :left, :left, :right, :right, :right])
+  titled_table(group.title, headings, rows, [:right, :left, :left, :right, :right, :right])
 }
 
 fn group_of(plan: Plan, index: Size, link: Link) -> LinkGroup {
@@ -223,7 +223,7 @@ fn link_row(survey: Survey, index: Size, checked: CheckedLink) -> List<Text> {
 }
 
 // The antennas that are below the top of their masts, on the links that have this verdict.
-fn lowered_section(survey: Survey, plan: Plan, verdict: Verdict, title: Str) -> Text {
+fn lowered_table(survey: Survey, plan: Plan, verdict: Verdict, title: Str) -> Text {
   var rows = List<List<Text>>()
   for index, link in survey.links {
     if plan.links[index].verdict != verdict { continue }
@@ -238,7 +238,7 @@ fn lowered_section(survey: Survey, plan: Plan, verdict: Verdict, title: Str) -> 
     }
   }
 
-  section(title, ["Link", "Site", "Up the mast"], rows, [:right, :left, :right])
+  titled_table(title, ["Link", "Site", "Up the mast"], rows, [:right, :left, :right])
 }
 
 table verdict_text(verdict: Verdict) -> Str {

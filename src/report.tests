@@ -1,6 +1,6 @@
 import ./samples { random_survey, sample_link, sample_site, sample_survey }
 
-const every_section: Str = embed "../test/samples/every-section.txt"
+const every_table: Str = embed "../test/samples/every-table.txt"
 
 test rupees {
   0          => "Rs 0"
@@ -35,7 +35,7 @@ test "every site and every link is accounted for once" {
   )
 
   checked = plan.recheck(hills, [0, 2, 0, none, none, none, none, none, none])
-  expect report(hills, checked, Least { rupees: 2250, relays: 0 }) == every_section
+  expect report(hills, checked, Least { rupees: 2250, relays: 0 }) == every_table
 }
 
 test "a plan isn't called the cheapest unless the search has shown that" {
@@ -72,14 +72,14 @@ test "a school that's over its limit cuts off the sites behind it, whatever thei
   ]
   hills = sample_survey(sites, List.filled_by(6, site => sample_link(site, site + 1, needs_m: 0)))
   checked = plan.recheck(hills, [0, 0, none, none, none, none, none, none])
-  expect unreachable_section(hills, checked).lines()[3..] == [
+  expect unreachable_table(hills, checked).lines()[3..] == [
     "Strict  it needs 2 hops, and its limit is 1",
     "Just    every route that's short enough passes through an unreachable school",
     "Short   it needs 4 hops, and its limit is 3",
     "Free    every route that's short enough passes through an unreachable school",
     "Alone   it has no candidate link",
   ]
-  expect unbuilt_relay_section(hills, checked).lines()[3..]
+  expect unbuilt_relay_table(hills, checked).lines()[3..]
     == ["Hilltop  its working links lead only to other unreachable sites"]
 }
 
@@ -91,14 +91,14 @@ test "the sections to add are shown if any mast stands, even at a site that isn'
   ]
   var hills = sample_survey(sites, [sample_link(0, 1, needs_m: 6)])
   hills.sites[2].standing_sections = 1
-  expect mast_section(hills, plan.recheck(hills, [3, 1, none])).lines()[2..] == [
+  expect mast_table(hills, plan.recheck(hills, [3, 1, none])).lines()[2..] == [
     "Site    Role    Sections  New  Mast  Limit      Cost  Hops  Serves  Fed from",
     "Town    source         3    3   9 m   12 m  Rs 3,600     0       1  -",
     "School  school         1    1   3 m   12 m  Rs 1,000     1       1  Town",
   ]
 
   hills.sites[0].standing_sections = 2
-  expect mast_section(hills, plan.recheck(hills, [3, 1, none])).lines()[3]
+  expect mast_table(hills, plan.recheck(hills, [3, 1, none])).lines()[3]
     == "Town    source         3    1   9 m   12 m  Rs 1,400     0       1  -"
 }
 
