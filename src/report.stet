@@ -134,38 +134,44 @@ fn why_unreachable(survey: Survey, site: Size) -> Str {
   "none of its links has enough signal"
 }
 
+table MastColumn | heading: Str | alignment: unicode.Align {
+  site           | "Site"       | :left
+  role           | "Role"       | :left
+  sections       | "Sections"   | :right
+  new_sections   | "New"        | :right
+  height         | "Mast"       | :right
+  limit          | "Limit"      | :right
+  cost           | "Cost"       | :right
+  hops           | "Hops"       | :right
+  serves         | "Serves"     | :right
+  fed_from       | "Fed from"   | :left
+}
+
 fn mast_table(survey: Survey, plan: Plan) -> Text {
+  has_standing_mast = survey.sites.any(site => site.standing_sections > 0)
+  columns = MastColumn.all.filter(column => column is not :new_sections or has_standing_mast)
   served = schools_served(survey, plan)
   var rows = List<List<Text>>()
   for index, site in survey.sites {
     sections = plan.masts[index] else continue
     hops = plan.hops[index] else panic("a site that's built is connected")
-    rows.push([
-      site.name,
-      site.role.name,
-      "{sections}",
-      "{sections - site.standing_sections}",
-      metres(sections * survey.section_height),
-      metres(site.mast_limit),
-      rupees(survey.site_cost(index, sections)),
-      "{hops}",
-      "{served[index]}",
-      if feeder_of(survey, plan, index) is some(feeder) { survey.sites[feeder].name } else { "-" },
-    ])
+    feeder = feeder_of(survey, plan, index)
+    rows.push(columns.map(column => match column {
+      :site => site.name
+      :role => site.role.name
+      :sections => "{sections}"
+      :new_sections => "{sections - site.standing_sections}"
+      :height => metres(sections * survey.section_height)
+      :limit => metres(site.mast_limit)
+      :cost => rupees(survey.site_cost(index, sections))
+      :hops => "{hops}"
+      :serves => "{served[index]}"
+      :fed_from => if feeder is some(other) { survey.sites[other].name } else { "-" }
+    }))
   }
 
-  var headings: List<Text> = [
-    "Site", "Role", "Sections", "New", "Mast", "Limit", "Cost", "Hops", "Serves", "Fed from",
-  ]
-  if survey.sites.all(site => site.standing_sections == 0) {
-    column = headings.find("New") else panic("it's one of the headings")
-    _ = headings.remove(column)
-    for edit row in rows { _ = row.remove(column) }
-  }
-
-  // The columns between the role and the feeder are figures.
-  figures = List.filled(headings.size - 3, unicode.Align.right)
-  titled_table("Masts", headings, rows, [:left, :left] + figures)
+  headings: List<Text> = columns.map(column => column.heading)
+  titled_table("Masts", headings, rows, columns.map(column => column.alignment))
 }
 
 fn feeder_of(survey: Survey, plan: Plan, site: Size) -> Size? {
