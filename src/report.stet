@@ -85,42 +85,40 @@ fn price_list_warning(survey: Survey) -> Text {
 }
 
 fn unreachable_table(survey: Survey, plan: Plan) -> Text {
-  unreachable = unbuilt_sites(survey, plan, :school)
-  if unreachable.is_empty() { return "" }
+  schools = unbuilt_sites(survey, plan, :school)
+  if schools.is_empty() { return "" }
 
   fewest_hops = fewest_hops_without_limits(survey)
-  var rows = List<List<Text>>()
-  for site in unreachable {
-    school = survey.sites[site]
-    reason: Text = match (fewest_hops[site], school.max_hops) {
-      (none, _) => why_unreachable(survey, site)
-      (some(hops), some(limit)) if hops > limit => "it needs {hops} hops, and its limit is {limit}"
-      else => "every route that's short enough passes through an unreachable school"
-    }
-
-    rows.push([school.name, reason])
-  }
-
+  rows: List<List<Text>> = schools.map(site => [
+    survey.sites[site].name,
+    why_school_is_unreachable(survey, site, fewest_hops[site]),
+  ])
   titled_table("Unreachable schools", ["Site", "Why"], rows, [])
 }
 
 fn unbuilt_relay_table(survey: Survey, plan: Plan) -> Text {
   possible_hops = hops_with_tallest_masts(survey)
-  var rows = List<List<Text>>()
-  for site in unbuilt_sites(survey, plan, :relay) {
-    reason = if possible_hops[site] is none {
-      why_unreachable(survey, site)
-    } else {
-      "it isn't needed"
-    }
-
-    rows.push([survey.sites[site].name, reason])
-  }
-
+  rows: List<List<Text>> = unbuilt_sites(survey, plan, :relay)
+    .map(site => [survey.sites[site].name, why_relay_is_unbuilt(survey, site, possible_hops[site])])
   titled_table("Relays that aren't built", ["Site", "Why"], rows, [])
 }
 
-fn why_unreachable(survey: Survey, site: Size) -> Str {
+// `fewest_hops` is what the school could have if no school had a limit.
+fn why_school_is_unreachable(survey: Survey, site: Size, fewest_hops: Size?) -> Text {
+  match (fewest_hops, survey.sites[site].max_hops) {
+    (none, _) => fault_in_links(survey, site)
+    (some(hops), some(limit)) if hops > limit => "it needs {hops} hops, and its limit is {limit}"
+    else => "every route that's short enough passes through an unreachable school"
+  }
+}
+
+// `possible_hops` is what the relay could have with every school within its limit.
+fn why_relay_is_unbuilt(survey: Survey, site: Size, possible_hops: Size?) -> Text {
+  if possible_hops is none { fault_in_links(survey, site) } else { "it isn't needed" }
+}
+
+// What's wrong with the links of a site that nothing can reach.
+fn fault_in_links(survey: Survey, site: Size) -> Str {
   links = survey.links.filter(link => link.near == site or link.far == site)
   if links.is_empty() { return "it has no candidate link" }
   if links.any(link => survey.link_can_work(link)) {
