@@ -79,18 +79,9 @@ data PointEntry {
 pub fn parse(bytes: [u8], max_hops: HopLimit? = none) -> Survey {
   text = bytes.utf8() else fail Invalid { message: "the survey isn't UTF-8 text" }
   entry = json.decode_strict<SurveyEntry>(text) catch e { fail json_problem(text, e) }
-  if not entry.mast_prices.is_sorted() {
-    fail invalid(
-      "mast_prices",
-      "each is the price of a whole mast, so a taller one can't cost less",
-    )
-  }
-
+  entry.check_prices()
   for index, site in entry.sites {
-    if site.max_hops is not none and site.role is not :school {
-      fail invalid("sites[{index}].max_hops", "only a school can have a limit on hops")
-    }
-
+    check_hop_limit(site, "sites[{index}].max_hops")
     entry.check_standing_mast(site, "sites[{index}].standing_sections")
   }
 
@@ -113,19 +104,24 @@ pub fn parse(bytes: [u8], max_hops: HopLimit? = none) -> Survey {
 fn invalid(place: Str, reason: Str) -> Invalid { Invalid { message: "\"{place}\": {reason}" } }
 
 fn json_problem(text: Str, problem: json.Error) -> Invalid {
-  reason = "{problem.reason}"
+  message = json_message(problem)
+  line = line_to_add(text, problem) else return Invalid { message }
+  Invalid { message: "line {line}: {message}" }
+}
 
-  // The JSON reader's own message would hide a radio's name. Its path has that with its escapes.
-  message = if problem.path.starts_with("radios.") {
-    invalid(json.unquote("\"{problem.path}\"") else problem.path, reason).message
-  } else {
-    "{problem}"
-  }
+// The JSON reader's own message hides a map's keys, which in a survey are the radios' names.
+fn json_message(problem: json.Error) -> Text {
+  if not problem.path.starts_with("radios.") { return "{problem}" }
+  invalid(without_escapes(problem.path), "{problem.reason}").message
+}
 
-  // Only some of its reasons give the line.
-  if reason.contains("line ") { return Invalid { message } }
-  offset = problem.offset else return Invalid { message }
-  Invalid { message: "line {scan.position(text, offset).line}: {message}" }
+// The JSON reader's path spells a name as the file does, with any escapes such as \u0d21.
+fn without_escapes(path: Str) -> Text { json.unquote("\"{path}\"") else path }
+
+// A complaint gives one line number at most, and some of the JSON reader's reasons have their own.
+fn line_to_add(text: Str, problem: json.Error) -> Int? {
+  if "{problem.reason}".contains("line ") { return none }
+  scan.position(text, try problem.offset).line
 }
 
 fn thousandths(number: F64) -> Int {
@@ -136,6 +132,21 @@ fn thousandths(number: F64) -> Int {
 fn millionths_down(k_factor: KFactor) -> Int {
   rounded = Millionths.from_float(k_factor, :floor) else panic("a k factor is at most 100")
   rounded.units
+}
+
+fn SurveyEntry.check_prices(self) {
+  if not @mast_prices.is_sorted() {
+    fail invalid(
+      "mast_prices",
+      "each is the price of a whole mast, so a taller one can't cost less",
+    )
+  }
+}
+
+fn check_hop_limit(site: SiteEntry, place: Str) {
+  if site.max_hops is not none and site.role is not :school {
+    fail invalid(place, "only a school can have a limit on hops")
+  }
 }
 
 fn SurveyEntry.check_standing_mast(self, site: SiteEntry, place: Str) {
