@@ -251,20 +251,24 @@ fn to_radio(entry: RadioEntry) -> Radio {
 
 fn to_points(entries: [PointEntry], near: SiteEntry, far: SiteEntry, place: Str) -> List<Point> {
   [first, .., last] = entries else fail invalid(place, "it needs a point at each end")
-  var points = entries.map(entry => to_point(entry, thousandths(entry.ground_m)))
-  if points[0].at != 0 {
+  check_distances(entries, place)
+  start = to_end_point(first, near, "{place}[0].ground_m")
+  middle = entries[1..entries.size - 1].map(entry => to_point(entry, thousandths(entry.ground_m)))
+  end = to_end_point(last, far, "{place}[{entries.size - 1}].ground_m")
+  [start] + middle + [end]
+}
+
+// Distances are compared to the nearest millimetre, as they'll be used.
+fn check_distances(entries: [PointEntry], place: Str) {
+  if thousandths(entries[0].at_m) != 0 {
     fail invalid("{place}[0].at_m", "the first point must be at 0")
   }
 
-  for index in 1..points.size {
-    if points[index].at <= points[index - 1].at {
+  for index in 1..entries.size {
+    if thousandths(entries[index].at_m) <= thousandths(entries[index - 1].at_m) {
       fail invalid("{place}[{index}].at_m", "must be beyond the point before it")
     }
   }
-
-  points[0] = to_end_point(first, near, "{place}[0].ground_m")
-  points[entries.size - 1] = to_end_point(last, far, "{place}[{entries.size - 1}].ground_m")
-  points
 }
 
 fn to_point(entry: PointEntry, ground: Int) -> Point {
