@@ -59,7 +59,7 @@ pub spec fn leads_nearer(link: Link, site: Int, hops: [Size?]) -> Bool {
 
 // The source is built, each mast keeps its standing sections and is within its limit, and each
 // built site is connected within any limit on its hops.
-pub spec fn Network.is_sound(self, survey: Survey) -> Bool {
+pub spec fn Network.is_allowed(self, survey: Survey) -> Bool {
   @masts.size == survey.sites.size
     and @masts[survey.source] is not none
     and every site, mast in @masts {
@@ -85,7 +85,7 @@ pub fn hops_with_tallest_masts(survey: Survey) -> List<Size?> {
   // So no masts within the limits connect a site that isn't counted.
   claim every network: Network {
     every site in 0..survey.sites.size {
-      if network.is_sound(survey) and result[site] is none { network.masts[site] is none }
+      if network.is_allowed(survey) and result[site] is none { network.masts[site] is none }
     }
   } by {
     built_is_counted(survey, result, network, site)
@@ -160,7 +160,7 @@ spec fn CheckedLink.is_true_of(
   has_right_tops
     and @mounts.near <= @tops.near
     and @mounts.far <= @tops.far
-    and (@mounts == @tops or not survey.is_sound(link, @tops.near, @tops.far))
+    and (@mounts == @tops or not survey.is_working_beam(link, @tops.near, @tops.far))
     and link.margin_over(antennas.far - antennas.near) == @margin
     and @clearance == link.path.clearance(antennas)
     and @ridge_or_tree
@@ -225,7 +225,7 @@ pub fn recheck(survey: Survey, masts: [Size?]) -> Plan {
   require masts.size == survey.sites.size
   claim if succeeds { result.masts == masts and masts[survey.source] is not none }
   claim if succeeds {
-    Network { masts: result.masts, hops: result.hops }.is_sound(survey)
+    Network { masts: result.masts, hops: result.hops }.is_allowed(survey)
   }
 
   claim if succeeds {
@@ -297,7 +297,7 @@ pub fn recheck(survey: Survey, masts: [Size?]) -> Plan {
   claim if succeeds {
     every network: Network {
       every site, mast in masts {
-        if network.is_sound(survey) and mast is none and survey.sites[site].role is :school {
+        if network.is_allowed(survey) and mast is none and survey.sites[site].role is :school {
           network.masts[site] is none
         }
       }

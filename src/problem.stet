@@ -139,7 +139,7 @@ pub fn Problem.new(survey: Survey) -> Problem {
 
   // No way to build the network is lost, or changes its cost.
   claim every network: Network {
-    if network.is_sound(survey) and builds_required_sites(network, result.ranges) {
+    if network.is_allowed(survey) and builds_required_sites(network, result.ranges) {
       rival = as_rival(survey, network)
       result.admits(rival, result.ranges)
         and result.total(rival.levels) == weighted_bill(survey, network.masts)

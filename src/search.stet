@@ -37,7 +37,7 @@ pub spec fn builds_same_schools(survey: Survey, network: Network, masts: [Size?]
 pub fn cheapest_masts(survey: Survey, is_past: fn(Deadline) -> Bool) -> Outcome {
   // No masts connect the same schools for less money, or for the same with fewer relays.
   claim every network: Network {
-    if network.is_sound(survey) and builds_same_schools(survey, network, result.masts) {
+    if network.is_allowed(survey) and builds_same_schools(survey, network, result.masts) {
       not result.least.is_beaten_by(survey, network.masts)
     }
   }
@@ -68,7 +68,7 @@ fn fold_offshoots(edit problem: Problem, should_stop: fn() -> Bool) -> List<Fold
 
 fn unweighted(survey: Survey, cost: Cost) -> Least {
   claim every network: Network {
-    if network.is_sound(survey) and cost <= weighted_bill(survey, network.masts) {
+    if network.is_allowed(survey) and cost <= weighted_bill(survey, network.masts) {
       not result.is_beaten_by(survey, network.masts)
     }
   }

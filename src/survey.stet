@@ -108,7 +108,7 @@ pub spec fn Link.margin_over(self, rise: Int) -> Decibels? {
   Decibels.from_float(radio.spare_db(@near_radio, @far_radio, distance, @path.frequency), :floor)
 }
 
-pub spec fn Survey.is_sound(self, link: Link, near_mount: Int, far_mount: Int) -> Bool {
+pub spec fn Survey.is_working_beam(self, link: Link, near_mount: Int, far_mount: Int) -> Bool {
   opaque
 
   antennas = @elevations(link, near_mount, far_mount) else return false
@@ -119,7 +119,7 @@ pub spec fn Survey.is_sound(self, link: Link, near_mount: Int, far_mount: Int) -
 // Whether the link has clearance and margin with its antennas anywhere on these masts' joints.
 pub spec fn Survey.can_carry(self, link: Link, near_sections: Int, far_sections: Int) -> Bool {
   any near in 0..=near_sections {
-    any far in 0..=far_sections { @is_sound(link, near, far) }
+    any far in 0..=far_sections { @is_working_beam(link, near, far) }
   }
 }
 
@@ -227,7 +227,7 @@ pub fn Survey.can_have_signal(self, link: Link) -> Bool {
 }
 
 fn Survey.beam_works(self, link: Link, near_mount: Size, far_mount: Size) -> Bool {
-  claim result == @is_sound(link, near_mount, far_mount)
+  claim result == @is_working_beam(link, near_mount, far_mount)
 
   @has_signal(link, near_mount, far_mount)
     and link.path.is_clear(@antennas(link, near_mount, far_mount))
@@ -239,10 +239,10 @@ pub fn Survey.mounts(self, link: Link, near_sections: Size, far_sections: Size) 
   claim if result is some(found) {
     found.near <= near_sections
       and found.far <= far_sections
-      and @is_sound(link, found.near, found.far)
+      and @is_working_beam(link, found.near, found.far)
   }
 
-  claim if @is_sound(link, near_sections, far_sections) {
+  claim if @is_working_beam(link, near_sections, far_sections) {
     result == Mounts { near: near_sections, far: far_sections }
   }
 
@@ -257,11 +257,11 @@ pub fn Survey.mounts(self, link: Link, near_sections: Size, far_sections: Size) 
   // Lowering both would only lose clearance, since the margin depends on their difference.
   for drop in 1..max(tops.near, tops.far) + 1 {
     invariant every near in max(tops.near - drop + 1, 0)..=tops.near {
-      not @is_sound(link, near, tops.far)
+      not @is_working_beam(link, near, tops.far)
     }
 
     invariant every far in max(tops.far - drop + 1, 0)..=tops.far {
-      not @is_sound(link, tops.near, far)
+      not @is_working_beam(link, tops.near, far)
     }
 
     if drop <= tops.near and @beam_works(link, tops.near - drop, tops.far) {

@@ -38,7 +38,7 @@ pub spec fn depth(hops: [Size?], site: Int) -> Int {
 }
 
 proof fn built_is_counted(survey: Survey, hops: [Size?], network: Network, site: Int) {
-  require is_closed(survey, hops), network.is_sound(survey), 0 <= site < survey.sites.size
+  require is_closed(survey, hops), network.is_allowed(survey), 0 <= site < survey.sites.size
   decreases depth(network.hops, site)
   claim network.masts[site] is none
     or (hops[site] is some(count) and count <= depth(network.hops, site))

@@ -30,7 +30,7 @@ spec fn is_range_of(survey: Survey, site: Int, range: Range) -> Bool {
     and 0 <= range.low <= range.high <= survey.most_new_sections(site) + 1
     and (range.low == 0 or (range.low == 1 and survey.sites[site].role is not :relay))
     and (range.high == survey.most_new_sections(site) + 1 or every network: Network {
-      if network.is_sound(survey) { network.masts[site] is none }
+      if network.is_allowed(survey) { network.masts[site] is none }
     })
 }
 
@@ -101,7 +101,7 @@ spec fn has_only_gained_arcs(before: [Node], after: [Node]) -> Bool {
 }
 
 proof fn link_feeds(survey: Survey, nodes: [Node], network: Network, link: Link, site: Int) {
-  require network.is_sound(survey), has_arcs(survey, nodes, link), 0 <= site < nodes.size
+  require network.is_allowed(survey), has_arcs(survey, nodes, link), 0 <= site < nodes.size
   require plan.works_as_built(survey, link, network.masts),
     plan.leads_nearer(link, site, network.hops)
   claim any arc in nodes[site].arcs { as_rival(survey, network).is_fed_by(site, arc) }
@@ -118,7 +118,7 @@ proof fn network_is_rival(survey: Survey, problem: Problem, network: Network) {
     problem.max_hops.get(index) is some(limit) and (limit is none or limit == site.max_hops)
   }
 
-  require network.is_sound(survey), builds_required_sites(network, problem.ranges)
+  require network.is_allowed(survey), builds_required_sites(network, problem.ranges)
   claim problem.admits(as_rival(survey, network), problem.ranges)
   claim problem.total(as_rival(survey, network).levels) == weighted_bill(survey, network.masts)
 

@@ -4,16 +4,16 @@ proof fn one_antenna_stays_on_top(survey: Survey, link: Link, near_top: Int, far
   claim if survey.can_carry(link, near_top, far_top)
       and survey.elevations(link, near_top, far_top) is some(tops) {
     link.path.is_clear(tops)
-      and (any near in 0..=near_top { survey.is_sound(link, near, far_top) }
-        or any far in 0..=far_top { survey.is_sound(link, near_top, far) })
+      and (any near in 0..=near_top { survey.is_working_beam(link, near, far_top) }
+        or any far in 0..=far_top { survey.is_working_beam(link, near_top, far) })
   }
 
   tops = survey.elevations(link, near_top, far_top) else return
   prove every near in 0..=near_top {
     every far in 0..=far_top {
-      if survey.is_sound(link, near, far) {
+      if survey.is_working_beam(link, near, far) {
         lift = min(near_top - near, far_top - far)
-        link.path.is_clear(tops) and survey.is_sound(link, near + lift, far + lift)
+        link.path.is_clear(tops) and survey.is_working_beam(link, near + lift, far + lift)
       }
     }
   } by {
