@@ -1,9 +1,9 @@
 // Checks every link again with the masts as they'll be built. It trusts nothing from the search,
 // and is the only way to make the Plan that's reported.
-part proofs/plan
-
 import ./beam { Clearance }
+import ./network { Network, works_as_built }
 import ./radio { Decibels }
+import ./reachable { hops_with_tallest_masts }
 import ./routes { Join }
 import ./survey { Link, Mounts, Survey }
 
@@ -37,106 +37,6 @@ pub table Flaw | message: Str {
   cut_off      | "a site is built but not connected"
   too_far      | "a school is more hops from the source than its limit"
   left_out     | "a school that could be connected is left out"
-}
-
-// Masts that could be built, with a count for each site that falls along its route to the source.
-// So no site is more hops from the source than its count.
-pub data Network { masts: List<Size?>, hops: List<Size?> }
-
-pub spec fn works_as_built(survey: Survey, link: Link, masts: [Size?]) -> Bool {
-  masts.get(link.near) is some(some(near))
-    and masts.get(link.far) is some(some(far))
-    and survey.can_carry(link, near, far)
-}
-
-pub spec fn leads_nearer(link: Link, site: Int, hops: [Size?]) -> Bool {
-  other = if site == link.far { link.near } else { link.far }
-  (site == link.near or site == link.far)
-    and hops.get(other) is some(some(fewer))
-    and hops.get(site) is some(some(more))
-    and fewer < more
-}
-
-// The source is built, each mast keeps its standing sections and is within its limit, and each
-// built site is connected within any limit on its hops.
-pub spec fn Network.is_allowed(self, survey: Survey) -> Bool {
-  @masts.size == survey.sites.size
-    and @masts[survey.source] is not none
-    and every site, mast in @masts {
-      if mast is some(sections) {
-        survey.allows(site, sections)
-          and survey.allows_hops(site, depth(@hops, site))
-          and (site == survey.source or any link in survey.links {
-            works_as_built(survey, link, @masts) and leads_nearer(link, site, @hops)
-          })
-      }
-    }
-}
-
-// Each site's hops from the source if every mast were as tall as it may be. A school that would be
-// over its limit isn't counted, and carries nobody's connection.
-pub fn hops_with_tallest_masts(survey: Survey) -> List<Size?> {
-  claim result.size == survey.sites.size and result[survey.source] == 0
-
-  // No masts can make a link work that would bring a site nearer, or within its limit.
-  claim is_closed(survey, result)
-  claim is_traceable(survey, result)
-
-  // So no masts within the limits connect a site that isn't counted.
-  claim every network: Network {
-    every site in 0..survey.sites.size {
-      if network.is_allowed(survey) and result[site] is none { network.masts[site] is none }
-    }
-  } by {
-    built_is_counted(survey, result, network, site)
-  }
-
-  limits = survey.sites.map(site => site.max_hops)
-  routes.count_hops(limits, survey.source, possible_joins(survey))
-}
-
-// The fewest hops that any masts could give each site, if no school had a limit on them.
-pub fn fewest_hops_without_limits(survey: Survey) -> List<Size?> {
-  routes.count_hops(List.filled(survey.sites.size, none), survey.source, possible_joins(survey))
-}
-
-fn possible_joins(survey: Survey) -> List<Join> {
-  survey.links.map(link => {
-    Join { near: link.near, far: link.far, works: survey.link_can_work(link) }
-  })
-}
-
-pub proof fn raising_limits_loses_no_site(before: Survey, after: Survey, site: Size) {
-  require has_raised_limits(before, after), site < before.sites.size
-  claim if hops_with_tallest_masts(before) returns old_hops {
-    if hops_with_tallest_masts(after) returns new_hops {
-      old_hops[site] is none or new_hops[site] is not none
-    }
-  }
-
-  if hops_with_tallest_masts(before) returns old_hops {
-    if hops_with_tallest_masts(after) returns new_hops {
-      stays_counted(before, after, old_hops, new_hops, site)
-    }
-  }
-}
-
-pub spec fn has_raised_limits(before: Survey, after: Survey) -> Bool {
-  identical(after.links, before.links)
-    and after.source == before.source
-    and after.section_height == before.section_height
-    and after.required_margin == before.required_margin
-    and after.mast_prices.size >= before.mast_prices.size
-    and after.sites.size == before.sites.size
-    and every index, site in before.sites {
-      after.sites[index].mast_base == site.mast_base
-        and after.sites[index].mast_limit >= site.mast_limit
-        and (if after.sites[index].max_hops is some(raised) {
-          site.max_hops is some(limit) and raised >= limit
-        } else {
-          true
-        })
-    }
 }
 
 // Whether a link's figures and verdict are those of antennas on these masts.

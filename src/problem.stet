@@ -3,7 +3,8 @@
 // of any that stand.
 part folds, offshoots, spurs, proofs/folds, proofs/offshoots, proofs/problem, proofs/spurs
 
-import ./plan { Network }
+import ./network { Network, depth, leads_nearer, works_as_built }
+import ./reachable { hops_with_tallest_masts, works_at_tallest }
 import ./survey { Link, Site, Survey }
 
 // The search counts money and relays in one number. A relay adds 1, and a rupee adds more than all
@@ -169,7 +170,7 @@ fn level_ranges(survey: Survey) -> List<Range> {
   claim every site, range in result { is_range_of(survey, site, range) }
 
   var ranges = List<Range>()
-  for site, hops in plan.hops_with_tallest_masts(survey) {
+  for site, hops in hops_with_tallest_masts(survey) {
     invariant site <= survey.source or ranges[survey.source].low > 0
 
     low = if survey.sites[site].role is :relay { 0 } else { 1 }

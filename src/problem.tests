@@ -1,3 +1,4 @@
+import ./plan
 import ./samples {
   random_survey, sample_link, sample_site, sample_survey, with_hop_limits, with_standing_masts,
 }

@@ -1,7 +1,8 @@
 // The plan as the technician reads it.
 import unicode
 import ./beam { Obstacle }
-import ./plan { CheckedLink, Plan, Verdict, fewest_hops_without_limits, hops_with_tallest_masts }
+import ./plan { CheckedLink, Plan, Verdict }
+import ./reachable { fewest_hops_without_limits, hops_with_tallest_masts }
 import ./search { Least }
 import ./survey { Link, Role, Survey }
 

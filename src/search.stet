@@ -2,7 +2,7 @@
 // searches the rest by branch and bound, and then unfolds the answer.
 import ./branches { cheapest_levels }
 import ./districts { fold_districts }
-import ./plan { Network }
+import ./network { Network }
 import ./problem { Cost, Fold, Problem, masts_at, rupee_weight, weighted_bill }
 import ./survey { Survey }
 

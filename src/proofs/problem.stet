@@ -9,7 +9,7 @@ pub spec fn as_rival(survey: Survey, network: Network) -> Rival {
   Rival {
     levels: range_list(0, network.masts.size)
       .map(site => level_of(survey, site, network.masts.get(site) else none)),
-    depths: range_list(0, network.masts.size).map(site => plan.depth(network.hops, site)),
+    depths: range_list(0, network.masts.size).map(site => depth(network.hops, site)),
   }
 }
 
@@ -81,7 +81,7 @@ spec fn asks_no_more_back(survey: Survey, link: Link, needs: [Int]) -> Bool {
 spec fn has_arcs(survey: Survey, nodes: [Node], link: Link) -> Bool {
   opaque
 
-  if not plan.works_at_tallest(survey, link) { return true }
+  if not works_at_tallest(survey, link) { return true }
   link.near < nodes.size
     and link.far < nodes.size
     and (any arc in nodes[link.near].arcs {
@@ -102,8 +102,7 @@ spec fn has_only_gained_arcs(before: [Node], after: [Node]) -> Bool {
 
 proof fn link_feeds(survey: Survey, nodes: [Node], network: Network, link: Link, site: Int) {
   require network.is_allowed(survey), has_arcs(survey, nodes, link), 0 <= site < nodes.size
-  require plan.works_as_built(survey, link, network.masts),
-    plan.leads_nearer(link, site, network.hops)
+  require works_as_built(survey, link, network.masts), leads_nearer(link, site, network.hops)
   claim any arc in nodes[site].arcs { as_rival(survey, network).is_fed_by(site, arc) }
 
   (some(near), some(far)) = (network.masts[link.near], network.masts[link.far]) else return
@@ -129,8 +128,7 @@ proof fn network_is_rival(survey: Survey, problem: Problem, network: Network) {
 
   prove every site, node in problem.nodes {
     every link in survey.links {
-      if plan.works_as_built(survey, link, network.masts)
-          and plan.leads_nearer(link, site, network.hops) {
+      if works_as_built(survey, link, network.masts) and leads_nearer(link, site, network.hops) {
         any arc in node.arcs { rival.is_fed_by(site, arc) }
       }
     }

@@ -1,4 +1,4 @@
-part of plan
+part of reachable
 
 pub spec fn works_at_tallest(survey: Survey, link: Link) -> Bool {
   link.near < survey.sites.size
@@ -31,10 +31,6 @@ spec fn is_traceable(survey: Survey, hops: [Size?]) -> Bool {
       }
     }
   }
-}
-
-pub spec fn depth(hops: [Size?], site: Int) -> Int {
-  if hops.get(site) is some(some(count)) { count } else { 0 }
 }
 
 proof fn built_is_counted(survey: Survey, hops: [Size?], network: Network, site: Int) {
