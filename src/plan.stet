@@ -123,24 +123,11 @@ spec fn is_fed(survey: Survey, plan: Plan, site: Size) -> Bool {
 
 pub fn recheck(survey: Survey, masts: [Size?]) -> Plan {
   require masts.size == survey.sites.size
-  claim if succeeds { result.masts == masts and masts[survey.source] is not none }
-  claim if succeeds {
-    Network { masts: result.masts, hops: result.hops }.is_allowed(survey)
-  }
 
+  // The plan has these masts, and they keep every limit, on heights and on hops. Nothing is taken
+  // down, and the source is built.
   claim if succeeds {
-    every site, mast in masts {
-      if mast is some(sections) {
-        sections * survey.section_height <= survey.sites[site].mast_limit
-      }
-    }
-  }
-
-  // Nothing is taken down.
-  claim if succeeds {
-    every site, mast in masts {
-      if mast is some(sections) { sections >= survey.sites[site].standing_sections }
-    }
+    result.masts == masts and Network { masts, hops: result.hops }.is_allowed(survey)
   }
 
   // A link is kept exactly when it works with these masts.
@@ -164,9 +151,9 @@ pub fn recheck(survey: Survey, masts: [Size?]) -> Plan {
     }
   }
 
-  // No kept link would bring a site any nearer, so a site's hops are those of its chain of feeds.
+  // A site's hops are the fewest over the kept links, since none would bring it any nearer.
   claim if succeeds {
-    every index, link in survey.links {
+    result.hops[survey.source] == 0 and every index, link in survey.links {
       if result.links[index].verdict is :kept {
         result.hops[link.near] is some(near)
           and result.hops[link.far] is some(far)
@@ -175,25 +162,7 @@ pub fn recheck(survey: Survey, masts: [Size?]) -> Plan {
     }
   }
 
-  // No connected school is more hops from the source than its limit.
-  claim if succeeds {
-    result.hops[survey.source] == 0 and every index, site in survey.sites {
-      if masts[index] is not none and site.max_hops is some(limit) {
-        result.hops[index] is some(count) and count <= limit
-      }
-    }
-  }
-
-  // A school is only left out if the tallest masts wouldn't connect it either.
-  claim if succeeds {
-    every site, mast in masts {
-      if mast is none and survey.sites[site].role is :school {
-        hops_with_tallest_masts(survey)[site] is none
-      }
-    }
-  }
-
-  // Nor would any other masts.
+  // A school is only left out if no allowed masts would connect it.
   claim if succeeds {
     every network: Network {
       every site, mast in masts {

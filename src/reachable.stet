@@ -23,6 +23,9 @@ pub fn hops_with_tallest_masts(survey: Survey) -> List<Size?> {
     built_is_counted(survey, result, network, site)
   }
 
+  // And the tallest masts do connect every site that is.
+  claim tallest_network(survey, result).is_allowed(survey)
+
   limits = survey.sites.map(site => site.max_hops)
   routes.count_hops(limits, survey.source, possible_joins(survey))
 }

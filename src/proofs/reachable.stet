@@ -33,6 +33,15 @@ spec fn is_traceable(survey: Survey, hops: [Size?]) -> Bool {
   }
 }
 
+// The tallest masts, at just the sites that are counted.
+spec fn tallest_network(survey: Survey, hops: [Size?]) -> Network {
+  masts: List<Size?> = range_list(0, hops.size).map(site => {
+    if hops[site] is none { none } else { survey.most_sections(site) }
+  })
+
+  Network { masts, hops }
+}
+
 proof fn built_is_counted(survey: Survey, hops: [Size?], network: Network, site: Int) {
   require is_closed(survey, hops), network.is_allowed(survey), 0 <= site < survey.sites.size
   decreases depth(network.hops, site)
