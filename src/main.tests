@@ -2,6 +2,8 @@ import server/scenarios { CommandResult, run_command, start_command }
 
 with scenarios
 
+const readme: Str = embed "../README.md"
+const two_schools: Str = embed "../examples/two-schools.json"
 const valley: Str = embed "../examples/valley.json"
 const valley_plan: Str = embed "../examples/valley.txt"
 
@@ -39,6 +41,13 @@ fn check_sample(name: Str, exit_code: Int = 0, arguments: Str = "-") {
 }
 
 // The command line, the streams and the exit codes
+
+test "README.md shows its first survey, and the plan that it gives" {
+  run = masts(two_schools)
+  expect run.exit_code == 0
+  expect readme.contains("```json\n{two_schools}```")
+  expect readme.contains("```text\n{run.stdout}```")
+}
 
 test "an unreachable school gives exit code 1, with the plan for the rest" {
   expect masts(arguments: "valley.json") == CommandResult { exit_code: 1, stdout: valley_plan }
